@@ -2,12 +2,15 @@
 import server/saved_state { Tx }
 import server/store
 import ./access
-import ./network { Station }
+import ./network { Editor, Station }
 
 pub type State { pub stations: store.Table<Text, Station> = store.Table() }
 pub State is store.Tables
 
 pub const database = saved_state.Database<State>.new()
+
+// Everyone who is responsible for something, with repeats.
+pub fn State.editors(self) -> List<Editor> { @stations.all().map(row => row.value().local_editor) }
 
 pub State is saved_state.Stored {
   keeps_members = true
@@ -18,5 +21,10 @@ pub State is saved_state.Stored {
 
     same_plan = stations.all_changes(before.stations, (_, _, _) => false)
     tx.guard_rule("only controllers change the plan", same_plan or access.is_controller(tx))
+
+    // Nobody below a controller can appoint or remove anyone, so their changes skip the search.
+    all_on_staff = not access.is_controller(tx)
+      or after.editors().all(editor => tx.members.get(editor.id) is not none)
+    tx.guard_rule("every editor is a member of staff", all_on_staff)
   }
 }

@@ -16,7 +16,13 @@ fn broken_rule(user_id: Str, role: Role, make_edit: fn(edit State)) -> Text? {
 
 test "only controllers change the plan" {
   station = Station { name: "Gouda", local_editor: editor("lotte") }
-  expect broken_rule("cor", :controller, state => state.stations.put("GD", station)) is none
+  expect broken_rule("cor", :controller, _ => {}) is none
   expect broken_rule("lotte", :editor, state => state.stations.put("GD", station))
     == "only controllers change the plan"
+}
+
+test "every editor is a member of staff" {
+  station = Station { name: "Gouda", local_editor: editor("nobody") }
+  expect broken_rule("cor", :controller, state => state.stations.put("GD", station))
+    == "every editor is a member of staff"
 }

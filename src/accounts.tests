@@ -1,0 +1,47 @@
+import server/scenarios { anonymous }
+import ./scenes { hire, with_server }
+
+with scenarios
+
+test "only an admin adds and removes staff" {
+  with_server(() => {
+    root = scenes.log_in("root")
+    (cor, lotte) = (hire(root, "cor", "controller"), hire(root, "lotte"))
+    eve = `{"name":"eve","password":"eve password","role":"editor"}`
+    expect cor.post("/staff", eve).status() == 403
+    expect root.post("/staff", eve.replace("editor", "admin")).text_at("field") == "role"
+    expect root.post("/staff", eve.replace("eve", "eve@example.com")).text_at("field") == "name"
+    expect cor.delete("/staff/lotte").status() == 403
+    expect root.delete("/staff/root").status() == 403
+
+    expect root.delete("/staff/lotte").status() == 204
+    expect lotte.get("/staff").status() == 401
+    expect cor.get("/staff").json_at("staff")
+      == `[{"name":"root","role":"admin"},{"name":"cor","role":"controller"}]`
+  })
+}
+
+test "a station's editor can't be removed" {
+  with_server(() => {
+    root = scenes.log_in("root")
+    _ = hire(root, "lotte")
+    body = `{"stations":[{"code":"UT","name":"Utrecht Centraal","editor":"lotte"}]}`
+    expect root.put("/network", body).status() == 204
+    expect root.delete("/staff/lotte").text_at("error") == "on_duty"
+  })
+}
+
+test "a new password ends the old sessions" {
+  with_server(() => {
+    root = scenes.log_in("root")
+    lotte = hire(root, "lotte")
+    change = `{"old_password":"lotte password","password":"her own words"}`
+    renewed = anonymous().with_login(lotte.post("/password", change))
+    expect lotte.get("/staff").status() == 401
+    expect renewed.get("/staff").status() == 200
+
+    expect root.put("/staff/lotte/password", `{"password":"lotte password"}`).status() == 204
+    expect renewed.get("/staff").status() == 401
+    expect scenes.log_in("lotte").get("/staff").status() == 200
+  })
+}
