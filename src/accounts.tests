@@ -23,11 +23,10 @@ test "only an admin adds and removes staff" {
 
 test "a station's editor can't be removed" {
   with_server(() => {
-    root = scenes.log_in("root")
-    _ = hire(root, "lotte")
-    body = `{"stations":[{"code":"UT","name":"Utrecht Centraal","editor":"lotte"}]}`
-    expect root.put("/network", body).status() == 204
-    expect root.delete("/staff/lotte").text_at("error") == "on_duty"
+    crew = scenes.load_network()
+    expect crew.root.delete("/staff/ute").text_at("error") == "on_duty"
+    _ = crew.cor.put("/stations/UT/editor", `{"editor":"lotte"}`)
+    expect crew.root.delete("/staff/ute").status() == 204
   })
 }
 

@@ -1,4 +1,4 @@
-// The railway's stations, and who speaks for them.
+// The railway's stations and track, and who speaks for each station.
 
 // A code is safe to use as a part of a URL's path.
 pub type Code = Text where is_code(it), "must be 1 to 32 letters, digits or hyphens"
@@ -17,3 +17,10 @@ pub type Name = Text
   where not it.is_blank() and it.size <= 200, "must be 1 to 200 bytes, and not blank"
 
 pub data Station { name: Name, local_editor: Editor }
+
+// Track between two stations, used in either direction. Several sections may join the same two.
+pub data Section { from: Code, to: Code }
+
+pub fn Section.joins(self, a: Str, b: Str) -> Bool {
+  (@from == a and @to == b) or (@from == b and @to == a)
+}

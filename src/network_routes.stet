@@ -1,32 +1,75 @@
-// Loading the network.
+// Loading the network, and appointing its local editors.
 import error
 import json { Json }
-import server/http { Request, Response }
+import server/http { Request, Response, SignedIn }
+import server/saved_state { Tx }
 import server/verbs { Verbs }
 import ./access { Controller }
-import ./network { Code, Name, Station }
-import ./state { database }
+import ./network { Code, Name, Section, Station }
+import ./refusals
+import ./state { database, State }
 
 pub fn add_routes(edit router: http.Router<Text>) {
   router.with(http.Options { max_body: 2 << 20 }, group => group.write("PUT /network", load))
+  router.read("GET /network", show)
+  router.write("PUT /stations/:code/editor", appoint)
 }
 
 data StationEntry { code: Code, name: Name, editor: Text }
+data SectionEntry { code: Code, from: Code, to: Code }
 type StationEntries = List<StationEntry> where it.size <= 2_000
-data Network is Json { stations: StationEntries }
+type SectionEntries = List<SectionEntry> where it.size <= 5_000
+data Network is Json { stations: StationEntries, sections: SectionEntries }
 
 fn load(by: Controller, request: Request, new: Network) -> Response {
   database.write(request, by.caller, (state, tx) => {
-    state.stations.clear()
-    for at, entry in new.stations {
-      if state.stations.has(entry.code) {
-        fail error.with_field(error.bad_request("is listed twice"), "stations[{at}].code")
-      }
+    replace_stations(edit state, tx, new.stations)
+    replace_sections(edit state, new.sections)
+    http.empty(204)
+  })
+}
 
-      local_editor = access.editor_named(tx, entry.editor, "stations[{at}].editor")
-      state.stations.insert(entry.code, Station { name: entry.name, local_editor })
-    }
+fn replace_stations(edit state: State, tx: Tx, entries: [StationEntry]) {
+  state.stations.clear()
+  for at, entry in entries {
+    refusals.check(not state.stations.has(entry.code), "stations[{at}].code", "is listed twice")
+    local_editor = access.editor_named(tx, entry.editor, "stations[{at}].editor")
+    state.stations.insert(entry.code, Station { name: entry.name, local_editor })
+  }
+}
 
+fn replace_sections(edit state: State, entries: [SectionEntry]) {
+  state.sections.clear()
+  for at, SectionEntry { code, from, to } in entries {
+    refusals.check(not state.sections.has(code), "sections[{at}].code", "is listed twice")
+    refusals.check(state.stations.has(from), "sections[{at}].from", "isn't a station")
+    refusals.check(state.stations.has(to), "sections[{at}].to", "isn't a station")
+    refusals.check(from != to, "sections[{at}].to", "must be another station")
+    state.sections.insert(code, Section { from, to })
+  }
+}
+
+fn show(_: SignedIn<Text>, request: Request) -> Network {
+  database.read(request, state => {
+    stations = state.stations.all().to_list().map(((code, station)) => {
+      StationEntry { code, name: station.name, editor: station.local_editor.name }
+    })
+
+    sections = state.sections.all()
+      .to_list()
+      .map(((code, section)) => { SectionEntry { code, from: section.from, to: section.to } })
+
+    Network { stations, sections }
+  })
+}
+
+data Appointment is Json { editor: Text }
+
+fn appoint(by: Controller, request: Request, code: Str, new: Appointment) -> Response {
+  database.write(request, by.caller, (state, tx) => {
+    station = error.found(state.stations.get(code))
+    local_editor = access.editor_named(tx, new.editor, "editor")
+    state.stations.put(code, Station { ..station, local_editor })
     http.empty(204)
   })
 }

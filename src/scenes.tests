@@ -18,3 +18,32 @@ pub fn hire(admin: TestClient, name: Str, role: Str = "editor") -> TestClient {
   expect admin.post("/staff", body).status() == 201
   log_in(name)
 }
+
+//   AMR - ASD - BKL - UT - HT - EHV      GN - ZL
+//                     |
+//               RTD - GD
+//
+// Utrecht (UT) has Ute as its local editor, and every other station has Lotte.
+pub fn network_json() -> Text {
+  stations = "AMR ASD BKL EHV GD GN HT RTD UT ZL".words().map(code => {
+    editor = if code == "UT" { "ute" } else { "lotte" }
+    json.object().put("code", code).put("name", "Station {code}").put("editor", editor).finish()
+  })
+
+  sections = "AMR-ASD ASD-BKL BKL-UT EHV-HT GD-RTD GD-UT GN-ZL HT-UT".words().map(code => {
+    ends = code.split('-').list()
+    json.object().put("code", code).put("from", ends[0]).put("to", ends[1]).finish()
+  })
+
+  `{"stations":[` + stations.join(",") + `],"sections":[` + sections.join(",") + `]}`
+}
+
+// Root is the admin, and Cor is a controller.
+pub data Crew { root: TestClient, cor: TestClient, lotte: TestClient, ute: TestClient }
+
+pub fn load_network() -> Crew {
+  root = log_in("root")
+  (cor, lotte, ute) = (hire(root, "cor", "controller"), hire(root, "lotte"), hire(root, "ute"))
+  expect cor.put("/network", network_json()).status() == 204
+  Crew { root, cor, lotte, ute }
+}

@@ -2,9 +2,13 @@
 import server/saved_state { Tx }
 import server/store
 import ./access
-import ./network { Editor, Station }
+import ./network { Editor, Section, Station }
 
-pub type State { pub stations: store.Table<Text, Station> = store.Table() }
+pub type State {
+  pub stations: store.Table<Text, Station> = store.Table(),
+  pub sections: store.Table<Text, Section> = store.Table(),
+}
+
 pub State is store.Tables
 
 pub const database = saved_state.Database<State>.new()
@@ -17,9 +21,10 @@ pub State is saved_state.Stored {
 
   fn rules(before: State, after: State, edit tx: Tx) {
     // A new table won't compile until it's listed here.
-    State { stations } = after
+    State { stations, sections } = after
 
     same_plan = stations.all_changes(before.stations, (_, _, _) => false)
+      and sections.all_changes(before.sections, (_, _, _) => false)
     tx.guard_rule("only controllers change the plan", same_plan or access.is_controller(tx))
 
     // Nobody below a controller can appoint or remove anyone, so their changes skip the search.
