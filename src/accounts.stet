@@ -6,6 +6,7 @@ import server/http { Anyone, Created, NoLimit, Reply, Request, Response, SignedI
 import server/members
 import server/verbs { Verbs }
 import ./access { Role }
+import ./refusals
 import ./state { database }
 
 // main.stet sets the library's staff role to the admin's.
@@ -53,7 +54,7 @@ data NewMember is Json { name: StaffName, password: Text, role: Role }
 fn add(admin: Admin, request: Request, new: NewMember) -> Response {
   // An admin can't remove a peer, so one added by mistake would stay.
   if new.role is :admin {
-    fail error.with_field(error.bad_request("must be editor or controller"), "role")
+    fail refusals.invalid("role", "must be editor or controller")
   }
 
   password = members.hash_password(new.password, database)

@@ -13,10 +13,12 @@ import ./access { Role }
 import ./accounts
 import ./network_routes
 import ./state { database }
+import ./timetable_routes
 
 fn add_routes(edit router: http.Router<Text>) {
   accounts.add_routes(edit router)
   network_routes.add_routes(edit router)
+  timetable_routes.add_routes(edit router)
   router.health("/healthz", () => true)
 }
 

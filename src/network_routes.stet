@@ -25,6 +25,7 @@ fn load(by: Controller, request: Request, new: Network) -> Response {
   database.write(request, by.caller, (state, tx) => {
     replace_stations(edit state, tx, new.stations)
     replace_sections(edit state, new.sections)
+    check_nothing_in_use_is_lost(state)
     http.empty(204)
   })
 }
@@ -46,6 +47,14 @@ fn replace_sections(edit state: State, entries: [SectionEntry]) {
     refusals.check(state.stations.has(to), "sections[{at}].to", "isn't a station")
     refusals.check(from != to, "sections[{at}].to", "must be another station")
     state.sections.insert(code, Section { from, to })
+  }
+}
+
+fn check_nothing_in_use_is_lost(state: State) {
+  for row in state.trains.all() {
+    if row.read(train => train.first_leg_off_track(state.sections)) is not none {
+      fail error.conflict("a loaded train uses track that this network lacks", code: "in_use")
+    }
   }
 }
 

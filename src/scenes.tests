@@ -2,6 +2,8 @@
 import json
 import server/scenarios { TestClient, anonymous, as_user }
 import ./main
+import ./samples
+import ./timetable { Legs, Train }
 
 pub fn with_server(scene: fn()) {
   scenarios.run(main.main, settings: ["ADMIN_NAME=root", "ADMIN_PASSWORD=root password"], scene)
@@ -46,4 +48,25 @@ pub fn load_network() -> Crew {
   (cor, lotte, ute) = (hire(root, "cor", "controller"), hire(root, "lotte"), hire(root, "ute"))
   expect cor.put("/network", network_json()).status() == 204
   Crew { root, cor, lotte, ute }
+}
+
+data TrainEntry { number: Text, origin: Text, departs: Moment, legs: Legs }
+data Day is json.Json { trains: List<TrainEntry> }
+
+pub fn timetable_json(trains: [(Text, Train)]) -> Text {
+  entries = trains.map(((number, Train { origin, departs, legs })) => TrainEntry {
+    number,
+    origin,
+    departs,
+    legs,
+  })
+
+  json.encode(Day { trains: entries })
+}
+
+// Loads the network, and the sample trains for the day on which the scene begins.
+pub fn load_railway() -> Crew {
+  crew = load_network()
+  expect crew.cor.put("/timetable/2027-03-01", timetable_json(samples.trains())).status() == 204
+  crew
 }

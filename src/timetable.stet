@@ -1,0 +1,44 @@
+// Trains, and the routes that they take.
+import time { Date }
+import server/store
+import ./network { Code, Section }
+
+// A service day and a train number. Numbers come back every day, so it takes both to name a run.
+pub type TrainId = (Date, Text)
+
+// A run over one section. If `stops` is false, the train passes through the station at its end.
+pub data Leg { section: Code, to: Code, arrives: Moment, stops: Bool = true }
+pub type Legs = List<Leg> where 1 <= it.size <= 100
+pub data Train { origin: Code, departs: Moment, legs: Legs }
+
+pub data Stop { station: Text, time: Moment }
+
+pub fn Train.stops(self) -> List<Stop> {
+  var stops: List<Stop> = [Stop { station: @origin, time: @departs }]
+  for leg in @legs {
+    if leg.stops { stops.push(Stop { station: leg.to, time: leg.arrives }) }
+  }
+
+  stops
+}
+
+// Returns the position of the first leg whose section doesn't lead from where the train is to where
+// the leg ends.
+pub fn Train.first_leg_off_track(self, sections: store.Table<Text, Section>) -> Int? {
+  for at, leg in @legs {
+    from: Str = if at == 0 { @origin } else { @legs[at - 1].to }
+    if sections.read(leg.section, section => section.joins(from, leg.to)) != true { return at }
+  }
+
+  none
+}
+
+// Returns the position of the first leg that ends before it begins.
+pub fn Train.first_leg_back_in_time(self) -> Int? {
+  for at, leg in @legs {
+    begins = if at == 0 { @departs } else { @legs[at - 1].arrives }
+    if leg.arrives < begins { return at }
+  }
+
+  none
+}

@@ -1,0 +1,62 @@
+// Loading the timetable, a service day at a time.
+import json { Json }
+import time { Date }
+import server/http { Request, Response, SignedIn }
+import server/verbs { Verbs }
+import ./access { Controller }
+import ./network { Code }
+import ./refusals
+import ./state { database, State }
+import ./timetable { Legs, Train }
+
+pub fn add_routes(edit router: http.Router<Text>) {
+  router.with(http.Options { max_body: 32 << 20, cpu: 10s }, group => {
+    group.write("PUT /timetable/:date", load)
+    group.read("GET /timetable/:date", show)
+  })
+}
+
+data TrainEntry { number: Code, origin: Code, departs: Moment, legs: Legs }
+type TrainEntries = List<TrainEntry> where it.size <= 15_000
+data Day is Json { trains: TrainEntries }
+
+fn load(by: Controller, request: Request, date: Date, day: Day) -> Response {
+  database.write(request, by.caller, (state, _) => {
+    _ = state.trains.remove_range(:under(date))
+    for at, TrainEntry { number, origin, departs, legs } in day.trains {
+      refusals.check(not state.trains.has((date, number)), "trains[{at}].number", "is listed twice")
+      train = Train { origin, departs, legs }
+      check_route(state, train, "trains[{at}]")
+      state.trains.insert((date, number), train)
+    }
+
+    http.empty(204)
+  })
+}
+
+fn check_route(state: State, train: Train, field: Str) {
+  if train.first_leg_off_track(state.sections) is some(at) {
+    fail refusals.invalid("{field}.legs[{at}].section", "doesn't join this leg's two stations")
+  }
+
+  if train.first_leg_back_in_time() is some(at) {
+    fail refusals.invalid("{field}.legs[{at}].arrives", "is earlier than the time before it")
+  }
+
+  last = train.legs.size - 1
+  refusals.check(
+    train.legs[last].stops,
+    "{field}.legs[{last}].stops",
+    "must be true at the terminus",
+  )
+}
+
+fn show(_: SignedIn<Text>, request: Request, date: Date) -> Day {
+  database.read(request, state => {
+    trains = state.trains.all().under(date).to_list().map((((_, number), train)) => {
+      TrainEntry { number, origin: train.origin, departs: train.departs, legs: train.legs }
+    })
+
+    Day { trains }
+  })
+}

@@ -1,0 +1,49 @@
+import server/scenarios
+import ./samples
+import ./scenes { load_railway, network_json, timetable_json, with_server }
+
+with scenarios
+
+test "a controller replaces one day's trains, and leaves the other days alone" {
+  with_server(() => {
+    crew = load_railway()
+    whole = timetable_json(samples.trains())
+    expect crew.lotte.put("/timetable/2027-03-02", whole).status() == 403
+    expect crew.cor.put("/timetable/2027-03-02", whole).status() == 204
+
+    shorter = timetable_json(samples.trains()[..1])
+    expect crew.cor.put("/timetable/2027-03-01", shorter).status() == 204
+    expect crew.lotte.get("/timetable/2027-03-01").body == shorter
+    expect crew.lotte.get("/timetable/2027-03-02").body == whole
+  })
+}
+
+test "a faulty timetable is refused whole" {
+  with_server(() => {
+    cor = load_railway().cor
+    whole = timetable_json(samples.trains())
+    for (good, bad, field) in [
+      (`"number":"101"`, `"number":"100"`, "trains[1].number"),
+      (`"origin":"AMR"`, `"origin":"GN"`, "trains[0].legs[0].section"),
+      (`"section":"ASD-BKL"`, `"section":"XX"`, "trains[0].legs[1].section"),
+      (`"to":"HT"`, `"to":"GD"`, "trains[0].legs[3].section"),
+      ("T11:00", "T09:00", "trains[0].legs[0].arrives"),
+      ("T13:00", "T11:30", "trains[0].legs[2].arrives"),
+      ("true", "false", "trains[0].legs[4].stops"),
+    ] {
+      reply = cor.put("/timetable/2027-03-01", whole.replace(good, bad))
+      expect reply.status() == 400 and reply.text_at("field") == field
+    }
+
+    expect cor.get("/timetable/2027-03-01").body == whole
+  })
+}
+
+test "a new network has to carry the loaded trains" {
+  with_server(() => {
+    cor = load_railway().cor
+    expect cor.put("/network", network_json().replace("GN-ZL", "new")).text_at("error") == "in_use"
+    expect cor.put("/network", network_json().replace(`"to":"ZL"`, `"to":"UT"`)).status() == 409
+    expect cor.put("/network", network_json()).status() == 204
+  })
+}
