@@ -1,5 +1,7 @@
 // A small timetable, on the network that scenes.tests draws. Scenes begin at 09:00 on its day.
 import time { Date }
+import ./incident { Incident }
+import ./network { Editor }
 import ./timetable { Leg, Train }
 
 pub const monday = Date { year: 2027, month: 3, day: 1 }
@@ -30,4 +32,13 @@ pub fn trains() -> List<(Text, Train)> {
     ("300", train(10, "GN ZL")),
     ("400", train(5, "ASD BKL UT")),
   ]
+}
+
+pub fn editor(name: Str) -> Editor { Editor { id: name, name } }
+
+// An incident that blocks these sections from that hour. Its id is its editor's name.
+pub fn blocking(name: Str, sections: Str, hour: Int = 9) -> Incident {
+  var blocks = Map<Text, Moment>()
+  for section in sections.words() { blocks[section] = at_hour(hour) }
+  Incident { id: name, title: "Signal failure", editor: editor(name), blocks }
 }

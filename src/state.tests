@@ -1,9 +1,7 @@
 // These tests break each rule in `State.rules` on purpose. The routes never do, so nothing else
 // would notice if a rule were weakened or removed.
 import ./access { Role }
-import ./network { Editor }
-
-fn editor(name: Str) -> Editor { Editor { id: name, name } }
+import ./samples { editor }
 
 // Returns the name of the rule that refuses this edit, if any does.
 fn broken_rule(user_id: Str, role: Role, make_edit: fn(edit State)) -> Text? {

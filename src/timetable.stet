@@ -22,6 +22,21 @@ pub fn Train.stops(self) -> List<Stop> {
   stops
 }
 
+// The stations where the train stops, from the end of leg `first` on.
+pub fn Train.stations_from(self, first: Size) -> Set<Text> {
+  claim every station: Text {
+    result.has(station)
+      == any at in first..@legs.size { @legs[at].stops and @legs[at].to == station }
+  }
+
+  var stations = Set<Text>()
+  for at in first..@legs.size {
+    if @legs[at].stops { stations.add(@legs[at].to) }
+  }
+
+  stations
+}
+
 // Returns the position of the first leg whose section doesn't lead from where the train is to where
 // the leg ends.
 pub fn Train.first_leg_off_track(self, sections: store.Table<Text, Section>) -> Int? {

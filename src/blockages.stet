@@ -1,0 +1,71 @@
+// The open incidents, arranged so that a lookup costs the same however many there are.
+import server/store
+import ./incident { Incident }
+import ./timetable { Leg, Train }
+
+// `incidents` is oldest first. For each blocked section, `first_blockers` has the position of the
+// incident whose blockage there began first, which catches every leg that the others do.
+pub type Blockages {
+  pub readonly incidents: List<Incident> = [],
+  first_blockers: Map<Text, Size> = Map(),
+}
+  claim every _, blocker in @first_blockers { blocker < @incidents.size }
+  claim every incident in @incidents {
+    every section, since in incident.blocks {
+      is_covered(@incidents, @first_blockers, section, since)
+    }
+  }
+
+pub Blockages is store.Row
+
+// The section has a first blocker, whose blockage began no later than `since`.
+fn is_covered(
+  incidents: [Incident],
+  first_blockers: Map<Text, Size>,
+  section: Str,
+  since: Moment,
+) -> Bool {
+  first_blockers.get(section) is some(blocker)
+    and incidents.get(blocker) is some(incident)
+    and incident.blocks.get(section) is some(first)
+    and first <= since
+}
+
+pub fn Blockages.new(take incidents: List<Incident>) -> Blockages {
+  claim identical(result.incidents, old incidents)
+
+  var first_blockers = Map<Text, Size>()
+  for at, incident in incidents {
+    for section, since in incident.blocks {
+      if not is_covered(incidents, first_blockers, section, since) { first_blockers[section] = at }
+    }
+  }
+
+  Blockages { incidents, first_blockers }
+}
+
+// Returns the position of an incident that catches the leg, if any does.
+pub fn Blockages.catcher(self, leg: Leg) -> Size? {
+  claim match result {
+    some(at) => at < @incidents.size and @incidents[at].catches(leg)
+    none => every incident in @incidents { not incident.catches(leg) }
+  }
+
+  blocker = try @first_blockers.get(leg.section)
+  if @incidents[blocker].holds_up(leg) { blocker } else { none }
+}
+
+// Returns the position of an incident that affects the train at the station, if any does.
+pub fn Blockages.cause(self, train: Train, station: Str) -> Size? {
+  claim match result {
+    some(at) => at < @incidents.size and @incidents[at].affects(train, station)
+    none => every incident in @incidents { not incident.affects(train, station) }
+  }
+
+  last_stop = try train.legs.find_last_where(leg => leg.stops and leg.to == station)
+  for at in 0..=last_stop {
+    if @catcher(train.legs[at]) is some(catcher) { return catcher }
+  }
+
+  none
+}
