@@ -55,6 +55,23 @@ pub fn Blockages.catcher(self, leg: Leg) -> Size? {
   if @incidents[blocker].holds_up(leg) { blocker } else { none }
 }
 
+// Returns the positions of the train's first leg that's caught, and of an incident that catches it.
+pub fn Blockages.first_catch(self, train: Train) -> (Size, Size)? {
+  claim if result is some((leg, at)) {
+    leg < train.legs.size and at < @incidents.size and @incidents[at].catches(train.legs[leg])
+  }
+
+  claim every leg in 0..(result?.0 else train.legs.size) {
+    every incident in @incidents { not incident.catches(train.legs[leg]) }
+  }
+
+  for at, leg in train.legs {
+    if @catcher(leg) is some(catcher) { return (at, catcher) }
+  }
+
+  none
+}
+
 // Returns the position of an incident that affects the train at the station, if any does.
 pub fn Blockages.cause(self, train: Train, station: Str) -> Size? {
   claim match result {
@@ -63,9 +80,6 @@ pub fn Blockages.cause(self, train: Train, station: Str) -> Size? {
   }
 
   last_stop = try train.legs.find_last_where(leg => leg.stops and leg.to == station)
-  for at in 0..=last_stop {
-    if @catcher(train.legs[at]) is some(catcher) { return catcher }
-  }
-
-  none
+  (first_leg, catcher) = try @first_catch(train)
+  if first_leg <= last_stop { catcher } else { none }
 }

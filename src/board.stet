@@ -1,0 +1,36 @@
+// The open incidents, and which of them are combined. A Board is worked out afresh whenever the
+// incidents or the trains change, so merging and splitting are the same step.
+import server/store
+import ./blockages { Blockages }
+import ./groups
+import ./incident { Incident }
+import ./overlaps { combines_overlaps }
+import ./timetable { Train }
+
+// For each incident, `leads` has the position of the one whose editor speaks for it.
+pub type Board { pub readonly blockages: Blockages, pub readonly leads: List<Size> }
+  claim @leads.size == @blockages.incidents.size
+
+  // A lead is the oldest of the incidents that it leads.
+  claim every at, lead in @leads { lead <= at and @leads[lead] == lead }
+
+pub Board is store.Row
+
+// `incidents` is oldest first.
+pub fn Board.new(incidents: [Incident], trains: [Train]) -> Board {
+  claim identical(result.blockages.incidents[..], incidents)
+  claim combines_overlaps(result.leads, incidents, trains)
+
+  // An incident is only led by another if a chain of overlaps forces that.
+  claim every labels: [Size] {
+    if combines_overlaps(labels, incidents, trains) {
+      every at, lead in result.leads { labels.get(at) == labels.get(lead) }
+    }
+  }
+
+  blockages = Blockages(copy incidents)
+  found = overlaps.find_touches(blockages, trains)
+  leads = groups.leads(incidents.size, found)
+  proof overlaps.enough_to_combine(leads, found, incidents, trains)
+  Board { blockages, leads }
+}
