@@ -4,7 +4,7 @@ import ./groups { Subject, Touch }
 import ./incident { Incident }
 import ./timetable { Train }
 
-spec fn touches(incident: Incident, subject: Subject, trains: [Train]) -> Bool {
+pub spec fn touches(incident: Incident, subject: Subject, trains: [Train]) -> Bool {
   match subject {
     :section(section) => incident.blocks.has(section)
     :train(at) => at < trains.size and any leg in trains[at].legs { incident.catches(leg) }
