@@ -11,6 +11,7 @@ import server/members
 import server/saved_state
 import ./access { Role }
 import ./accounts
+import ./incident_routes
 import ./network_routes
 import ./state { database }
 import ./timetable_routes
@@ -19,6 +20,7 @@ fn add_routes(edit router: http.Router<Text>) {
   accounts.add_routes(edit router)
   network_routes.add_routes(edit router)
   timetable_routes.add_routes(edit router)
+  incident_routes.add_routes(edit router)
   router.health("/healthz", () => true)
 }
 

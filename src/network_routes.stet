@@ -3,6 +3,7 @@ import error
 import json { Json }
 import server/http { Request, Response, SignedIn }
 import server/saved_state { Tx }
+import server/store
 import server/verbs { Verbs }
 import ./access { Controller }
 import ./network { Code, Name, Section, Station }
@@ -23,9 +24,10 @@ data Network is Json { stations: StationEntries, sections: SectionEntries }
 
 fn load(by: Controller, request: Request, new: Network) -> Response {
   database.write(request, by.caller, (state, tx) => {
+    old_sections = copy state.sections
     replace_stations(edit state, tx, new.stations)
     replace_sections(edit state, new.sections)
-    check_nothing_in_use_is_lost(state)
+    check_nothing_in_use_is_lost(state, old_sections)
     http.empty(204)
   })
 }
@@ -50,7 +52,16 @@ fn replace_sections(edit state: State, entries: [SectionEntry]) {
   }
 }
 
-fn check_nothing_in_use_is_lost(state: State) {
+fn check_nothing_in_use_is_lost(state: State, old_sections: store.Table<Text, Section>) {
+  for incident in state.incidents() {
+    for code, _ in incident.blocks {
+      blocked = old_sections.get(code) else panic("a blocked section is in the network")
+      if state.sections.read(code, section => section.joins(blocked.from, blocked.to)) != true {
+        fail error.conflict("an open incident blocks track that this network lacks", code: "in_use")
+      }
+    }
+  }
+
   for row in state.trains.all() {
     if row.read(train => train.first_leg_off_track(state.sections)) is not none {
       fail error.conflict("a loaded train uses track that this network lacks", code: "in_use")

@@ -40,14 +40,21 @@ pub fn network_json() -> Text {
   `{"stations":[` + stations.join(",") + `],"sections":[` + sections.join(",") + `]}`
 }
 
-// Root is the admin, and Cor is a controller.
-pub data Crew { root: TestClient, cor: TestClient, lotte: TestClient, ute: TestClient }
+// Root is the admin, Cor is a controller, and Ina and Ivo are editors with no station.
+pub data Crew {
+  root: TestClient,
+  cor: TestClient,
+  lotte: TestClient,
+  ute: TestClient,
+  ina: TestClient,
+  ivo: TestClient,
+}
 
 pub fn load_network() -> Crew {
   root = log_in("root")
   (cor, lotte, ute) = (hire(root, "cor", "controller"), hire(root, "lotte"), hire(root, "ute"))
   expect cor.put("/network", network_json()).status() == 204
-  Crew { root, cor, lotte, ute }
+  Crew { root, cor, lotte, ute, ina: hire(root, "ina"), ivo: hire(root, "ivo") }
 }
 
 data TrainEntry { number: Text, origin: Text, departs: Moment, legs: Legs }
@@ -69,4 +76,11 @@ pub fn load_railway() -> Crew {
   crew = load_network()
   expect crew.cor.put("/timetable/2027-03-01", timetable_json(samples.trains())).status() == 204
   crew
+}
+
+// Returns the new incident's id.
+pub fn open_incident(crew: Crew, editor: Str, sections: List<Text>) -> Text {
+  body =
+    json.object().put("title", "Signal failure").put("editor", editor).put("sections", sections)
+  crew.cor.post("/incidents", body.finish()).text_at("incident.id")
 }

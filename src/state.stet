@@ -2,6 +2,8 @@
 import server/saved_state { Tx }
 import server/store
 import ./access
+import ./board { Board }
+import ./incident { Incident }
 import ./network { Editor, Section, Station }
 import ./timetable { Train, TrainId }
 
@@ -9,25 +11,45 @@ pub type State {
   pub stations: store.Table<Text, Station> = store.Table(),
   pub sections: store.Table<Text, Section> = store.Table(),
   pub trains: store.Table<TrainId, Train> = store.Table(),
+  pub readonly board: Frozen<Board> = Frozen.of(Board([], [])),
 }
 
 pub State is store.Tables
 
 pub const database = saved_state.Database<State>.new()
 
+// The open incidents, oldest first.
+pub fn State.incidents(self) -> [Incident] { @board.blockages.incidents }
+
+pub fn State.find_incident(self, id: Str) -> Size? {
+  @incidents().find_where(incident => incident.id == id)
+}
+
+// Saves these as the open incidents, and works out which are combined.
+pub fn State.set_incidents(edit self, incidents: [Incident]) {
+  @board = Frozen.of(Board(incidents, @trains.all().values()))
+}
+
+// Call this after changing the trains, since they decide which incidents overlap.
+pub fn State.recombine_incidents(edit self) { @set_incidents(copy @incidents()) }
+
 // Everyone who is responsible for something, with repeats.
-pub fn State.editors(self) -> List<Editor> { @stations.all().map(row => row.value().local_editor) }
+pub fn State.editors(self) -> List<Editor> {
+  @stations.all().map(row => row.value().local_editor)
+    + @incidents().map(incident => incident.editor)
+}
 
 pub State is saved_state.Stored {
   keeps_members = true
 
   fn rules(before: State, after: State, edit tx: Tx) {
     // A new table won't compile until it's listed here.
-    State { stations, sections, trains } = after
+    State { stations, sections, trains, board } = after
 
     same_plan = stations.all_changes(before.stations, (_, _, _) => false)
       and sections.all_changes(before.sections, (_, _, _) => false)
       and trains.all_changes(before.trains, (_, _, _) => false)
+      and board == before.board
     tx.guard_rule("only controllers change the plan", same_plan or access.is_controller(tx))
 
     // Nobody below a controller can appoint or remove anyone, so their changes skip the search.

@@ -30,6 +30,7 @@ fn load(by: Controller, request: Request, date: Date, day: Day) -> Response {
       state.trains.insert((date, number), train)
     }
 
+    state.recombine_incidents()
     http.empty(204)
   })
 }

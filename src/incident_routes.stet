@@ -1,0 +1,121 @@
+// Opening incidents, and following them as they spread and clear.
+import error
+import json { Json }
+import server/http { Request, Response, SignedIn }
+import server/saved_state { Tx }
+import server/verbs { Verbs }
+import ./access { Controller }
+import ./incident { Incident }
+import ./incident_views { Details, Summary }
+import ./network { Code, Name }
+import ./refusals
+import ./state { database, State }
+
+const max_open_incidents = 200
+const max_sections_per_incident = 500
+
+pub fn add_routes(edit router: http.Router<Text>) {
+  router.read("GET /incidents", list)
+  router.read("GET /incidents/:id", show)
+  router.write("POST /incidents", open)
+  router.write("POST /incidents/:id/sections", spread)
+  router.write("DELETE /incidents/:id/sections/:section", reopen)
+  router.write("PUT /incidents/:id/editor", appoint)
+  router.write("DELETE /incidents/:id", clear)
+}
+
+data IncidentList is Json { incidents: List<Summary> }
+
+fn list(_: SignedIn<Text>, request: Request) -> IncidentList {
+  database.read(request, state => {
+    incidents = List.filled_by(state.incidents().size, at => incident_views.summary(state, at))
+    IncidentList { incidents }
+  })
+}
+
+fn show(_: SignedIn<Text>, request: Request, id: Str) -> Details {
+  database.read(
+    request,
+    state => incident_views.details(state, error.found(state.find_incident(id))),
+  )
+}
+
+type Sections = List<Code> where 1 <= it.size <= max_sections_per_incident
+data NewIncident is Json { title: Name, editor: Text, sections: Sections, since: Moment? }
+
+fn open(by: Controller, request: Request, new: NewIncident) -> Response {
+  database.write(request, by.caller, (state, tx) => {
+    if state.incidents().size >= max_open_incidents {
+      fail error.conflict("at most {max_open_incidents} incidents can be open", code: "too_many")
+    }
+
+    editor = access.editor_named(tx, new.editor, "editor")
+    var incident = Incident { id: tx.new_id(), title: new.title, editor, blocks: Map() }
+    block(edit incident, state, Spread { sections: new.sections, since: new.since }, tx.now)
+    state.set_incidents(state.incidents() + [incident])
+    http.json_of(201, Outcome {
+      incident: incident_views.summary(state, state.incidents().size - 1),
+    })
+  })
+}
+
+data Spread is Json { sections: Sections, since: Moment? }
+
+fn block(edit incident: Incident, state: State, more: Spread, now: Moment) {
+  for at, section in more.sections {
+    refusals.check(state.sections.has(section), "sections[{at}]", "isn't a section")
+
+    // Marking a section again keeps its start, or the trains caught since then would be released.
+    incident.blocks[section] = more.since else incident.blocks.get(section) else now
+  }
+
+  if incident.blocks.size > max_sections_per_incident {
+    fail error.conflict(
+      "an incident can block at most {max_sections_per_incident} sections",
+      code: "too_many",
+    )
+  }
+}
+
+fn spread(by: Controller, request: Request, id: Str, more: Spread) -> Response {
+  revise(by, request, id, (incident, state, tx) => block(edit incident, state, more, tx.now))
+}
+
+fn reopen(by: Controller, request: Request, id: Str, section: Str) -> Response {
+  revise(by, request, id, (incident, _, _) => {
+    _ = error.found(incident.blocks.swap_remove(section))
+  })
+}
+
+data Appointment is Json { editor: Text }
+
+fn appoint(by: Controller, request: Request, id: Str, new: Appointment) -> Response {
+  revise(by, request, id, (incident, _, tx) => {
+    incident.editor = access.editor_named(tx, new.editor, "editor")
+  })
+}
+
+fn clear(by: Controller, request: Request, id: Str) -> Response {
+  revise(by, request, id, (incident, _, _) => incident.blocks.clear())
+}
+
+data Outcome is Json { incident: Summary? }
+
+// Edits one incident. If it then blocks nothing, it's over.
+fn revise(
+  by: Controller,
+  request: Request,
+  id: Str,
+  change: pure fn(edit Incident, State, Tx) fails error.Error,
+) -> Response {
+  database.write(request, by.caller, (state, tx) => {
+    at = error.found(state.find_incident(id))
+    var incidents = copy state.incidents()
+    change(edit incidents[at], state, tx)
+    if incidents[at].blocks.is_empty() { _ = incidents.remove(at) }
+    state.set_incidents(incidents)
+    http.json_of(200, Outcome {
+      incident: state.find_incident(id).map(found => incident_views.summary(state, found)),
+    })
+  })
+}

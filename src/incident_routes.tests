@@ -1,0 +1,105 @@
+import server/scenarios { TestClient, kill, start, wait }
+import ./samples
+import ./scenes { load_railway, network_json, open_incident, timetable_json, with_server }
+
+with scenarios
+
+fn lead_editors(client: TestClient) -> Text {
+  reply = client.get("/incidents")
+  List
+    .filled_by(reply.int_at("incidents.size"), at => reply.text_at("incidents.{at}.lead_editor"))
+    .join(" ")
+}
+
+test "an incident lists the trains and downstream stations that it affects" {
+  with_server(() => {
+    crew = load_railway()
+    id = open_incident(crew, "ina", ["ASD-BKL"])
+    kill()
+    start([])
+
+    // Train 400 uses that section too, but got through hours ago.
+    reply = crew.lotte.get("/incidents/{id}")
+    expect reply.json_at("stations") == `["AMR","ASD","EHV","HT","UT"]`
+    expect reply.int_at("trains.size") == 2
+    expect reply.json_at("trains.0")
+      == `{"date":"2027-03-01","number":"100","stations":["UT","HT","EHV"]}`
+    expect reply.json_at("trains.1.stations") == `["ASD","AMR"]`
+  })
+}
+
+test "incidents combine as one spreads, and split as its track reopens" {
+  with_server(() => {
+    crew = load_railway()
+    cor = crew.cor
+    (north, south) = (open_incident(crew, "ina", ["GN-ZL"]), open_incident(crew, "ivo", ["HT-UT"]))
+    expect lead_editors(cor) == "ina ivo"
+
+    reply = cor.post("/incidents/{north}/sections", `{"sections":["GD-RTD"]}`)
+    expect reply.text_at("incident.combined_with.0") == south
+    expect lead_editors(cor) == "ina ina"
+
+    expect cor.put("/incidents/{north}/editor", `{"editor":"ute"}`).status() == 200
+    expect lead_editors(cor) == "ute ute"
+
+    expect cor.delete("/incidents/{north}/sections/GD-RTD").status() == 200
+    expect cor.delete("/incidents/{north}/sections/GD-RTD").status() == 404
+    expect lead_editors(cor) == "ute ivo"
+
+    expect cor.delete("/incidents/{north}/sections/GN-ZL").status() == 200
+    expect cor.get("/incidents/{north}").status() == 404
+    expect cor.delete("/incidents/{south}").status() == 200
+    expect lead_editors(cor) == ""
+  })
+}
+
+test "a new timetable can split incidents" {
+  with_server(() => {
+    crew = load_railway()
+    _ = (open_incident(crew, "ina", ["ASD-BKL"]), open_incident(crew, "ivo", ["GD-RTD"]))
+    expect lead_editors(crew.cor) == "ina ina"
+    _ = crew.cor.put("/timetable/2027-03-01", timetable_json(samples.trains()[1..]))
+    expect lead_editors(crew.cor) == "ina ivo"
+  })
+}
+
+test "marking a section again keeps its start, unless a new one is given" {
+  with_server(() => {
+    crew = load_railway()
+    path = "/incidents/" + open_incident(crew, "ina", ["ASD-BKL"])
+    wait(12h)
+    for (since, trains) in [
+      ("null", 2),
+      (`"2027-03-01T06:00:00+01:00"`, 3),
+      (`"9999-01-01T00:00:00Z"`, 0),
+    ] {
+      expect crew.cor.post("{path}/sections", `{"sections":["ASD-BKL"],"since":` + since + "}")
+          .status()
+        == 200
+      expect crew.cor.get(path).int_at("trains.size") == trains
+    }
+  })
+}
+
+test "an incident needs a controller, real sections and a real editor" {
+  with_server(() => {
+    crew = load_railway()
+    body = `{"title":"Storm","editor":"ina","sections":["GN-ZL"]}`
+    expect crew.ina.post("/incidents", body).status() == 403
+    expect crew.cor.post("/incidents", body.replace("ina", "nobody")).text_at("field") == "editor"
+    expect crew.cor.post("/incidents", body.replace("GN", "XX")).text_at("field") == "sections[0]"
+    expect crew.cor.post("/incidents", body.replace(`"GN-ZL"`, "")).text_at("field") == "sections"
+    expect lead_editors(crew.cor) == ""
+  })
+}
+
+test "an open incident's track and editor can't be taken away" {
+  with_server(() => {
+    crew = scenes.load_network()
+    _ = open_incident(crew, "ina", ["GN-ZL"])
+    expect crew.cor.put("/network", network_json().replace("GN-ZL", "new")).status() == 409
+    expect crew.cor.put("/network", network_json().replace(`"to":"ZL"`, `"to":"UT"`)).status()
+      == 409
+    expect crew.root.delete("/staff/ina").status() == 409
+  })
+}
