@@ -8,6 +8,12 @@ import ./incident { Incident }
 // `incident` is the id of the lead incident, or none if this is the station's local editor.
 pub data Authority { editor: Editor, incident: Text? }
 
+pub type Control = local | incident
+
+pub fn Authority.control(self) -> Control {
+  if @incident is none { :local } else { :incident }
+}
+
 // This is the authority of whoever leads the incident at that position.
 spec fn Authority.speaks_for(self, board: Board, at: Int) -> Bool {
   lead = board.blockages.incidents[board.leads[at]]

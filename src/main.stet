@@ -11,6 +11,7 @@ import server/members
 import server/saved_state
 import ./access { Role }
 import ./accounts
+import ./announcement_routes
 import ./incident_routes
 import ./network_routes
 import ./state { database }
@@ -21,6 +22,7 @@ fn add_routes(edit router: http.Router<Text>) {
   network_routes.add_routes(edit router)
   timetable_routes.add_routes(edit router)
   incident_routes.add_routes(edit router)
+  announcement_routes.add_routes(edit router)
   router.health("/healthz", () => true)
 }
 

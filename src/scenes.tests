@@ -84,3 +84,12 @@ pub fn open_incident(crew: Crew, editor: Str, sections: List<Text>) -> Text {
     json.object().put("title", "Signal failure").put("editor", editor).put("sections", sections)
   crew.cor.post("/incidents", body.finish()).text_at("incident.id")
 }
+
+pub fn announcement_path(number: Str, station: Str) -> Text {
+  "/trains/2027-03-01/{number}/announcements/{station}"
+}
+
+// Returns the reply's status.
+pub fn announce(client: TestClient, number: Str, station: Str, text: Str) -> Int {
+  client.put(announcement_path(number, station), json.object().put("text", text).finish()).status()
+}

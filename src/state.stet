@@ -2,6 +2,8 @@
 import server/saved_state { Tx }
 import server/store
 import ./access
+import ./announcement { Announcement, AnnouncementIndexes, StopId }
+import ./authority { Authority }
 import ./board { Board }
 import ./incident { Incident }
 import ./network { Editor, Section, Station }
@@ -12,6 +14,8 @@ pub type State {
   pub sections: store.Table<Text, Section> = store.Table(),
   pub trains: store.Table<TrainId, Train> = store.Table(),
   pub readonly board: Frozen<Board> = Frozen.of(Board([], [])),
+  pub announcements: store.Table<StopId, Announcement, store.InMemory, AnnouncementIndexes> =
+    store.Table(),
 }
 
 pub State is store.Tables
@@ -33,6 +37,16 @@ pub fn State.set_incidents(edit self, incidents: [Incident]) {
 // Call this after changing the trains, since they decide which incidents overlap.
 pub fn State.recombine_incidents(edit self) { @set_incidents(copy @incidents()) }
 
+// Returns none if no loaded train makes that stop.
+pub fn State.authority(self, stop: StopId) -> Authority? {
+  (date, number, station) = stop
+  try @trains.read((date, number), train => {
+    if not train.stops_at(station) { return none }
+    found = @stations.get(station) else panic("a loaded train only stops at loaded stations")
+    some(authority.decide(@board, train, station, found.local_editor))
+  })
+}
+
 // Everyone who is responsible for something, with repeats.
 pub fn State.editors(self) -> List<Editor> {
   @stations.all().map(row => row.value().local_editor)
@@ -44,7 +58,7 @@ pub State is saved_state.Stored {
 
   fn rules(before: State, after: State, edit tx: Tx) {
     // A new table won't compile until it's listed here.
-    State { stations, sections, trains, board } = after
+    State { stations, sections, trains, board, announcements } = after
 
     same_plan = stations.all_changes(before.stations, (_, _, _) => false)
       and sections.all_changes(before.sections, (_, _, _) => false)
@@ -56,5 +70,11 @@ pub State is saved_state.Stored {
     all_on_staff = not access.is_controller(tx)
       or after.editors().all(editor => tx.members.get(editor.id) is not none)
     tx.guard_rule("every editor is a member of staff", all_on_staff)
+
+    by_its_editor = announcements.all_changes(before.announcements, (stop, _, _) => {
+      after.authority(stop)?.editor.id == tx.user_id
+    })
+
+    tx.guard_rule("only its editor changes an announcement", by_its_editor)
   }
 }

@@ -1,26 +1,74 @@
 // These tests break each rule in `State.rules` on purpose. The routes never do, so nothing else
 // would notice if a rule were weakened or removed.
+import server/members
 import ./access { Role }
-import ./samples { editor }
+import ./samples { editor, monday }
 
-// Returns the name of the rule that refuses this edit, if any does.
-fn broken_rule(user_id: Str, role: Role, make_edit: fn(edit State)) -> Text? {
-  before = State {}
-  var after = copy before, tx = saved_state.fake_tx(user_id, Moment.epoch(), Int(role))
-  make_edit(edit after)
+const at_gouda: StopId = (monday, "200", "GD")
+
+fn local_announcement(author: Editor) -> Announcement {
+  written_under = Authority { editor: author, incident: none }
+  Announcement { text: "Op tijd", written_under, written_at: Moment.epoch() }
+}
+
+// Returns the rule that refuses this edit, if any does. It starts from one train, which Lotte has
+// announced at Gouda.
+fn broken_rule(user: Str, role: Role, make_edit: fn(edit State, Editor)) -> Text? {
+  var tx = saved_state.fake_tx(user, Moment.epoch(), Int(role)), before = State {}
+  member = members.add_account(edit tx, "lotte", members.no_password(), database)
+  lotte = Editor { id: member.id, name: member.name }
+  if user == "lotte" { saved_state.act_as(edit tx, lotte.id) }
+  for code in ["RTD", "GD"] {
+    before.stations.put(code, Station { name: code, local_editor: lotte })
+  }
+
+  before.trains.put((monday, "200"), samples.train(10, "RTD GD"))
+  before.announcements.put(at_gouda, local_announcement(lotte))
+
+  var after = copy before
+  make_edit(edit after, lotte)
   saved_state.run_rules(before, after, edit tx)
   tx.broken_rule.map(rule => "{rule}")
 }
 
+fn open_incident(edit state: State, by: Editor, section: Str) {
+  state.set_incidents(
+    state.incidents() + [Incident { ..samples.blocking(section, section), editor: by }]
+  )
+}
+
 test "only controllers change the plan" {
-  station = Station { name: "Gouda", local_editor: editor("lotte") }
-  expect broken_rule("cor", :controller, _ => {}) is none
-  expect broken_rule("lotte", :editor, state => state.stations.put("GD", station))
-    == "only controllers change the plan"
+  (role, choice) = (each(Role.all), each(0..4))
+  broken = broken_rule("lotte", role, (state, lotte) => match choice {
+    0 => state.stations.put("UT", Station { name: "Utrecht", local_editor: lotte })
+    1 => state.sections.put("GD-RTD", Section { from: "GD", to: "RTD" })
+    2 => state.trains.put((monday, "201"), samples.train(10, "GD RTD"))
+    else => open_incident(edit state, lotte, "GN-ZL")
+  })
+
+  if role is :editor {
+    expect broken == "only controllers change the plan"
+  } else {
+    expect broken is none
+  }
 }
 
 test "every editor is a member of staff" {
-  station = Station { name: "Gouda", local_editor: editor("nobody") }
-  expect broken_rule("cor", :controller, state => state.stations.put("GD", station))
+  station = Station { name: "Utrecht", local_editor: editor("nobody") }
+  expect broken_rule("cor", :controller, (state, _) => state.stations.put("UT", station))
     == "every editor is a member of staff"
+}
+
+test "only the responsible editor writes or withdraws an announcement" {
+  (user, withdraws) = (each("lotte", "cor"), each(false, true))
+  broken = broken_rule(user, :controller, (state, _) => {
+    _ = state.announcements.update(at_gouda, found => { found.text = "Rijdt niet" })
+    if withdraws { state.announcements.remove(at_gouda) }
+  })
+
+  if user == "lotte" {
+    expect broken is none
+  } else {
+    expect broken == "only its editor changes an announcement"
+  }
 }

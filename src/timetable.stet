@@ -22,6 +22,10 @@ pub fn Train.stops(self) -> List<Stop> {
   stops
 }
 
+pub fn Train.stops_at(self, station: Str) -> Bool {
+  @origin == station or @legs.any(leg => leg.stops and leg.to == station)
+}
+
 // The stations where the train stops, from the end of leg `first` on.
 pub fn Train.stations_from(self, first: Size) -> Set<Text> {
   claim every station: Text {

@@ -1,0 +1,130 @@
+// Reading and writing announcements, and seeing who is responsible for each.
+import error
+import json { Json }
+import time { Date }
+import server/http { Request, Response, SignedIn }
+import server/saved_state { Tx }
+import server/verbs { Verbs }
+import ./announcement { Announcement, Message, StopId }
+import ./authority { Authority, Control }
+import ./state { database, State }
+import ./timetable { Stop }
+
+// Local and incident editors each have this many, so local staff can't crowd out an incident.
+const max_announcements = 10_000
+
+pub fn add_routes(edit router: http.Router<Text>) {
+  router.read("GET /trains/:date/:number", show_train)
+  router.read("GET /stations/:station/trains/:date", show_station)
+  router.write("PUT /trains/:date/:number/announcements/:station", write)
+  router.write("DELETE /trains/:date/:number/announcements/:station", withdraw)
+}
+
+data AnnouncementView is Json { text: Text, written_at: Moment }
+
+data StopView {
+  number: Text,
+  station: Text,
+  time: Moment,
+  editor: Text,
+  control: Control,
+  incident: Text?,
+  announcement: AnnouncementView?,
+}
+
+data StopList is Json { stops: List<StopView> }
+
+fn stop_view(state: State, date: Date, number: Str, stop: Stop) -> StopView {
+  id: StopId = (date, number, stop.station)
+  authority = state.authority(id) else panic("a loaded train's stop has an editor")
+  StopView {
+    number,
+    station: stop.station,
+    time: stop.time,
+    editor: authority.editor.name,
+    control: authority.control(),
+    incident: authority.incident,
+    announcement: state.announcements.read(id, found => AnnouncementView {
+      text: found.text,
+      written_at: found.written_at,
+    }),
+  }
+}
+
+fn show_train(_: SignedIn<Text>, request: Request, date: Date, number: Str) -> StopList {
+  database.read(request, state => {
+    train = error.found(state.trains.get((date, number)))
+    StopList { stops: train.stops().map(stop => stop_view(state, date, number, stop)) }
+  })
+}
+
+fn show_station(_: SignedIn<Text>, request: Request, station: Str, date: Date) -> StopList {
+  database.read(request, state => {
+    if not state.stations.has(station) { fail error.not_found() }
+    var stops = List<StopView>()
+    for row in state.trains.all().under(date) {
+      if not row.read(train => train.stops_at(station)) { continue }
+      for stop in row.value().stops() {
+        if stop.station == station { stops.push(stop_view(state, date, row.key().1, stop)) }
+      }
+    }
+
+    StopList { stops: stops.sorted_by(stop => stop.time) }
+  })
+}
+
+// Fails unless the change is being made by the stop's responsible editor.
+fn own_authority(state: State, tx: Tx, stop: StopId) -> Authority {
+  authority = error.found(state.authority(stop))
+  if authority.editor.id != tx.user_id {
+    fail error.forbidden(
+      "another editor is responsible for this announcement",
+      code: "not_responsible",
+    )
+  }
+
+  authority
+}
+
+data Draft is Json { text: Message }
+
+fn write(
+  caller: SignedIn<Text>,
+  request: Request,
+  date: Date,
+  number: Str,
+  station: Str,
+  draft: Draft,
+) -> Response {
+  stop: StopId = (date, number, station)
+  database.write(request, caller, (state, tx) => {
+    authority = own_authority(state, tx, stop)
+    state.announcements.put(stop, Announcement {
+      text: draft.text,
+      written_under: authority,
+      written_at: tx.now,
+    })
+
+    if state.announcements.count_by(it => it.control, authority.control().name)
+        > max_announcements {
+      fail error.conflict("too many announcements are in force", code: "too_many")
+    }
+
+    http.json_of(200, AnnouncementView { text: draft.text, written_at: tx.now })
+  })
+}
+
+fn withdraw(
+  caller: SignedIn<Text>,
+  request: Request,
+  date: Date,
+  number: Str,
+  station: Str,
+) -> Response {
+  stop: StopId = (date, number, station)
+  database.write(request, caller, (state, tx) => {
+    _ = own_authority(state, tx, stop)
+    state.announcements.remove(stop)
+    http.empty(204)
+  })
+}
