@@ -2,6 +2,7 @@
 import time { Date }
 import server/store
 import ./authority { Authority }
+import ./network { Editor }
 
 // A service day, a train number and a station. A train that stops at a station twice has one
 // announcement there.
@@ -17,5 +18,45 @@ pub data AnnouncementIndexes { control: store.Index<Text> }
 pub AnnouncementIndexes is store.Indexes<StopId, Announcement> {
   fn add_keys(edit self, _stop: StopId, announcement: Announcement) {
     @control.add(announcement.written_under.control().name)
+  }
+}
+
+pub type Reason = taken_over | handed_back | editor_changed | stop_removed
+
+// Its author is still responsible, and in the same capacity. So "on time" doesn't outlast the start
+// of a disruption, or "not running" its end, even where one person has both jobs.
+pub fn Announcement.is_in_force(self, authority: Authority?) -> Bool {
+  authority is some(now)
+    and now.editor == @written_under.editor
+    and now.control() == @written_under.control()
+}
+
+// `authority` is the stop's present one, or none if the stop has left the timetable.
+pub fn Announcement.reason_to_lapse(self, authority: Authority?) -> Reason? {
+  claim (result is none) == @is_in_force(authority)
+
+  now = authority else return :stop_removed
+  match (@written_under.control(), now.control()) {
+    (:local, :incident) => :taken_over
+    (:incident, :local) => :handed_back
+    else => if now.editor == @written_under.editor { none } else { :editor_changed }
+  }
+}
+
+// An announcement that has lost its authority.
+pub data Lapse {
+  stop: StopId,
+  announcement: Announcement,
+  reason: Reason,
+  passed_to: Editor?,
+  lapsed_at: Moment,
+}
+
+pub data LapseIndexes { station: store.Index<Text> }
+
+pub LapseIndexes is store.Indexes<Text, Lapse> {
+  fn add_keys(edit self, _id: Text, lapse: Lapse) {
+    (_, _, station) = lapse.stop
+    @station.add(station)
   }
 }

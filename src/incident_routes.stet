@@ -7,6 +7,7 @@ import server/verbs { Verbs }
 import ./access { Controller }
 import ./incident { Incident }
 import ./incident_views { Details, Summary }
+import ./lapses { Lapsed }
 import ./network { Code, Name }
 import ./refusals
 import ./state { database, State }
@@ -53,9 +54,7 @@ fn open(by: Controller, request: Request, new: NewIncident) -> Response {
     var incident = Incident { id: tx.new_id(), title: new.title, editor, blocks: Map() }
     block(edit incident, state, Spread { sections: new.sections, since: new.since }, tx.now)
     state.set_incidents(state.incidents() + [incident])
-    http.json_of(201, Outcome {
-      incident: incident_views.summary(state, state.incidents().size - 1),
-    })
+    finish(edit state, edit tx, 201, incident.id)
   })
 }
 
@@ -99,8 +98,6 @@ fn clear(by: Controller, request: Request, id: Str) -> Response {
   revise(by, request, id, (incident, _, _) => incident.blocks.clear())
 }
 
-data Outcome is Json { incident: Summary? }
-
 // Edits one incident. If it then blocks nothing, it's over.
 fn revise(
   by: Controller,
@@ -114,8 +111,15 @@ fn revise(
     change(edit incidents[at], state, tx)
     if incidents[at].blocks.is_empty() { _ = incidents.remove(at) }
     state.set_incidents(incidents)
-    http.json_of(200, Outcome {
-      incident: state.find_incident(id).map(found => incident_views.summary(state, found)),
-    })
+    finish(edit state, edit tx, 200, id)
   })
+}
+
+// `incident` is left out once it's over.
+data Outcome is Json { incident: Summary?, lapsed: Lapsed }
+
+fn finish(edit state: State, edit tx: Tx, status: u16, id: Str) -> Response {
+  lapsed = lapses.take_down(edit state, edit tx)
+  incident = state.find_incident(id).map(at => incident_views.summary(state, at))
+  http.json_of(status, Outcome { incident, lapsed })
 }

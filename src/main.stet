@@ -9,10 +9,12 @@ import server/config
 import server/http
 import server/members
 import server/saved_state
+import server/saved_state_disk
 import ./access { Role }
 import ./accounts
 import ./announcement_routes
 import ./incident_routes
+import ./lapses
 import ./network_routes
 import ./state { database }
 import ./timetable_routes
@@ -23,6 +25,7 @@ fn add_routes(edit router: http.Router<Text>) {
   timetable_routes.add_routes(edit router)
   incident_routes.add_routes(edit router)
   announcement_routes.add_routes(edit router)
+  lapses.add_routes(edit router)
   router.health("/healthz", () => true)
 }
 
@@ -38,7 +41,7 @@ pub fn main() {
 
   // Check the settings first, since opening the data may upgrade it, and that can't be undone.
   http_config.validate(host)
-  with saved_state.Store = database.open() {
+  with saved_state.Store = saved_state_disk.open(database) {
     members.add_admin_from_env("ADMIN_NAME", "ADMIN_PASSWORD", database, role: Int(Role.admin))
     cores.each(config.core_count(port), _ => {
       http.serve(

@@ -6,6 +6,7 @@ import server/saved_state { Tx }
 import server/store
 import server/verbs { Verbs }
 import ./access { Controller }
+import ./lapses
 import ./network { Code, Name, Section, Station }
 import ./refusals
 import ./state { database, State }
@@ -28,7 +29,7 @@ fn load(by: Controller, request: Request, new: Network) -> Response {
     replace_stations(edit state, tx, new.stations)
     replace_sections(edit state, new.sections)
     check_nothing_in_use_is_lost(state, old_sections)
-    http.empty(204)
+    lapses.take_down_and_respond(edit state, edit tx)
   })
 }
 
@@ -90,6 +91,6 @@ fn appoint(by: Controller, request: Request, code: Str, new: Appointment) -> Res
     station = error.found(state.stations.get(code))
     local_editor = access.editor_named(tx, new.editor, "editor")
     state.stations.put(code, Station { ..station, local_editor })
-    http.empty(204)
+    lapses.take_down_and_respond(edit state, edit tx)
   })
 }

@@ -39,7 +39,7 @@ test "a controller appoints a station's local editor" {
     expect crew.ute.put("/stations/AMR/editor", `{"editor":"ute"}`).status() == 403
     expect crew.cor.put("/stations/XX/editor", `{"editor":"ute"}`).status() == 404
     expect crew.cor.put("/stations/AMR/editor", `{"editor":"nobody"}`).status() == 400
-    expect crew.cor.put("/stations/AMR/editor", `{"editor":"ute"}`).status() == 204
+    expect crew.cor.put("/stations/AMR/editor", `{"editor":"ute"}`).status() == 200
     expect crew.cor.get("/network").text_at("stations.0.editor") == "ute"
   })
 }

@@ -53,7 +53,7 @@ pub data Crew {
 pub fn load_network() -> Crew {
   root = log_in("root")
   (cor, lotte, ute) = (hire(root, "cor", "controller"), hire(root, "lotte"), hire(root, "ute"))
-  expect cor.put("/network", network_json()).status() == 204
+  expect cor.put("/network", network_json()).status() == 200
   Crew { root, cor, lotte, ute, ina: hire(root, "ina"), ivo: hire(root, "ivo") }
 }
 
@@ -74,7 +74,7 @@ pub fn timetable_json(trains: [(Text, Train)]) -> Text {
 // Loads the network, and the sample trains for the day on which the scene begins.
 pub fn load_railway() -> Crew {
   crew = load_network()
-  expect crew.cor.put("/timetable/2027-03-01", timetable_json(samples.trains())).status() == 204
+  expect crew.cor.put("/timetable/2027-03-01", timetable_json(samples.trains())).status() == 200
   crew
 }
 

@@ -2,7 +2,7 @@
 import server/saved_state { Tx }
 import server/store
 import ./access
-import ./announcement { Announcement, AnnouncementIndexes, StopId }
+import ./announcement { Announcement, AnnouncementIndexes, Lapse, LapseIndexes, StopId }
 import ./authority { Authority }
 import ./board { Board }
 import ./incident { Incident }
@@ -16,6 +16,7 @@ pub type State {
   pub readonly board: Frozen<Board> = Frozen.of(Board([], [])),
   pub announcements: store.Table<StopId, Announcement, store.InMemory, AnnouncementIndexes> =
     store.Table(),
+  pub lapses: store.Table<Text, Lapse, store.OnDisk, LapseIndexes> = store.Table(),
 }
 
 pub State is store.Tables
@@ -58,8 +59,9 @@ pub State is saved_state.Stored {
 
   fn rules(before: State, after: State, edit tx: Tx) {
     // A new table won't compile until it's listed here.
-    State { stations, sections, trains, board, announcements } = after
+    State { stations, sections, trains, board, announcements, lapses } = after
 
+    // The plan is all that decides who is responsible for a stop.
     same_plan = stations.all_changes(before.stations, (_, _, _) => false)
       and sections.all_changes(before.sections, (_, _, _) => false)
       and trains.all_changes(before.trains, (_, _, _) => false)
@@ -71,10 +73,40 @@ pub State is saved_state.Stored {
       or after.editors().all(editor => tx.members.get(editor.id) is not none)
     tx.guard_rule("every editor is a member of staff", all_on_staff)
 
-    by_its_editor = announcements.all_changes(before.announcements, (stop, _, _) => {
-      after.authority(stop)?.editor.id == tx.user_id
+    by_its_editor = announcements.all_changes(before.announcements, (stop, was, now) => {
+      responsible = after.authority(stop)
+      has_lapsed = now is none and was is some(gone) and not gone.is_in_force(responsible)
+      has_lapsed or responsible?.editor.id == tx.user_id
     })
 
     tx.guard_rule("only its editor changes an announcement", by_its_editor)
+
+    all_in_force = if same_plan {
+      announcements.all_changes(
+        before.announcements,
+        (stop, _, now) => now is not some(new) or new.is_in_force(after.authority(stop)),
+      )
+    } else {
+      after.without_authority_in(after).is_empty()
+    }
+
+    tx.guard_rule("every announcement has its authority", all_in_force)
+
+    var unlisted = if same_plan { Set<StopId>() } else { before.without_authority_in(after) }
+    only_adds_lapses = lapses.all_changes(before.lapses, (_, was, now) => {
+      was is none and now is some(lapse) and unlisted.swap_remove(lapse.stop)
+    })
+
+    tx.guard_rule("each lapse is listed once, for good", only_adds_lapses and unlisted.is_empty())
   }
+}
+
+// The stops of this State's announcements that aren't in force under another's plan.
+fn State.without_authority_in(self, plan: State) -> Set<StopId> {
+  var stops = Set<StopId>()
+  for row in @announcements.all() {
+    if not row.read(found => found.is_in_force(plan.authority(row.key()))) { stops.add(row.key()) }
+  }
+
+  stops
 }

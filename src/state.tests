@@ -72,3 +72,40 @@ test "only the responsible editor writes or withdraws an announcement" {
     expect broken == "only its editor changes an announcement"
   }
 }
+
+test "an announcement can't be kept or written without its authority" {
+  rule = "every announcement has its authority"
+  expect broken_rule(
+    "cor",
+    :controller,
+    (state, lotte) => open_incident(edit state, lotte, "GD-RTD"),
+  ) == rule
+  expect broken_rule(
+    "lotte",
+    :editor,
+    (state, _) => state.announcements.put(at_gouda, local_announcement(editor("ute"))),
+  ) == rule
+}
+
+test "a lapse has to be listed, and only once" {
+  listings = each(0..3)
+  broken = broken_rule("cor", :controller, (state, lotte) => {
+    open_incident(edit state, lotte, "GD-RTD")
+    state.announcements.remove(at_gouda)
+    lapse = Lapse {
+      stop: at_gouda,
+      announcement: local_announcement(lotte),
+      reason: :taken_over,
+      passed_to: lotte,
+      lapsed_at: Moment.epoch(),
+    }
+
+    for id in 0..listings { state.lapses.insert("{id}", lapse) }
+  })
+
+  if listings == 1 {
+    expect broken is none
+  } else {
+    expect broken == "each lapse is listed once, for good"
+  }
+}

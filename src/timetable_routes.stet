@@ -4,6 +4,7 @@ import time { Date }
 import server/http { Request, Response, SignedIn }
 import server/verbs { Verbs }
 import ./access { Controller }
+import ./lapses
 import ./network { Code }
 import ./refusals
 import ./state { database, State }
@@ -21,7 +22,7 @@ type TrainEntries = List<TrainEntry> where it.size <= 15_000
 data Day is Json { trains: TrainEntries }
 
 fn load(by: Controller, request: Request, date: Date, day: Day) -> Response {
-  database.write(request, by.caller, (state, _) => {
+  database.write(request, by.caller, (state, tx) => {
     _ = state.trains.remove_range(:under(date))
     for at, TrainEntry { number, origin, departs, legs } in day.trains {
       refusals.check(not state.trains.has((date, number)), "trains[{at}].number", "is listed twice")
@@ -31,7 +32,7 @@ fn load(by: Controller, request: Request, date: Date, day: Day) -> Response {
     }
 
     state.recombine_incidents()
-    http.empty(204)
+    lapses.take_down_and_respond(edit state, edit tx)
   })
 }
 

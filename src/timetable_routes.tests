@@ -9,10 +9,10 @@ test "a controller replaces one day's trains, and leaves the other days alone" {
     crew = load_railway()
     whole = timetable_json(samples.trains())
     expect crew.lotte.put("/timetable/2027-03-02", whole).status() == 403
-    expect crew.cor.put("/timetable/2027-03-02", whole).status() == 204
+    expect crew.cor.put("/timetable/2027-03-02", whole).status() == 200
 
     shorter = timetable_json(samples.trains()[..1])
-    expect crew.cor.put("/timetable/2027-03-01", shorter).status() == 204
+    expect crew.cor.put("/timetable/2027-03-01", shorter).status() == 200
     expect crew.lotte.get("/timetable/2027-03-01").body == shorter
     expect crew.lotte.get("/timetable/2027-03-02").body == whole
   })
@@ -44,6 +44,6 @@ test "a new network has to carry the loaded trains" {
     cor = load_railway().cor
     expect cor.put("/network", network_json().replace("GN-ZL", "new")).text_at("error") == "in_use"
     expect cor.put("/network", network_json().replace(`"to":"ZL"`, `"to":"UT"`)).status() == 409
-    expect cor.put("/network", network_json()).status() == 204
+    expect cor.put("/network", network_json()).status() == 200
   })
 }
