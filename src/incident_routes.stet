@@ -29,7 +29,8 @@ data IncidentList is Json { incidents: List<Summary> }
 
 fn list(_: SignedIn<Text>, request: Request) -> IncidentList {
   database.read(request, state => {
-    incidents = List.filled_by(state.incidents().size, at => incident_views.summary(state, at))
+    board = state.board()
+    incidents = List.filled_by(board.leads.size, at => incident_views.summary(board, at))
     IncidentList { incidents }
   })
 }
@@ -107,7 +108,7 @@ fn revise(
 ) -> Response {
   database.write(request, by.caller, (state, tx) => {
     at = error.found(state.find_incident(id))
-    var incidents = copy state.incidents()
+    var incidents = state.incidents()
     change(edit incidents[at], state, tx)
     if incidents[at].blocks.is_empty() { _ = incidents.remove(at) }
     state.set_incidents(incidents)
@@ -120,6 +121,6 @@ data Outcome is Json { incident: Summary?, lapsed: Lapsed }
 
 fn finish(edit state: State, edit tx: Tx, status: u16, id: Str) -> Response {
   lapsed = lapses.take_down(edit state, edit tx)
-  incident = state.find_incident(id).map(at => incident_views.summary(state, at))
+  incident = state.find_incident(id).map(at => incident_views.summary(state.board(), at))
   http.json_of(status, Outcome { incident, lapsed })
 }

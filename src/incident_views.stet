@@ -1,6 +1,7 @@
 // What replies say about an incident.
 import json { Json }
 import time { Date }
+import ./board { Board }
 import ./state { State }
 
 pub data Block { section: Text, since: Moment }
@@ -16,8 +17,8 @@ pub data Summary {
   combined_with: List<Text>,
 }
 
-pub fn summary(state: State, at: Size) -> Summary {
-  (incidents, leads) = (state.incidents(), state.board.leads[..])
+pub fn summary(board: Board, at: Size) -> Summary {
+  (incidents, leads) = (board.blockages.incidents[..], board.leads[..])
   incident = incidents[at]
   lead = incidents[leads[at]]
   var combined_with = List<Text>()
@@ -44,7 +45,8 @@ pub data Details { incident: Summary, stations: List<Text>, trains: List<Affecte
 pub Details is Json
 
 pub fn details(state: State, at: Size) -> Details {
-  incident = state.incidents()[at]
+  board = state.board()
+  incident = board.blockages.incidents[at]
   var stations = Set<Text>(), trains = List<AffectedTrain>()
   for row in state.trains.all() {
     affected = row.read(train => incident.affected_stations(train))
@@ -54,5 +56,5 @@ pub fn details(state: State, at: Size) -> Details {
     stations.add_all(affected)
   }
 
-  Details { incident: summary(state, at), stations: stations.keys().sorted(), trains }
+  Details { incident: summary(board, at), stations: stations.keys().sorted(), trains }
 }

@@ -21,9 +21,15 @@ import ./timetable_routes
 
 fn add_routes(edit router: http.Router<Text>) {
   accounts.add_routes(edit router)
-  network_routes.add_routes(edit router)
-  timetable_routes.add_routes(edit router)
-  incident_routes.add_routes(edit router)
+
+  // A change to the plan goes through every train and announcement. That can take a second at the
+  // limits, and a slow machine mustn't make an incident impossible to open or clear.
+  router.with(http.Options { cpu: 10s }, group => {
+    network_routes.add_routes(edit group)
+    timetable_routes.add_routes(edit group)
+    incident_routes.add_routes(edit group)
+  })
+
   announcement_routes.add_routes(edit router)
   lapses.add_routes(edit router)
   router.health("/healthz", () => true)

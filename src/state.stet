@@ -13,7 +13,10 @@ pub type State {
   pub stations: store.Table<Text, Station> = store.Table(),
   pub sections: store.Table<Text, Section> = store.Table(),
   pub trains: store.Table<TrainId, Train> = store.Table(),
-  pub readonly board: Frozen<Board> = Frozen.of(Board([], [])),
+
+  // This has one row. As a plain field, every announcement's change would have to compare it whole.
+  boards: store.Table<Text, Frozen<Board>> = store.Table(),
+
   pub announcements: store.Table<StopId, Announcement, store.InMemory, AnnouncementIndexes> =
     store.Table(),
   pub lapses: store.Table<Text, Lapse, store.OnDisk, LapseIndexes> = store.Table(),
@@ -23,20 +26,24 @@ pub State is store.Tables
 
 pub const database = saved_state.Database<State>.new()
 
-// The open incidents, oldest first.
-pub fn State.incidents(self) -> [Incident] { @board.blockages.incidents }
+const board_key = "current"
+
+pub fn State.board(self) -> Frozen<Board> { @boards.get(board_key) else Frozen.of(Board([], [])) }
+
+// Returns a copy of the open incidents, oldest first.
+pub fn State.incidents(self) -> List<Incident> { @board().blockages.incidents }
 
 pub fn State.find_incident(self, id: Str) -> Size? {
-  @incidents().find_where(incident => incident.id == id)
+  @board().blockages.incidents.find_where(incident => incident.id == id)
 }
 
 // Saves these as the open incidents, and works out which are combined.
 pub fn State.set_incidents(edit self, incidents: [Incident]) {
-  @board = Frozen.of(Board(incidents, @trains.all().values()))
+  @boards.put(board_key, Frozen.of(Board(incidents, @trains.all().values())))
 }
 
 // Call this after changing the trains, since they decide which incidents overlap.
-pub fn State.recombine_incidents(edit self) { @set_incidents(copy @incidents()) }
+pub fn State.recombine_incidents(edit self) { @set_incidents(@incidents()) }
 
 // Returns none if no loaded train makes that stop.
 pub fn State.authority(self, stop: StopId) -> Authority? {
@@ -44,14 +51,14 @@ pub fn State.authority(self, stop: StopId) -> Authority? {
   try @trains.read((date, number), train => {
     if not train.stops_at(station) { return none }
     found = @stations.get(station) else panic("a loaded train only stops at loaded stations")
-    some(authority.decide(@board, train, station, found.local_editor))
+    some(authority.decide(@board(), train, station, found.local_editor))
   })
 }
 
 // Everyone who is responsible for something, with repeats.
 pub fn State.editors(self) -> List<Editor> {
-  @stations.all().map(row => row.value().local_editor)
-    + @incidents().map(incident => incident.editor)
+  @stations.all().map(row => row.read(station => copy station.local_editor))
+    + @board().blockages.incidents.map(incident => incident.editor)
 }
 
 pub State is saved_state.Stored {
@@ -59,13 +66,13 @@ pub State is saved_state.Stored {
 
   fn rules(before: State, after: State, edit tx: Tx) {
     // A new table won't compile until it's listed here.
-    State { stations, sections, trains, board, announcements, lapses } = after
+    State { stations, sections, trains, boards, announcements, lapses } = after
 
     // The plan is all that decides who is responsible for a stop.
     same_plan = stations.all_changes(before.stations, (_, _, _) => false)
       and sections.all_changes(before.sections, (_, _, _) => false)
       and trains.all_changes(before.trains, (_, _, _) => false)
-      and board == before.board
+      and boards.all_changes(before.boards, (_, _, _) => false)
     tx.guard_rule("only controllers change the plan", same_plan or access.is_controller(tx))
 
     // Nobody below a controller can appoint or remove anyone, so their changes skip the search.

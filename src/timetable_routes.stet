@@ -1,4 +1,5 @@
 // Loading the timetable, a service day at a time.
+import error
 import json { Json }
 import time { Date }
 import server/http { Request, Response, SignedIn }
@@ -10,8 +11,11 @@ import ./refusals
 import ./state { database, State }
 import ./timetable { Legs, Train }
 
+// Every change to an incident reads all the loaded legs, while other writers wait.
+const max_loaded_legs = 300_000
+
 pub fn add_routes(edit router: http.Router<Text>) {
-  router.with(http.Options { max_body: 32 << 20, cpu: 10s }, group => {
+  router.with(http.Options { max_body: 32 << 20 }, group => {
     group.write("PUT /timetable/:date", load)
     group.read("GET /timetable/:date", show)
   })
@@ -29,6 +33,13 @@ fn load(by: Controller, request: Request, date: Date, day: Day) -> Response {
       train = Train { origin, departs, legs }
       check_route(state, train, "trains[{at}]")
       state.trains.insert((date, number), train)
+    }
+
+    if state.trains.all().map(row => row.read(train => train.legs.size)).sum() > max_loaded_legs {
+      fail error.conflict(
+        "at most {max_loaded_legs} legs can be loaded, so empty an old day first",
+        code: "too_many",
+      )
     }
 
     state.recombine_incidents()
