@@ -122,6 +122,10 @@ fn main() {
   api.auth = web.bearer_from_secret(login.at("token").text(), url)
 
   _ = timed(api, "load the network", "PUT", "/network", network())
+  for _ in 1..incident_count {
+    _ = api.post("/incidents", :bytes("application/json", incident()))
+  }
+
   _ = timed(api, "load the most trains", "PUT", "/timetable/{today}", timetable(15_000, 16))
   _ = timed(api, "show them", "GET", "/timetable/{today}")
   _ = timed(api, "show a station", "GET", "/stations/{station(16)}/trains/{today}")
@@ -136,10 +140,6 @@ fn main() {
   }
 
   check(is_over_limit(api, "PUT", "/timetable/2027-03-03", timetable(1, 1)), "legs have no limit")
-
-  for _ in 1..incident_count {
-    _ = api.post("/incidents", :bytes("application/json", incident()))
-  }
 
   opened = timed(api, "open the last incident", "POST", "/incidents", incident())
   id = opened.at("incident").at("id").text()
