@@ -6,7 +6,6 @@ import server/http { Anyone, Created, NoLimit, Reply, Request, Response, SignedI
 import server/members
 import server/verbs { Verbs }
 import ./access { Role }
-import ./refusals
 import ./state { database }
 
 // main.stet sets the library's staff role to the admin's.
@@ -49,14 +48,12 @@ fn list(_: SignedIn<Text>) -> StaffList {
 // The library takes a name with an @ for an unconfirmed address, and wouldn't find its member.
 type StaffName = Text where not it.contains("@"), "can't have an @"
 
-data NewMember is Json { name: StaffName, password: Text, role: Role }
+// An admin can't remove a peer, so one added by mistake would stay.
+type BelowAdmin = Role where it is not :admin, "must be editor or controller"
+
+data NewMember is Json { name: StaffName, password: Text, role: BelowAdmin }
 
 fn add(admin: Admin, request: Request, new: NewMember) -> Response {
-  // An admin can't remove a peer, so one added by mistake would stay.
-  if new.role is :admin {
-    fail refusals.invalid("role", "must be editor or controller")
-  }
-
   password = members.hash_password(new.password, database)
   database.write(request, admin, (_, tx) => {
     member = members.add_account(edit tx, new.name, password, database)
