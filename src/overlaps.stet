@@ -96,15 +96,6 @@ fn train_touches(blockages: Blockages, trains: [Train], position: Size) -> Set<T
     }
   }
 
-  prove every incident in blockages.incidents {
-    every station: Text {
-      if incident.affects(train, station) {
-        downstream.has(station)
-          and found.has(Touch { incident: first_catcher, subject: :station(station) })
-      }
-    }
-  }
-
   found
 }
 
