@@ -23,3 +23,31 @@ The brief is silent on these. Each says what the service does until the owner de
 4. Incidents that overlap have one editor, and incidents that nothing links any more have their own.
 5. An announcement that has lost its authority is never shown as current again, and is always listed.
 6. Only controllers change the network, the timetable and the incidents.
+
+## Other rules
+- An announcement lapses when its stop gets another editor, moves between local and incident control
+  (even if the editor is the same person), or leaves the timetable. Retiming a train doesn't end it.
+- An announcement that its editor rewrites or withdraws isn't a lapse. Lapses are kept for good.
+- A train has no announcement where it only passes through. If it stops at a station twice it has
+  one there, which is affected if either stop is.
+- A section is blocked in both directions. To block one track, load each track as its own section.
+- A train that's due to leave a section at the very moment that its blockage begins is caught.
+- The clock alone never moves control. A blockage with a future start takes its trains at once, and
+  a caught train stays with the incident until the section reopens.
+- Marking a section that the incident already blocks keeps its start, unless `since` is given.
+- Reopening a section lifts only that incident's blockage of it. Reopening its last section clears
+  an incident, which is then gone.
+- Combined incidents split into the ones that were opened. One incident stays whole, however far
+  apart its sections are.
+- A network is refused (409 `in_use`) if it drops or moves track that a train uses or an incident blocks.
+- A train's legs have to follow the track, never go back in time, and end with a stop.
+- Codes and train numbers are 1 to 32 letters, digits or hyphens, and their case matters.
+- Nobody signs up. Admins come only from `ADMIN_NAME`, and set people's passwords, so an admin could
+  sign in as any of them. A staff name can't have an @.
+- A station's or an open incident's editor can't be removed (409 `on_duty`). Resetting their password
+  shuts them out meanwhile.
+- The limits are 2,000 stations, 5,000 sections, 15,000 trains and 32 MiB for a day's timetable, 100
+  legs for a train, 300,000 legs over all days, and 200 open incidents of 500 sections each. A day
+  stays loaded until it's replaced, as by an empty list.
+- An announcement has at most 1,000 bytes. 10,000 can be in force under local control, and as many
+  again under incidents.

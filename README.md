@@ -1,4 +1,96 @@
 # Disruption Announcement Rights
 
-An HTTP service that gives an incident editor temporary control of the announcements for the trains
-and stations that a disruption touches.
+An HTTP service that says who may write each train's announcement at each station. Normally that's
+the station's local editor. When a controller opens an incident and marks its blocked track, the
+incident's editor takes over the trains that run into the blockage, at their stops beyond it.
+Incidents that overlap are combined under the oldest one's editor, and split again as track reopens.
+Whenever control moves, the announcements that have lost their authority are taken down and listed.
+[NOTES.md](NOTES.md) has the choices that the brief left open.
+
+## Run it
+
+    stet build
+    ADMIN_NAME=root ADMIN_PASSWORD='a long password' tmp/main
+
+It listens on `HOST` and `PORT` (127.0.0.1:8080), and keeps its data in the folder `DATA` (data/).
+In another shell:
+
+```sh
+TOKEN=$(curl -s 127.0.0.1:8080/login --json '{"name": "root", "password": "a long password"}' |
+  sed 's/.*"token":"\([^"]*\)".*/\1/')
+call() { curl -s -w '\n' -X "$1" "127.0.0.1:8080$2" -H "Authorization: Bearer $TOKEN" ${3:+--json} ${3:+"$3"}; }
+
+call POST /staff '{"name": "ina", "password": "her own password", "role": "editor"}'
+call PUT /network '{
+  "stations": [{"code": "ASD", "name": "Amsterdam Centraal", "editor": "root"},
+               {"code": "BKL", "name": "Breukelen", "editor": "root"},
+               {"code": "UT", "name": "Utrecht Centraal", "editor": "root"}],
+  "sections": [{"code": "ASD-BKL", "from": "ASD", "to": "BKL"},
+               {"code": "BKL-UT", "from": "BKL", "to": "UT"}]}'
+call PUT /timetable/2027-03-01 '{"trains": [
+  {"number": "3029", "origin": "ASD", "departs": "2027-03-01T09:24:00+01:00", "legs": [
+    {"section": "ASD-BKL", "to": "BKL", "arrives": "2027-03-01T09:43:00+01:00", "stops": false},
+    {"section": "BKL-UT", "to": "UT", "arrives": "2027-03-01T09:51:00+01:00"}]}]}'
+call PUT /trains/2027-03-01/3029/announcements/UT '{"text": "Op tijd, spoor 19"}'
+
+# The reply lists that announcement as taken over, and Utrecht's stop is then Ina's.
+call POST /incidents '{"title": "Seinstoring", "editor": "ina", "sections": ["ASD-BKL"],
+                       "since": "2027-03-01T09:00:00+01:00"}'
+call GET /trains/2027-03-01/3029
+```
+
+## Routes
+
+The roles are editor, controller and admin, and each includes those before it. No role overrides a
+stop's responsible editor. A `?` marks what can be left out.
+
+| Route | Who | What it takes or gives |
+|-|-|-|
+| `POST /login` | anyone | `name`, `password`; gives a bearer `token` |
+| `GET /healthz` | anyone | |
+| `POST /logout` | all staff | |
+| `POST /password` | all staff | `old_password`, `password` |
+| `GET /staff`, `/network`, `/timetable/:date`, `/incidents` | all staff | |
+| `GET /incidents/:id` | all staff | its lead, and the trains and stations that it affects |
+| `GET /trains/:date/:number`, `/stations/:station/trains/:date` | all staff | each stop's editor and announcement |
+| `GET /lapses` | all staff | query: `station?`, `order?` (`oldest` or `newest`), `after?` (a lapse's id), `limit?` |
+| `PUT`, `DELETE /trains/:date/:number/announcements/:station` | its editor | `text` |
+| `PUT /network` | controller | replaces all stations, local editors and sections |
+| `PUT /timetable/:date` | controller | replaces that day's trains |
+| `PUT /stations/:code/editor`, `/incidents/:id/editor` | controller | `editor` |
+| `POST /incidents` | controller | `title`, `editor`, `sections`, `since?` (now) |
+| `POST /incidents/:id/sections` | controller | `sections`, `since?`; blocks more track |
+| `DELETE /incidents/:id/sections/:section` | controller | reopens a section |
+| `DELETE /incidents/:id` | controller | clears the incident |
+| `POST /staff` | admin | `name`, `password`, `role` |
+| `PUT /staff/:name/password` | admin | `password` |
+| `DELETE /staff/:name` | admin | |
+
+Each of a controller's changes replies with `lapsed`, which has the `count` of announcements that it
+took down and the first 100 of them. `GET /lapses?after=…` has the rest. A lapse's `reason` is
+`taken_over`, `handed_back`, `editor_changed` or `stop_removed`. An error has an `error` code, a
+`message` and often a `field`. To retry a write safely, send an `Idempotency-Key` header.
+
+## How sure it is
+
+**Proved,** of the functions that combine incidents and choose a stop's editor, for any incidents
+and timetable:
+- Every incident that affects a stop leads to the same editor. If none does, it's the local editor.
+- An incident's editor gets a stop only if the train uses a section blocked by that incident, or by
+  one that's combined with it.
+- No stop is under local control while any open incident affects it, whatever else was cleared.
+- Incidents that overlap have the same lead, which is the oldest of their group, and no incidents are
+  combined unless a chain of overlaps links them.
+
+That the routes give those functions the right incidents and trains is only tested. That includes
+that clearing an incident removes just that one.
+
+**Checked on every change,** which isn't saved otherwise:
+- Only the responsible editor writes or withdraws an announcement.
+- Every current announcement has its authority, and each one that loses it is listed once, for good.
+- Only controllers change the network, the timetable and the incidents.
+- Every station's and incident's editor is a member of staff.
+
+**Tested:** the whole server against a slow model, on generated histories; races, crashes and disk
+faults; each role's routes; refusals of bad input; and the built program at all its limits at once,
+where the heaviest change took just over a second.
