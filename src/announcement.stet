@@ -34,6 +34,14 @@ pub fn Announcement.is_in_force(self, authority: Authority?) -> Bool {
 // `authority` is the stop's present one, or none if the stop has left the timetable.
 pub fn Announcement.reason_to_lapse(self, authority: Authority?) -> Reason? {
   claim (result is none) == @is_in_force(authority)
+  claim (result is some(:stop_removed)) == (authority is none)
+  claim if authority is some(new) {
+    (result is some(:taken_over)) == (@written_under.incident is none and new.incident is not none)
+      and (result is some(:handed_back))
+        == (@written_under.incident is not none and new.incident is none)
+      and (result is not none or new.editor == @written_under.editor)
+      and (result is not some(:editor_changed) or new.editor != @written_under.editor)
+  }
 
   now = authority else return :stop_removed
   match (@written_under.control(), now.control()) {

@@ -99,13 +99,35 @@ pub State is saved_state.Stored {
 
     tx.guard_rule("every announcement has its authority", all_in_force)
 
-    var unlisted = if same_plan { Set<StopId>() } else { before.without_authority_in(after) }
-    only_adds_lapses = lapses.all_changes(before.lapses, (_, was, now) => {
-      was is none and now is some(lapse) and unlisted.swap_remove(lapse.stop)
+    tx.guard_rule("a lapse is kept for good", lapses.all_old_rows(before.lapses, _ => false))
+
+    all_true = lapses.all_changes(before.lapses, (_, _, now) => {
+      now is not some(lapse) or is_true_of_change(lapse, before, after, tx.now)
     })
 
-    tx.guard_rule("each lapse is listed once, for good", only_adds_lapses and unlisted.is_empty())
+    tx.guard_rule("a lapse says what happened", all_true)
+
+    var listed = List<StopId>()
+    _ = lapses.all_changes(before.lapses, (_, _, now) => {
+      if now is some(lapse) { listed.push(lapse.stop) }
+      true
+    })
+
+    lapsed = if same_plan { Set<StopId>() } else { before.without_authority_in(after) }
+    tx.guard_rule(
+      "each lapse is listed once",
+      listed.size == lapsed.size and Set.of(listed) == lapsed,
+    )
   }
+}
+
+// The lapse has the announcement that was there, and says why it ended, when, and who took over.
+fn is_true_of_change(lapse: Lapse, before: State, after: State, now: Moment) -> Bool {
+  successor = after.authority(lapse.stop)
+  before.announcements.get(lapse.stop) == lapse.announcement
+    and lapse.announcement.reason_to_lapse(successor) == lapse.reason
+    and lapse.passed_to == successor?.editor
+    and lapse.lapsed_at == now
 }
 
 // The stops of this State's announcements that aren't in force under another's plan.

@@ -11,8 +11,18 @@ fn local_announcement(author: Editor) -> Announcement {
   Announcement { text: "Op tijd", written_under, written_at: Moment.epoch() }
 }
 
+fn takeover(author: Editor) -> Lapse {
+  Lapse {
+    stop: at_gouda,
+    announcement: local_announcement(author),
+    reason: :taken_over,
+    passed_to: author,
+    lapsed_at: Moment.epoch(),
+  }
+}
+
 // Returns the rule that refuses this edit, if any does. It starts from one train, which Lotte has
-// announced at Gouda.
+// announced at Gouda, and one old lapse.
 fn broken_rule(user: Str, role: Role, make_edit: fn(edit State, Editor)) -> Text? {
   var tx = saved_state.fake_tx(user, Moment.epoch(), Int(role)), before = State {}
   member = members.add_account(edit tx, "lotte", members.no_password(), database)
@@ -24,6 +34,7 @@ fn broken_rule(user: Str, role: Role, make_edit: fn(edit State, Editor)) -> Text
 
   before.trains.put((monday, "200"), samples.train(10, "RTD GD"))
   before.announcements.put(at_gouda, local_announcement(lotte))
+  before.lapses.put("old", takeover(lotte))
 
   var after = copy before
   make_edit(edit after, lotte)
@@ -87,25 +98,58 @@ test "an announcement can't be kept or written without its authority" {
   ) == rule
 }
 
-test "a lapse has to be listed, and only once" {
-  listings = each(0..3)
-  broken = broken_rule("cor", :controller, (state, lotte) => {
+// An incident takes over Gouda, and the change lists these lapses.
+fn broken_by_listing(list: fn(Lapse) -> List<Lapse>) -> Text? {
+  broken_rule("cor", :controller, (state, lotte) => {
     open_incident(edit state, lotte, "GD-RTD")
     state.announcements.remove(at_gouda)
-    lapse = Lapse {
-      stop: at_gouda,
-      announcement: local_announcement(lotte),
-      reason: :taken_over,
-      passed_to: lotte,
-      lapsed_at: Moment.epoch(),
-    }
+    for id, lapse in list(takeover(lotte)) { state.lapses.insert("{id}", lapse) }
+  })
+}
 
-    for id in 0..listings { state.lapses.insert("{id}", lapse) }
+test "a lapse has to be listed, and only once" {
+  expect broken_by_listing(lapse => [lapse]) is none
+  expect broken_by_listing(_ => []) == "each lapse is listed once"
+  expect broken_by_listing(lapse => [lapse, lapse]) == "each lapse is listed once"
+}
+
+fn falsify(edit lapse: Lapse) {
+  match each(0..8) {
+    0 => lapse.stop = (monday, "200", "RTD")
+    1 => lapse.announcement.text = "Rijdt niet"
+    2 => lapse.announcement.written_under.editor = editor("ute")
+    3 => lapse.announcement.written_at += 1s
+    4 => lapse.reason = each(:handed_back, :editor_changed, :stop_removed)
+    5 => lapse.passed_to = editor("ute")
+    6 => lapse.passed_to = none
+    else => lapse.lapsed_at += 1s
+  }
+}
+
+test "every part of a new lapse has to be true" {
+  broken = broken_by_listing(lapse => {
+    var false_one = copy lapse
+    falsify(edit false_one)
+    [false_one]
   })
 
-  if listings == 1 {
-    expect broken is none
-  } else {
-    expect broken == "each lapse is listed once, for good"
-  }
+  expect broken == "a lapse says what happened"
+}
+
+test "an announcement that's withdrawn can't be listed as a lapse" {
+  broken = broken_rule("lotte", :editor, (state, lotte) => {
+    state.announcements.remove(at_gouda)
+    state.lapses.insert("new", takeover(lotte))
+  })
+
+  expect broken == "a lapse says what happened"
+}
+
+test "nobody alters or removes an old lapse" {
+  (role, removes) = (each(Role.all), each(false, true))
+  broken = broken_rule("lotte", role, (state, _) => {
+    if removes { state.lapses.remove("old") } else { _ = state.lapses.update("old", falsify) }
+  })
+
+  expect broken == "a lapse is kept for good"
 }
