@@ -1,9 +1,15 @@
 // One incident, and what it affects.
-import ./network { Editor, Name }
+import server/store
+import ./network { Editor, Name, Section }
 import ./timetable { Leg, Train }
 
 // `blocks` has each blocked section's code, and when its blockage began.
 pub data Incident { id: Text, title: Name, editor: Editor, blocks: Map<Text, Moment> }
+
+// Every section that it blocks is one of these.
+pub spec fn Incident.lies_on(self, sections: store.Table<Text, Section>) -> Bool {
+  every code, _ in @blocks { sections.row(code) is not none }
+}
 
 // The train isn't due to have left the section before it was blocked.
 pub spec fn Incident.catches(self, leg: Leg) -> Bool {

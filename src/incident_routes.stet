@@ -62,6 +62,8 @@ fn open(by: Controller, request: Request, new: NewIncident) -> Response {
 data Spread is Json { sections: Sections, since: Moment? }
 
 fn block(edit incident: Incident, state: State, more: Spread, now: Moment) {
+  claim if (old incident).lies_on(state.sections) { incident.lies_on(state.sections) }
+
   for at, section in more.sections {
     refusals.check(state.sections.has(section), "sections[{at}]", "isn't a section")
 

@@ -25,10 +25,10 @@ data Network is Json { stations: StationEntries, sections: SectionEntries }
 
 fn load(by: Controller, request: Request, new: Network) -> Response {
   database.write(request, by.caller, (state, tx) => {
-    old_sections = copy state.sections
+    before = copy state
     replace_stations(edit state, tx, new.stations)
     replace_sections(edit state, new.sections)
-    check_nothing_in_use_is_lost(state, old_sections)
+    check_nothing_in_use_is_lost(before, state.sections)
     lapses.take_down_and_respond(edit state, edit tx)
   })
 }
@@ -43,6 +43,8 @@ fn replace_stations(edit state: State, tx: Tx, entries: [StationEntry]) {
 }
 
 fn replace_sections(edit state: State, entries: [SectionEntry]) {
+  claim state.sections_join_stations()
+
   state.sections.clear()
   for at, SectionEntry { code, from, to } in entries {
     refusals.check(not state.sections.has(code), "sections[{at}].code", "is listed twice")
@@ -53,18 +55,24 @@ fn replace_sections(edit state: State, entries: [SectionEntry]) {
   }
 }
 
-fn check_nothing_in_use_is_lost(state: State, old_sections: store.Table<Text, Section>) {
-  for incident in state.incidents() {
+fn check_nothing_in_use_is_lost(before: State, new_sections: store.Table<Text, Section>) {
+  claim if succeeds {
+    before.incidents_lie_on(new_sections) and before.trains_follow(new_sections)
+  }
+
+  for incident in before.incidents() {
     for code, _ in incident.blocks {
-      blocked = old_sections.get(code) else panic("a blocked section is in the network")
-      if state.sections.read(code, section => section.joins(blocked.from, blocked.to)) != true {
+      // The next line can't panic on a saved State.
+      prove if before.is_valid() { before.sections.row(code) is not none }
+      blocked = before.sections.get(code) else panic("a blocked section is in the network")
+      if new_sections.read(code, section => section.joins(blocked.from, blocked.to)) != true {
         fail error.conflict("an open incident blocks track that this network lacks", code: "in_use")
       }
     }
   }
 
-  for row in state.trains.all() {
-    if row.read(train => train.first_leg_off_track(state.sections)) is not none {
+  for row in before.trains.all() {
+    if row.read(train => train.first_leg_off_track(new_sections)) is not none {
       fail error.conflict("a loaded train uses track that this network lacks", code: "in_use")
     }
   }

@@ -1,4 +1,6 @@
 // The stored data, and the rules that every change to it has to pass.
+part valid_state
+
 import server/saved_state { Tx }
 import server/store
 import ./access
@@ -50,6 +52,9 @@ pub fn State.authority(self, stop: StopId) -> Authority? {
   (date, number, station) = stop
   try @trains.read((date, number), train => {
     if not train.stops_at(station) { return none }
+
+    // The next line can't panic on a saved State.
+    prove if @is_valid() { @stations.row(station) is not none }
     found = @stations.get(station) else panic("a loaded train only stops at loaded stations")
     some(authority.decide(@board(), train, station, found.local_editor))
   })
@@ -118,6 +123,10 @@ pub State is saved_state.Stored {
       "each lapse is listed once",
       listed.size == lapsed.size and Set.of(listed) == lapsed,
     )
+
+    if not tx.skips_proof {
+      proved require if before.is_valid() { after.is_valid() }
+    }
   }
 }
 

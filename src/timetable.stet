@@ -41,9 +41,19 @@ pub fn Train.stations_from(self, first: Size) -> Set<Text> {
   stations
 }
 
+// Each leg runs over a section that joins the station before it to the one where it ends.
+pub spec fn Train.follows(self, sections: store.Table<Text, Section>) -> Bool {
+  every at, leg in @legs {
+    sections.row(leg.section) is some(section)
+      and section.joins(if at == 0 { @origin } else { @legs[at - 1].to }, leg.to)
+  }
+}
+
 // Returns the position of the first leg whose section doesn't lead from where the train is to where
 // the leg ends.
 pub fn Train.first_leg_off_track(self, sections: store.Table<Text, Section>) -> Int? {
+  claim (result is none) == @follows(sections)
+
   for at, leg in @legs {
     from: Str = if at == 0 { @origin } else { @legs[at - 1].to }
     if sections.read(leg.section, section => section.joins(from, leg.to)) != true { return at }
