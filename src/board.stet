@@ -16,17 +16,25 @@ pub type Board { pub readonly blockages: Blockages, pub readonly leads: List<Siz
 
 pub Board is store.Row
 
+// Its incidents are combined just as these trains require.
+pub spec fn Board.is_for(self, trains: [Train]) -> Bool {
+  opaque
+  combines_overlaps(@leads, @blockages.incidents, trains) and @combines_no_others(trains)
+}
+
+// An incident is only led by another if a chain of overlaps forces that.
+spec fn Board.combines_no_others(self, trains: [Train]) -> Bool {
+  every labels: [Size] {
+    if combines_overlaps(labels, @blockages.incidents, trains) {
+      every at, lead in @leads { labels.get(at) == labels.get(lead) }
+    }
+  }
+}
+
 // `incidents` is oldest first.
 pub fn Board.new(incidents: [Incident], trains: [Train]) -> Board {
   claim identical(result.blockages.incidents[..], incidents)
-  claim combines_overlaps(result.leads, incidents, trains)
-
-  // An incident is only led by another if a chain of overlaps forces that.
-  claim every labels: [Size] {
-    if combines_overlaps(labels, incidents, trains) {
-      every at, lead in result.leads { labels.get(at) == labels.get(lead) }
-    }
-  }
+  claim result.is_for(trains)
 
   blockages = Blockages(copy incidents)
   found = overlaps.find_touches(blockages, trains)

@@ -41,6 +41,8 @@ pub fn State.find_incident(self, id: Str) -> Size? {
 
 // Saves these as the open incidents, and works out which are combined.
 pub fn State.set_incidents(edit self, incidents: [Incident]) {
+  claim identical(@open_incidents(), incidents) and @board_is_current()
+
   @boards.put(board_key, Frozen.of(Board(incidents, @trains.all().values())))
 }
 

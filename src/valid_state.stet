@@ -3,7 +3,10 @@
 part of state
 
 pub spec fn State.is_valid(self) -> Bool {
-  @sections_join_stations() and @trains_follow(@sections) and @incidents_lie_on(@sections)
+  @sections_join_stations()
+    and @trains_follow(@sections)
+    and @incidents_lie_on(@sections)
+    and @board_is_current()
 }
 
 pub proof fn new_state_is_valid() { claim State {}.is_valid() }
@@ -25,6 +28,13 @@ pub spec fn State.trains_follow(self, sections: store.Table<Text, Section>) -> B
 pub spec fn State.incidents_lie_on(self, sections: store.Table<Text, Section>) -> Bool {
   every incident in @open_incidents() { incident.lies_on(sections) }
 }
+
+// The saved board is the one for the saved trains.
+spec fn State.board_is_current(self) -> Bool {
+  if @boards.row(board_key) is some(board) { board.is_for(@loaded_trains()) } else { true }
+}
+
+spec fn State.loaded_trains(self) -> [Train] { @trains.entries().map(entry => entry.1) }
 
 pub spec fn State.open_incidents(self) -> [Incident] {
   if @boards.row(board_key) is some(board) { board.blockages.incidents } else { [] }
