@@ -15,7 +15,7 @@ pub fn Authority.control(self) -> Control {
 }
 
 // This is the authority of whoever leads the incident at that position.
-spec fn Authority.speaks_for(self, board: Board, at: Int) -> Bool {
+pub spec fn Authority.speaks_for(self, board: Board, at: Int) -> Bool {
   lead = board.blockages.incidents[board.leads[at]]
   @editor == lead.editor and @incident == lead.id
 }
@@ -45,23 +45,22 @@ pub fn decide(board: Board, train: Train, station: Str, local_editor: Editor) ->
 
 // No two incidents can have rival editors for a stop, since each that affects it has the same lead.
 pub proof fn one_editor_speaks_for_all(
-  incidents: [Incident],
+  board: Board,
   trains: [Train],
   train: Train,
   station: Text,
   local_editor: Editor,
 ) {
-  require trains.has(train)
+  require board.is_for(trains), trains.has(train)
 
-  claim if Board.new(incidents, trains) returns board {
-    every at, incident in incidents {
-      if incident.affects(train, station) {
-        decide(board, train, station, local_editor).speaks_for(board, at)
-      }
+  claim every at, incident in board.blockages.incidents {
+    if incident.affects(train, station) {
+      decide(board, train, station, local_editor).speaks_for(board, at)
     }
   }
 
-  prove every incident in incidents {
+  prove overlaps.combines_overlaps(board.leads, board.blockages.incidents, trains)
+  prove every incident in board.blockages.incidents {
     if incident.affects(train, station) { overlaps.touches(incident, :station(station), trains) }
   }
 }

@@ -51,6 +51,29 @@ pub fn State.recombine_incidents(edit self) { @set_incidents(@incidents()) }
 
 // Returns none if no loaded train makes that stop.
 pub fn State.authority(self, stop: StopId) -> Authority? {
+  // Every stop has an editor.
+  claim (result is not none) == (@train_at(stop) is some(train) and train.stops_at(stop.2))
+
+  // Whatever else has been cleared, each incident that affects the stop leads to that one editor.
+  claim if @is_valid() {
+    every at, incident in @open_incidents() {
+      if @is_affected(stop, incident) { result is some(found) and @speaks_for(found, at) }
+    }
+  }
+
+  // Otherwise it's the station's local editor.
+  claim if result is some(found)
+      and every incident in @open_incidents() { not @is_affected(stop, incident) } {
+    found.incident is none and @stations.row(stop.2)?.local_editor == found.editor
+  }
+
+  // However "affects" is defined, nothing is granted over a train that avoids the blocked track.
+  claim if result is some(found) and found.incident is not none {
+    @train_at(stop) is some(train) and any at, incident in @open_incidents() {
+      @speaks_for(found, at) and any leg in train.legs { incident.blocks.has(leg.section) }
+    }
+  }
+
   (date, number, station) = stop
   try @trains.read((date, number), train => {
     if not train.stops_at(station) { return none }
@@ -58,7 +81,20 @@ pub fn State.authority(self, stop: StopId) -> Authority? {
     // The next line can't panic on a saved State.
     prove if @is_valid() { @stations.row(station) is not none }
     found = @stations.get(station) else panic("a loaded train only stops at loaded stations")
-    some(authority.decide(@board(), train, station, found.local_editor))
+    board = @board()
+    proof if @is_valid() and @boards.row(board_key) is not none {
+      prove any entry in @trains.entries() { entry.1 == train }
+      prove @loaded_trains().has(train)
+      authority.one_editor_speaks_for_all(
+        board,
+        @loaded_trains(),
+        train,
+        station,
+        found.local_editor,
+      )
+    }
+
+    some(authority.decide(board, train, station, found.local_editor))
   })
 }
 

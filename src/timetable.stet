@@ -14,6 +14,10 @@ pub data Train { origin: Code, departs: Moment, legs: Legs }
 pub data Stop { station: Text, time: Moment }
 
 pub fn Train.stops(self) -> List<Stop> {
+  claim every station: Text {
+    @stops_at(station) == any stop in result { stop.station == station }
+  }
+
   var stops: List<Stop> = [Stop { station: @origin, time: @departs }]
   for leg in @legs {
     if leg.stops { stops.push(Stop { station: leg.to, time: leg.arrives }) }

@@ -39,3 +39,13 @@ spec fn State.loaded_trains(self) -> [Train] { @trains.entries().map(entry => en
 pub spec fn State.open_incidents(self) -> [Incident] {
   if @boards.row(board_key) is some(board) { board.blockages.incidents } else { [] }
 }
+
+spec fn State.train_at(self, stop: StopId) -> Train? { @trains.row((stop.0, stop.1)) }
+
+spec fn State.is_affected(self, stop: StopId, incident: Incident) -> Bool {
+  @train_at(stop) is some(train) and incident.affects(train, stop.2)
+}
+
+spec fn State.speaks_for(self, authority: Authority, at: Int) -> Bool {
+  @boards.row(board_key) is some(board) and authority.speaks_for(board, at)
+}
