@@ -54,7 +54,7 @@ fn open(by: Controller, request: Request, new: NewIncident) -> Response {
     editor = access.editor_named(tx, new.editor, "editor")
     var incident = Incident { id: tx.new_id(), title: new.title, editor, blocks: Map() }
     block(edit incident, state, Spread { sections: new.sections, since: new.since }, tx.now)
-    state.set_incidents(state.incidents() + [incident])
+    state.add_incident(incident)
     finish(edit state, edit tx, 201, incident.id)
   })
 }
@@ -108,12 +108,14 @@ fn revise(
   id: Str,
   change: pure fn(edit Incident, State, Tx) fails error.Error,
 ) -> Response {
+  // It's the one that the request names.
+  claim before State.replace_incident(state, at, _) { state.open_incidents().get(at)?.id == id }
+
   database.write(request, by.caller, (state, tx) => {
     at = error.found(state.find_incident(id))
-    var incidents = state.incidents()
-    change(edit incidents[at], state, tx)
-    if incidents[at].blocks.is_empty() { _ = incidents.remove(at) }
-    state.set_incidents(incidents)
+    var incident = copy state.board().blockages.incidents[at]
+    change(edit incident, state, tx)
+    state.replace_incident(at, incident)
     finish(edit state, edit tx, 200, id)
   })
 }

@@ -39,8 +39,38 @@ pub fn State.find_incident(self, id: Str) -> Size? {
   @board().blockages.incidents.find_where(incident => incident.id == id)
 }
 
+pub fn State.add_incident(edit self, incident: Incident) {
+  claim identical(@open_incidents(), (old self).open_incidents() + [incident])
+
+  @set_incidents(@incidents() + [incident])
+}
+
+// Replaces the incident at that position. If it then blocks nothing, it's over.
+pub fn State.replace_incident(edit self, at: Size, revised: Incident) {
+  // Every other incident stays as it was, and in its order.
+  spec was = (old self).open_incidents()
+  claim at < was.size
+    and identical(
+      @open_incidents(),
+      if revised.blocks.is_empty() { was.without(at) } else { was.with_item_at(at, revised) },
+    )
+
+  // No stop that another incident affects goes back to its local editor.
+  claim every stop: StopId {
+    every other, incident in was {
+      if other != at and (old self).is_affected(stop, incident) {
+        if @authority(stop) returns found { found?.incident is not none }
+      }
+    }
+  }
+
+  var incidents = @incidents()
+  if revised.blocks.is_empty() { _ = incidents.remove(at) } else { incidents[at] = revised }
+  @set_incidents(incidents)
+}
+
 // Saves these as the open incidents, and works out which are combined.
-pub fn State.set_incidents(edit self, incidents: [Incident]) {
+fn State.set_incidents(edit self, incidents: [Incident]) {
   claim identical(@open_incidents(), incidents) and @board_is_current()
 
   @boards.put(board_key, Frozen.of(Board(incidents, @trains.all().values())))
@@ -164,8 +194,21 @@ pub State is saved_state.Stored {
 
     if not tx.skips_proof {
       proved require if before.is_valid() { after.is_valid() }
+      proved require differ_in_at_most_one(before.open_incidents(), after.open_incidents())
     }
   }
+}
+
+// One incident at most has been opened, revised or cleared. The rest are as they were, in order.
+spec fn differ_in_at_most_one(was: [Incident], now: [Incident]) -> Bool {
+  identical(now, was)
+    or (now.size == was.size + 1 and identical(now[..was.size], was))
+    or any at in 0..was.size {
+      identical(now, was.without(at))
+        or (now.get(at) is some(revised)
+          and revised.id == was[at].id
+          and identical(now, was.with_item_at(at, revised)))
+    }
 }
 
 // The lapse has the announcement that was there, and says why it ended, when, and who took over.

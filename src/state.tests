@@ -43,9 +43,7 @@ fn broken_rule(user: Str, role: Role, make_edit: fn(edit State, Editor)) -> Text
 }
 
 fn open_incident(edit state: State, by: Editor, section: Str) {
-  state.set_incidents(
-    state.incidents() + [Incident { ..samples.blocking(section, section), editor: by }]
-  )
+  state.add_incident(Incident { ..samples.blocking(section, section), editor: by })
 }
 
 test "only controllers change the plan" {
