@@ -172,7 +172,9 @@ pub State is saved_state.Stored {
 
     tx.guard_rule("every announcement has its authority", all_in_force)
 
-    tx.guard_rule("a lapse is kept for good", lapses.all_old_rows(before.lapses, _ => false))
+    only_adds_lapses = lapses.all_old_rows(before.lapses, _ => false)
+    kept_old_lapses = tx.keeps_rule("a lapse is kept for good", only_adds_lapses)
+    proved require kept_old_lapses
 
     all_true = lapses.all_changes(before.lapses, (_, _, now) => {
       now is not some(lapse) or is_true_of_change(lapse, before, after, tx.now)
