@@ -26,9 +26,17 @@ pub fn hire(admin: TestClient, name: Str, role: Str = "editor") -> TestClient {
 //               RTD - GD
 //
 // Utrecht (UT) has Ute as its local editor, and every other station has Lotte.
+pub fn local_editors() -> Map<Text, Text> {
+  var editors = Map<Text, Text>()
+  for code in "AMR ASD BKL EHV GD GN HT RTD UT ZL".words() {
+    editors[code] = if code == "UT" { "ute" } else { "lotte" }
+  }
+
+  editors
+}
+
 pub fn network_json() -> Text {
-  stations = "AMR ASD BKL EHV GD GN HT RTD UT ZL".words().map(code => {
-    editor = if code == "UT" { "ute" } else { "lotte" }
+  stations = local_editors().map((code, editor) => {
     json.object().put("code", code).put("name", "Station {code}").put("editor", editor).finish()
   })
 
