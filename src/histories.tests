@@ -3,25 +3,33 @@
 import json { Json }
 import server/scenarios { Reply, TestClient, power_loss, start, wait }
 import ./model {
-  Model, ModelIncident, Run, ShownDetails, ShownIncident, ShownLapse, ShownStop, Written,
+  Model, ModelIncident, ModelNetwork, Run, ShownDetails, ShownIncident, ShownLapse, ShownStop,
+  Written,
 }
 import ./samples
 import ./scenes { Crew, load_railway, timetable_json, with_server }
+import ./timetable { Leg, Train }
 
-const monday = "2027-03-01"
+table Day | date: Str    | first_hour: Int {
+  monday  | "2027-03-01" | 0
+  tuesday | "2027-03-02" | 24
+}
 
+// The network has no bypass until an action lays it.
 table Track | code: Str {
   north     | "GN-ZL"
   amsterdam | "ASD-BKL"
   alkmaar   | "AMR-ASD"
   gouda     | "GD-RTD"
   south     | "EHV-HT"
+  bypass    | "bypass"
 }
 
 table Onset | hour: Int {
   dawn      | 5
   noon      | 12
   afternoon | 15
+  next_noon | 36
 }
 
 type Person = ina | ivo | ute
@@ -33,6 +41,19 @@ fn pick<T: Copy>(items: [T], choice: Choice) -> T? {
   if items.is_empty() { none } else { items[Int(choice) % items.size] }
 }
 
+// A train takes one of the sections that leave its station, which may be the one that it came by.
+data Hop { way: Choice, stops: Bool }
+type Hops = List<Hop> where 1 <= it.size <= 6
+type Hours = Int where -6 <= it <= 6
+
+type Works =
+  | lay(Track, Choice, Choice)
+  | lift(Choice)
+  | turn_around(Choice)
+  | close_station(Choice)
+  | replace_editor(Choice, Person)
+  | restore
+
 type Action =
   | open(Person, Track, Onset)
   | spread(Choice, Track, Onset)
@@ -40,7 +61,11 @@ type Action =
   | appoint(Choice, Person)
   | clear(Choice)
   | appoint_local(Choice, Person)
-  | run_all_trains_but(Choice)
+  | reload_network(Works)
+  | run_all_trains_but(Day, Choice)
+  | reroute(Choice, Choice, Hops)
+  | retime(Choice, Hours)
+  | cancel_day(Day)
   | announce_train(Choice)
   | withdraw(Choice, Choice)
   | lose_power
@@ -56,17 +81,69 @@ data History {
   began: Moment = Moment.epoch(),
 }
 
-fn sample_runs(date: Str) -> List<Run> {
-  samples.trains().map(((number, train)) => Run { date, number, train })
+fn delay(take train: Train, hours: Int) -> Train {
+  train.departs += 1h * hours
+  for edit leg in train.legs { leg.arrives += 1h * hours }
+  train
+}
+
+fn sample_runs(day: Day) -> List<Run> {
+  samples.trains().map(((number, train)) => {
+    Run { date: day.date, number, train: delay(train, day.first_hour) }
+  })
+}
+
+// Makes a train that takes an hour for each hop, or returns none if no track leaves its origin.
+fn ModelNetwork.walk(self, origin: Text, departs: Moment, hops: Hops) -> Train? {
+  var legs = List<Leg>(), here = copy origin
+  for at, hop in hops {
+    ways = @sections.filter_map((code, (from, to)) => {
+      if from == here { some((code, to)) } else if to == here { some((code, from)) } else { none }
+    })
+
+    (section, to) = try pick(ways, hop.way)
+    stops = hop.stops or at == hops.size - 1
+    legs.push(Leg { section, to, arrives: departs + 1h * (at + 1), stops })
+    here = to
+  }
+
+  Train { origin, departs, legs }
+}
+
+fn sample_network() -> ModelNetwork {
+  ModelNetwork { local_editors: scenes.local_editors(), sections: scenes.section_ends() }
+}
+
+// Returns none if there's nothing to do these works on.
+fn ModelNetwork.after(self, works: Works) -> ModelNetwork? {
+  (stations, sections) = (@local_editors.keys(), @sections.keys())
+  var new = copy self
+  match works {
+    :lay(track, from_choice, to_choice) => {
+      from = try pick(stations, from_choice)
+      to = try pick(stations.filter(other => other != from), to_choice)
+      new.sections[track.code] = (from, to)
+    }
+    :lift(choice) => _ = new.sections.swap_remove(try pick(sections, choice))
+    :turn_around(choice) => {
+      code = try pick(sections, choice)
+      new.sections[code] = (@sections[code].1, @sections[code].0)
+    }
+    :close_station(choice) => {
+      station = try pick(stations, choice)
+      _ = new.local_editors.swap_remove(station)
+      new.sections.retain((_, (from, to)) => from != station and to != station)
+    }
+    :replace_editor(choice, person) => new.local_editors[try pick(stations, choice)] = person.name
+    :restore => new = sample_network()
+  }
+
+  new
 }
 
 fn History.new() -> History {
-  local_editors = scenes.local_editors()
-  var history = History {
-    crew: load_railway(),
-    model: Model { local_editors, runs: sample_runs(monday) },
-  }
-
+  model = Model { network: sample_network(), runs: sample_runs(:monday) }
+  var history = History { crew: load_railway(), model }
   history.take_step(:announce_train(0))
   history
 }
@@ -83,12 +160,7 @@ fn History.act(edit self, action: Action) {
   cor = copy @crew.cor
   match action {
     :open(person, track, onset) => @open(person, track, samples.at_hour(onset.hour))
-    :spread(choice, track, onset) => @revise(choice, (incident, path) => {
-      since = samples.at_hour(onset.hour)
-      incident.blocks[track.code] = since
-      body = json.object().put("sections", [track.code]).put("since", since)
-      cor.post("{path}/sections", body.finish())
-    })
+    :spread(choice, track, onset) => @spread(choice, track, samples.at_hour(onset.hour))
     :reopen(choice, section_choice) => @revise(choice, (incident, path) => {
       section = pick(incident.blocks.keys(), section_choice) else panic("it blocks something")
       _ = incident.blocks.swap_remove(section)
@@ -103,15 +175,26 @@ fn History.act(edit self, action: Action) {
       cor.delete(path)
     })
     :appoint_local(choice, person) => {
-      station = pick(@model.local_editors.keys(), choice) else return
-      @model.local_editors[station] = person.name
+      station = pick(@model.network.local_editors.keys(), choice) else return
+      @model.network.local_editors[station] = person.name
       @settle(cor.put("/stations/{station}/editor", appointment(person)))
     }
-    :run_all_trains_but(choice) => {
-      @model.runs = sample_runs(monday)
-      _ = @model.runs.remove(Int(choice) % @model.runs.size)
-      @load_day(monday)
+    :reload_network(works) => @reload_network(@model.network.after(works) else return)
+    :run_all_trains_but(day, choice) => {
+      var runs = sample_runs(day)
+      _ = runs.remove(Int(choice) % runs.size)
+      @load_day(day.date, runs)
     }
+    :reroute(choice, origin_choice, hops) => {
+      run = pick(@model.runs, choice) else return
+      (origin, departs) = pick(run.stops(), origin_choice) else return
+      @replace_train(run, @model.network.walk(origin, departs, hops) else return)
+    }
+    :retime(choice, hours) => {
+      run = pick(@model.runs, choice) else return
+      @replace_train(run, delay(run.train, hours))
+    }
+    :cancel_day(day) => @load_day(day.date, [])
     :announce_train(choice) => {
       run = pick(@model.runs, choice) else return
       for (station, _) in run.stops() { @announce(run, station) }
@@ -138,6 +221,11 @@ fn History.open(edit self, person: Person, track: Track, since: Moment) {
     .put("sections", [track.code])
     .put("since", since)
   reply = @crew.cor.post("/incidents", body.finish())
+  if not @model.network.sections.has(track.code) {
+    expect reply.status() == 400
+    return
+  }
+
   incident = ModelIncident {
     id: reply.text_at("incident.id"),
     title,
@@ -148,6 +236,19 @@ fn History.open(edit self, person: Person, track: Track, since: Moment) {
   @model.incidents.push(incident)
   @settle(reply, status: 201)
   expect field<ShownIncident>(reply, "incident") == @model.summary(incident)
+}
+
+fn History.spread(edit self, choice: Choice, track: Track, since: Moment) {
+  cor = copy @crew.cor
+  body = json.object().put("sections", [track.code]).put("since", since).finish()
+  if @model.network.sections.has(track.code) {
+    @revise(choice, (incident, path) => {
+      incident.blocks[track.code] = since
+      cor.post("{path}/sections", body)
+    })
+  } else if pick(@model.incidents, choice) is some(incident) {
+    expect cor.post("/incidents/{incident.id}/sections", body).status() == 400
+  }
 }
 
 // `change` edits the model's incident, and asks the same of the server's, which is at that path.
@@ -166,13 +267,33 @@ fn History.revise(edit self, choice: Choice, change: fn(edit ModelIncident, Str)
   @settle(reply)
 }
 
-fn Model.timetable_json(self, date: Str) -> Text {
-  runs = @runs.filter(run => run.date == date).sorted_by(run => run.number[..])
-  timetable_json(runs.map(run => (run.number, run.train)))
+fn ModelNetwork.json(self) -> Text { scenes.network_json_of(@local_editors, @sections) }
+
+fn History.reload_network(edit self, new: ModelNetwork) {
+  reply = @crew.cor.put("/network", new.json())
+  if @model.accepts(new) {
+    @model.network = new
+    @settle(reply)
+  } else {
+    expect reply.status() == 409 and reply.text_at("error") == "in_use"
+  }
 }
 
-fn History.load_day(edit self, date: Str) {
-  @settle(@crew.cor.put("/timetable/{date}", @model.timetable_json(date)))
+fn day_json(runs: [Run]) -> Text { timetable_json(runs.map(run => (run.number, run.train))) }
+
+fn History.load_day(edit self, date: Str, runs: List<Run>) {
+  reply = @crew.cor.put("/timetable/{date}", day_json(runs))
+  if runs.all(run => @model.network.carries(run.train)) {
+    @model.runs = @model.runs.filter(run => run.date != date) + runs
+    @settle(reply)
+  } else {
+    expect reply.status() == 400
+  }
+}
+
+fn History.replace_train(edit self, run: Run, train: Train) {
+  others = @model.runs.filter(other => other.date == run.date and other.number != run.number)
+  @load_day(run.date, others + [Run { ..run, train }])
 }
 
 // Ends a controller's change, whose reply has to list just the announcements that it took down.
@@ -243,22 +364,24 @@ fn History.compare(self) {
   }
 
   expect field<List<ShownLapse>>(reader.get("/lapses?limit=1000"), "lapses") == @lapses
-  @compare_day(monday)
+  expect reader.get("/network").body == @model.network.json()
+  for day in Day.all { @compare_day(day.date) }
 }
 
 fn History.compare_day(self, date: Str) {
   reader = @crew.lotte
-  expect reader.get("/timetable/{date}").body == @model.timetable_json(date)
+  runs = @model.runs.filter(run => run.date == date).sorted_by(run => run.number[..])
+  expect reader.get("/timetable/{date}").body == day_json(runs)
 
   var all_stops = List<ShownStop>()
-  for run in @model.runs.filter(run => run.date == date) {
+  for run in runs {
     stops = @model.stops(run)
     expect field<List<ShownStop>>(reader.get("/trains/{date}/{run.number}"), "stops") == stops
     all_stops += stops
   }
 
   all_stops.sort_by(stop => (stop.time, stop.number[..]))
-  for station, _ in @model.local_editors {
+  for station, _ in @model.network.local_editors {
     expect field<List<ShownStop>>(reader.get("/stations/{station}/trains/{date}"), "stops")
       == all_stops.filter(stop => stop.station == station)
   }

@@ -9,8 +9,13 @@ pub data ModelIncident { id: Text, title: Text, editor: Text, blocks: Map<Text, 
 // `text` was written by `author`, who was or wasn't an incident's editor.
 pub data Written { text: Text, author: Text, for_incident: Bool, at: Moment }
 
-pub data Model {
+pub data ModelNetwork {
   local_editors: Map<Text, Text>,  // by station
+  sections: Map<Text, (Text, Text)>,
+}
+
+pub data Model {
+  network: ModelNetwork,
   runs: List<Run>,
   incidents: List<ModelIncident> = [],
   written: Map<(Text, Text, Text), Written> = Map(),  // by date, number and station
@@ -63,7 +68,28 @@ pub fn Model.lead(self, run: Run, station: Text) -> ModelIncident? {
 }
 
 pub fn Model.editor(self, run: Run, station: Text) -> Text {
-  @lead(run, station)?.editor else @local_editors[station]
+  @lead(run, station)?.editor else @network.local_editors[station]
+}
+
+pub fn ModelNetwork.carries(self, train: Train) -> Bool {
+  var here: Text = train.origin
+  for leg in train.legs {
+    (from, to) = @sections.get(leg.section) else return false
+    if not (from == here and to == leg.to) and not (to == here and from == leg.to) { return false }
+    here = leg.to
+  }
+
+  true
+}
+
+// Each section that a train uses or an incident blocks still joins the same two stations.
+pub fn Model.accepts(self, new: ModelNetwork) -> Bool {
+  used = @runs.flat_map(run => run.train.legs.map(leg => "{leg.section}"))
+  blocked = @incidents.flat_map(incident => incident.blocks.keys())
+  (used + blocked).all(code => {
+    (from, to) = @network.sections[code]
+    new.sections.get(code) == (from, to) or new.sections.get(code) == (to, from)
+  })
 }
 
 pub data ShownAnnouncement { text: Text, written_at: Moment }
@@ -86,7 +112,7 @@ pub fn Model.stops(self, run: Run) -> List<ShownStop> {
       number: run.number,
       station,
       time,
-      editor: lead?.editor else @local_editors[station],
+      editor: lead?.editor else @network.local_editors[station],
       control: if lead is none { "local" } else { "incident" },
       incident: lead?.id,
       announcement: written.map(found => ShownAnnouncement {

@@ -35,14 +35,29 @@ pub fn local_editors() -> Map<Text, Text> {
   editors
 }
 
-pub fn network_json() -> Text {
-  stations = local_editors().map((code, editor) => {
-    json.object().put("code", code).put("name", "Station {code}").put("editor", editor).finish()
+pub fn section_ends() -> Map<Text, (Text, Text)> {
+  var sections = Map<Text, (Text, Text)>()
+  for code in "AMR-ASD ASD-BKL BKL-UT EHV-HT GD-RTD GD-UT GN-ZL HT-UT".words() {
+    ends = code.split('-').list()
+    sections[code] = (ends[0], ends[1])
+  }
+
+  sections
+}
+
+pub fn network_json() -> Text { network_json_of(local_editors(), section_ends()) }
+
+pub fn network_json_of(editors: Map<Text, Text>, ends: Map<Text, (Text, Text)>) -> Text {
+  stations = editors.keys().sorted().map(code => {
+    json.object()
+      .put("code", code)
+      .put("name", "Station {code}")
+      .put("editor", editors[code])
+      .finish()
   })
 
-  sections = "AMR-ASD ASD-BKL BKL-UT EHV-HT GD-RTD GD-UT GN-ZL HT-UT".words().map(code => {
-    ends = code.split('-').list()
-    json.object().put("code", code).put("from", ends[0]).put("to", ends[1]).finish()
+  sections = ends.keys().sorted().map(code => {
+    json.object().put("code", code).put("from", ends[code].0).put("to", ends[code].1).finish()
   })
 
   `{"stations":[` + stations.join(",") + `],"sections":[` + sections.join(",") + `]}`
