@@ -1,6 +1,7 @@
 // Runs generated actions on the server and on the model, and compares all that can be read after
 // each one.
 import json { Json }
+import random { Rng }
 import server/scenarios { Reply, TestClient, power_loss, start, wait }
 import ./model {
   Model, ModelIncident, ModelNetwork, Run, ShownDetails, ShownIncident, ShownLapse, ShownStop,
@@ -392,5 +393,60 @@ test "the server agrees with the model" (actions: Actions) with scenarios {
   with_server(() => {
     var history = History()
     for action in actions { history.take_step(action) }
+  })
+}
+
+fn any_of<T: Copy>(edit rng: Rng, items: [T]) -> T { items[rng.below(items.size)] }
+
+fn random_action(edit rng: Rng) -> Action {
+  (a, b) = (u8(rng.below(256)), u8(rng.below(256)))
+  (person, day) = (any_of(edit rng, Person.all), any_of(edit rng, Day.all))
+  (track, onset) = (any_of(edit rng, Track.all), any_of(edit rng, Onset.all))
+  match rng.below(40) {
+    0..=3 => :open(person, track, onset)
+    4..=6 => :spread(a, track, onset)
+    7..=9 => :reopen(a, b)
+    10..=11 => :appoint(a, person)
+    12..=13 => :clear(a)
+    14 => :appoint_local(a, person)
+    15..=20 => {
+      works: List<Works> = [
+        :lay(track, a, b),
+        :lay(:bypass, a, b),
+        :lift(a),
+        :turn_around(a),
+        :close_station(a),
+        :replace_editor(a, person),
+        :restore,
+      ]
+
+      :reload_network(any_of(edit rng, works))
+    }
+    21..=22 => :run_all_trains_but(day, a)
+    23..=26 => {
+      ways = rng.bytes(rng.between(1, 6))
+      :reroute(a, b, ways.map(way => Hop { way, stops: rng.chance(0.7) }))
+    }
+    27..=29 => :retime(a, rng.between(-6, 6))
+    30 => :cancel_day(day)
+    31..=36 => :announce_train(a)
+    37..=38 => :withdraw(a, b)
+    else => :lose_power
+  }
+}
+
+// Generated histories are short, so they seldom have many incidents open among many announcements.
+test "the server agrees with the model over a long history" with scenarios {
+  set_time_limit(5m)
+  var rng = random.new(each(0..8))
+  with_server(() => {
+    var history = History()
+    for _ in 0..200 {
+      history.act(:announce_train(u8(rng.below(256))))
+      history.take_step(random_action(edit rng))
+    }
+
+    // It was eventful enough to have every reason for a lapse.
+    expect Set.of(history.lapses.map(lapse => lapse.reason)).size == 4
   })
 }
