@@ -45,3 +45,17 @@ test "at an affected station, the incident's editor has just the affected trains
     }
   })
 }
+
+test "an unknown train or station is refused, however long its name" {
+  with_server(() => {
+    lotte = load_railway().lotte
+    expect lotte.get("/trains/2027-03-01/" + "X".repeat(20_000)).status() == 414
+    for name in ["XX", "X".repeat(4_000)] {
+      expect lotte.get("/trains/2027-03-01/{name}").status() == 404
+      expect lotte.get("/stations/{name}/trains/2027-03-01").status() == 404
+      expect announce(lotte, name, "AMR", "Instappen") == 404
+      expect lotte.delete(announcement_path("100", name)).status() == 404
+      expect lotte.get("/lapses?station={name}").int_at("lapses.size") == 0
+    }
+  })
+}

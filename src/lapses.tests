@@ -88,5 +88,27 @@ test "lapses are listed in pages, in either order, and by station" {
     expect listed(crew.lotte.get("/lapses?after={second}&order=newest"), "lapses") == all[..1]
     expect listed(crew.lotte.get("/lapses?station=HT&order=newest"), "lapses")
       == all[1..].reversed()
+    expect listed(crew.lotte.get("/lapses?station=HT&limit=1"), "lapses") == all[1..2]
+    expect listed(crew.lotte.get("/lapses?station=HT&after={second}"), "lapses") == all[2..]
+    expect listed(crew.lotte.get("/lapses?station=HT&after={second}&order=newest"), "lapses")
+      .is_empty()
+    for query in ["order=newest", "order=newest&station=HT"] {
+      expect listed(crew.lotte.get("/lapses?{query}&limit=1"), "lapses") == all[2..]
+    }
+  })
+}
+
+test "a reply has the first 100 lapses, and the list goes on from there" {
+  with_server(() => {
+    crew = scenes.load_network()
+    trains = List.filled_by(101, at => ("{1_000 + at}", samples.train(10, "GN ZL")))
+    expect crew.cor.put("/timetable/2027-03-01", timetable_json(trains)).status() == 200
+    for (number, _) in trains { expect announce(crew.lotte, number, "ZL", "Op tijd") == 200 }
+
+    opened = crew.cor.post("/incidents", `{"title":"Storm","editor":"ina","sections":["GN-ZL"]}`)
+    all = trains.map(((number, _)) => "{number} ZL taken_over")
+    expect opened.int_at("lapsed.count") == 101 and listed(opened) == all[..100]
+    rest = crew.lotte.get("/lapses?after=" + opened.text_at("lapsed.lapses.99.id"))
+    expect listed(rest, "lapses") == all[100..]
   })
 }

@@ -46,6 +46,29 @@ test "controllers who open, spread and clear at once lose none of each other's w
   })
 }
 
+test "an incident that races the removal of its track or its editor wins or loses whole" {
+  removes_track = each(false, true)
+  with_server(() => {
+    crew = scenes.load_network()
+    (opened, removed) = simulate(
+      only: [],
+      () => tasks.all(
+        () => open_storm(crew),
+        () => {
+          if removes_track {
+            crew.root.put("/network", scenes.network_json().replace("ASD-BKL", "new"))
+          } else {
+            crew.root.delete("/staff/ina")
+          }
+        },
+      ),
+    )
+
+    expect (opened.status(), removed.status()) is (201, 409) | (400, 200 | 204)
+    expect crew.cor.get("/incidents").contains("Storm") == (opened.status() == 201)
+  })
+}
+
 test "whatever fails, a takeover is saved whole or not at all, and a retry doesn't repeat it" {
   set_time_limit(5m)
   with_server(() => {

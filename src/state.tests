@@ -66,6 +66,11 @@ test "every editor is a member of staff" {
   station = Station { name: "Utrecht", local_editor: editor("nobody") }
   expect broken_rule("cor", :controller, (state, _) => state.stations.put("UT", station))
     == "every editor is a member of staff"
+  expect broken_rule(
+    "cor",
+    :controller,
+    (state, _) => open_incident(edit state, editor("nobody"), "GN-ZL"),
+  ) == "every editor is a member of staff"
 }
 
 test "only the responsible editor writes or withdraws an announcement" {
