@@ -59,7 +59,6 @@ pub proof fn one_editor_speaks_for_all(
     }
   }
 
-  prove overlaps.combines_overlaps(board.leads, board.blockages.incidents, trains)
   prove every incident in board.blockages.incidents {
     if incident.affects(train, station) { overlaps.touches(incident, :station(station), trains) }
   }

@@ -113,8 +113,6 @@ pub fn State.authority(self, stop: StopId) -> Authority? {
     found = @stations.get(station) else panic("a loaded train only stops at loaded stations")
     board = @board()
     proof if @is_valid() and @boards.row(board_key) is not none {
-      prove any entry in @trains.entries() { entry.1 == train }
-      prove @loaded_trains().has(train)
       authority.one_editor_speaks_for_all(
         board,
         @loaded_trains(),
