@@ -47,8 +47,9 @@ pub fn State.add_incident(edit self, incident: Incident) {
 
 // Replaces the incident at that position. If it then blocks nothing, it's over.
 pub fn State.replace_incident(edit self, at: Size, revised: Incident) {
-  // Every other incident stays as it was, and in its order.
   spec was = (old self).open_incidents()
+
+  // Every other incident stays as it was, and in its order.
   claim at < was.size
     and identical(
       @open_incidents(),
@@ -77,7 +78,11 @@ fn State.set_incidents(edit self, incidents: [Incident]) {
 }
 
 // Call this after changing the trains, since they decide which incidents overlap.
-pub fn State.recombine_incidents(edit self) { @set_incidents(@incidents()) }
+pub fn State.recombine_incidents(edit self) {
+  claim identical(@open_incidents(), (old self).open_incidents()) and @board_is_current()
+
+  @set_incidents(@incidents())
+}
 
 // Returns none if no loaded train makes that stop.
 pub fn State.authority(self, stop: StopId) -> Authority? {
