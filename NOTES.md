@@ -19,15 +19,18 @@ The brief is silent on these. Each says what the service does until the owner de
 1. Each train's announcement at each station has exactly one responsible editor, and nobody else
    can write or withdraw it.
 2. An incident grants nothing over a train that avoids its blocked sections.
-3. Clearing one incident never releases something that another still affects.
+3. Clearing one incident never releases something that another still affects. A change to one
+   incident leaves the others as they were, and in their order.
 4. Incidents that overlap have one editor, and incidents that nothing links any more have their own.
 5. An announcement that has lost its authority is never shown as current again, and is always listed.
+   Its one lapse says truly what it was, why and when it ended and who took over, and never changes.
 6. Only controllers change the network, the timetable and the incidents.
+7. Every section joins loaded stations, and trains and incidents use only loaded sections.
 
 ## Other rules
 - An announcement lapses when its stop gets another editor, moves between local and incident control
   (even if the editor is the same person), or leaves the timetable. Retiming a train doesn't end it.
-- An announcement that its editor rewrites or withdraws isn't a lapse. Lapses are kept for good.
+- An announcement that its editor rewrites or withdraws isn't a lapse.
 - A train has no announcement where it only passes through. If it stops at a station twice it has
   one there, which is affected if either stop is.
 - A section is blocked in both directions. To block one track, load each track as its own section.

@@ -73,24 +73,42 @@ took down and the first 100 of them. `GET /lapses?after=…` has the rest. A lap
 
 ## How sure it is
 
-**Proved,** of the functions that combine incidents and choose a stop's editor, for any incidents
-and timetable:
-- Every incident that affects a stop leads to the same editor. If none does, it's the local editor.
+**Proved of every change,** including those of routes that are added later:
+- The saved incidents are combined just as the saved trains require. Those that overlap have the same
+  lead, which is the oldest of their group, and none are combined unless a chain of overlaps links them.
+- A change opens, revises or clears at most one incident, and leaves the others as they were, in order.
+- Every section joins loaded stations, every train follows loaded sections, and every blocked section
+  is in the network.
+- No lapse is ever altered or removed.
+
+**Proved of a stop's editor,** in any state that those changes can save:
+- Every stop of a loaded train has one. Each incident that affects the stop leads to that same
+  editor, and if none does, it's the station's local editor.
 - An incident's editor gets a stop only if the train uses a section blocked by that incident, or by
   one that's combined with it.
-- No stop is under local control while any open incident affects it, whatever else was cleared.
-- Incidents that overlap have the same lead, which is the oldest of their group, and no incidents are
-  combined unless a chain of overlaps links them.
+- No stop is under local control while any open incident affects it. Clearing, reopening or spreading
+  acts on the incident that the request names, and releases no stop that another affects.
 
-That the routes give those functions the right incidents and trains is only tested. That includes
-that clearing an incident removes just that one.
+**Where the proofs stop:**
+- They don't say that a valid request is accepted, that what's saved is what was asked for, or that a
+  reply shows what's saved. Those are only tested.
+- They take the toolchain's word for its store and its sign-in.
+- They start from an empty store. Nothing checks the combined incidents or the track again when the
+  server reads its data, so an upgrade that rewrites saved rows has to keep them right itself.
 
 **Checked on every change,** which isn't saved otherwise:
 - Only the responsible editor writes or withdraws an announcement.
-- Every current announcement has its authority, and each one that loses it is listed once, for good.
+- Every current announcement has its authority, and each one that loses it is listed once.
+- A new lapse has the announcement that was taken down, and the right reason, successor and time.
 - Only controllers change the network, the timetable and the incidents.
-- Every station's and incident's editor is a member of staff.
+- After a controller's or an admin's change, every station's and incident's editor is a member of
+  staff. That nobody else can remove a member is only tested.
 
-**Tested:** the whole server against a slow model, on generated histories; races, crashes and disk
-faults; each role's routes; refusals of bad input; and the built program at all its limits at once,
-where the heaviest change took just over a second.
+**Tested:**
+- The whole server against a slow model, on generated histories. Over two service days, they open,
+  spread, reassign and clear incidents, reroute, retime and cancel trains, reload the network, change
+  local editors, write and withdraw announcements, and cut the power. After each step, every field of
+  every incident, train, station and lapse is compared.
+- That each rule which is checked on every change refuses a change that breaks it.
+- Races, crashes and disk faults; each role's routes; and refusals of bad input.
+- The built program at all its limits at once, where the heaviest change takes about a second or less.
