@@ -1,10 +1,10 @@
 // Runs the built server at every limit at once, and checks that a controller can still make the
-// changes that do the most work. It needs the program's path in PROGRAM and its address in URL.
+// changes that do the most work.
 import exec
 import json
-import settings
 import tasks
 import web
+import ./driver { array, check, log_in, start, timed }
 
 const station_count = 2_000
 const section_count = 5_000
@@ -18,10 +18,6 @@ const today = "2027-03-01"
 // Codes are as long as they can be. Section n joins station n to the next, around a ring.
 fn code(n: Int) -> Text { n.zero_pad(32) }
 fn station(n: Int) -> Text { code(n % station_count) }
-
-fn array(size: Size, item: fn(Int) -> Text) -> Text {
-  "[" + List.filled_by(size, at => item(at)).join(",") + "]"
-}
 
 fn network() -> Text {
   stations = array(station_count, n => {
@@ -60,40 +56,6 @@ fn incident() -> Text {
     .finish()
 }
 
-fn check(holds: Bool, problem: Literal) {
-  if not holds { panic(problem) }
-}
-
-// Starts the server, and waits until it says that it's ready.
-fn start() -> exec.Child {
-  program = settings.program("PROGRAM") else panic("PROGRAM isn't set")
-  options = exec.Start {
-    output: :pipe,
-    overrides: exec.any_environment(),
-    settings: [
-      exec.EnvVar { name: "ADMIN_NAME", value: "root" },
-      exec.EnvVar { name: "ADMIN_PASSWORD", value: "a long password" },
-    ],
-  }
-
-  :started(server) = exec.start(program, options) else panic("the server didn't start")
-  if Exec.stream(server, :output)?.next() is none { panic("the server didn't start") }
-  server
-}
-
-fn timed(api: web.Client, what: Str, method: Literal, path: Url, body: Str = "") -> json.Doc {
-  began = Clock.monotonic()
-  request = if body == "" {
-    web.Request { method, max_body: 64 << 20 }
-  } else {
-    web.Request { method, body: :bytes("application/json", body) }
-  }
-
-  reply = api.request(path, request)
-  Console.print("{what}: {(Clock.monotonic() - began).ms()} ms")
-  json.parse(reply.body)
-}
-
 fn is_over_limit(api: web.Client, method: Literal, path: Url, body: Str) -> Bool {
   api.send(path, web.Request { method, body: :bytes("application/json", body) }) is :response(reply)
     and reply.status == 409
@@ -116,10 +78,8 @@ fn fill_quota(api: web.Client, first: Int) {
 }
 
 fn main() {
-  url = settings.url("URL") else panic("URL isn't set")
-  var api = web.Client { site: web.site(url), timeout: 60s }, server = start()
-  login = timed(api, "log in", "POST", "/login", `{"name":"root","password":"a long password"}`)
-  api.auth = web.bearer_from_secret(login.at("token").text(), url)
+  var server = start()
+  api = log_in()
 
   _ = timed(api, "load the network", "PUT", "/network", network())
   for _ in 1..incident_count {
