@@ -1,0 +1,57 @@
+// Checks that staff can read a station's list of trains, however busy a timetable makes it.
+import exec
+import json
+import tasks
+import web
+import ./driver { array, check, log_in, start, timed }
+
+const today = "2027-03-01"
+
+const network = """
+  \{"stations": [\{"code": "A", "name": "A", "editor": "root"},
+                \{"code": "B", "name": "B", "editor": "root"}],
+   "sections": [\{"code": "A-B", "from": "A", "to": "B"}]}
+  """
+
+// Each train shuttles between A and B, and stops at B `visits` times.
+fn timetable(train_count: Size, visits: Size) -> Text {
+  legs = array(2 * visits - 1, n => {
+    json.object()
+      .put("section", "A-B")
+      .put("to", if n % 2 == 0 { "B" } else { "A" })
+      .put("arrives", "{today}T10:00:00Z")
+      .finish()
+  })
+
+  rest = `","origin":"A","departs":"` + today + `T09:00:00Z","legs":` + legs + "}"
+  `{"trains":` + array(train_count, n => `{"number":"` + "{n}" + rest) + "}"
+}
+
+fn is_accepted(api: web.Client, day: Str) -> Bool {
+  request = web.Request { method: "PUT", body: :bytes("application/json", day) }
+  :response(reply) = api.send("/timetable/{today}", request) else panic("there was no reply")
+  check(reply.status is 200 | 400 | 409, "a timetable was neither loaded nor refused")
+  reply.status == 200
+}
+
+// JSON takes six bytes for each of these characters, so no announcement makes a longer reply.
+fn announce_at_b(api: web.Client, train_count: Size) {
+  body = json.object().put("text", "\u{1}".repeat(1_000)).finish()
+  _ = tasks.map_index(train_count, max_tasks: 50, number => {
+    request = web.Request { method: "PUT", body: :bytes("application/json", body) }
+    _ = api.request("/trains/{today}/{number}/announcements/B", request)
+  })
+}
+
+fn main() {
+  var server = start()
+  api = log_in()
+  _ = timed(api, "load the network", "PUT", "/network", network)
+
+  if is_accepted(api, timetable(3_000, visits: 50)) {
+    announce_at_b(api, 3_000)
+    _ = timed(api, "show the station", "GET", "/stations/B/trains/{today}")
+  }
+
+  check(exec.stop(server, :term, 30s) is :exited(0), "the server didn't stop cleanly")
+}
