@@ -6,6 +6,9 @@ import web
 import ./driver { array, check, log_in, start, timed }
 
 const today = "2027-03-01"
+const max_trains = 15_000
+const max_legs = 300_000
+const announcement_quota = 10_000
 
 const network = """
   \{"stations": [\{"code": "A", "name": "A", "editor": "root"},
@@ -34,6 +37,25 @@ fn is_accepted(api: web.Client, day: Str) -> Bool {
   reply.status == 200
 }
 
+// Loads as many of these trains as the server will take, and returns how many that is.
+fn load_most(api: web.Client, visits: Size) -> Size {
+  var accepted: Size = 0, refused: Size = min(max_trains, max_legs / (2 * visits - 1)) + 1
+  while refused - accepted > 1 {
+    tried = (accepted + refused) / 2
+    if is_accepted(api, timetable(tried, visits)) { accepted = tried } else { refused = tried }
+  }
+
+  accepted
+}
+
+// Several of the staff read B's list at once, and each gets all of it.
+fn read_b(api: web.Client, stop_count: Int) {
+  _ = tasks.map_index(4, _ => {
+    reply = api.request("/stations/B/trains/{today}", web.Request { max_body: 1 << 30 })
+    check(json.parse(reply.body).at("stops").items().count() == stop_count, "stops are missing")
+  })
+}
+
 // JSON takes six bytes for each of these characters, so no announcement makes a longer reply.
 fn announce_at_b(api: web.Client, train_count: Size) {
   body = json.object().put("text", "\u{1}".repeat(1_000)).finish()
@@ -48,9 +70,11 @@ fn main() {
   api = log_in()
   _ = timed(api, "load the network", "PUT", "/network", network)
 
-  if is_accepted(api, timetable(3_000, visits: 50)) {
-    announce_at_b(api, 3_000)
-    _ = timed(api, "show the station", "GET", "/stations/B/trains/{today}")
+  for visits in [50, 3, 1] {
+    train_count = load_most(api, visits)
+    check(train_count * visits >= max_trains, "a station can't have a stop for each train")
+    announce_at_b(api, min(train_count, announcement_quota))
+    read_b(api, stop_count: train_count * visits)
   }
 
   check(exec.stop(server, :term, 30s) is :exited(0), "the server didn't stop cleanly")
