@@ -49,8 +49,8 @@ The brief is silent on these. Each says what the service does until the owner de
   sign in as any of them. A staff name can't have an @.
 - A station's or an open incident's editor can't be removed (409 `on_duty`). Resetting their password
   shuts them out meanwhile.
-- The limits are 2,000 stations, 5,000 sections, 15,000 trains and 32 MiB for a day's timetable, 100
-  legs for a train, 300,000 legs over all days, and 200 open incidents of 500 sections each. A day
-  stays loaded until it's replaced, as by an empty list.
+- The limits are 2,000 stations, 5,000 sections, 15,000 trains and 32 MiB for a day's timetable, 15,000
+  stops at one station in a day, 100 legs for a train, 300,000 legs over all days, and 200 open
+  incidents of 500 sections each. A day stays loaded until it's replaced, as by an empty list.
 - An announcement has at most 1,000 bytes. 10,000 can be in force under local control, and as many
   again under incidents.

@@ -15,7 +15,12 @@ const max_announcements = 10_000
 
 pub fn add_routes(edit router: http.Router<Text>) {
   router.read("GET /trains/:date/:number", show_train)
-  router.read("GET /stations/:station/trains/:date", show_station)
+
+  // The busiest station's list can take most of a second.
+  router.with(http.Options { cpu: 10s }, group => {
+    group.read("GET /stations/:station/trains/:date", show_station)
+  })
+
   router.write("PUT /trains/:date/:number/announcements/:station", write)
   router.write("DELETE /trains/:date/:number/announcements/:station", withdraw)
 }

@@ -14,6 +14,9 @@ import ./timetable { Legs, Train }
 // Every change to an incident reads all the loaded legs, while other writers wait.
 const max_loaded_legs = 300_000
 
+// A station's stops for a day are listed in one reply, and each repeats its announcement.
+const max_stops_per_station = 15_000
+
 pub fn add_routes(edit router: http.Router<Text>) {
   router.with(http.Options { max_body: 32 << 20 }, group => {
     group.write("PUT /timetable/:date", load)
@@ -35,6 +38,7 @@ fn load(by: Controller, request: Request, date: Date, day: Day) -> Response {
       state.trains.insert((date, number), train)
     }
 
+    check_stops_per_station(state, date)
     if state.trains.all().map(row => row.read(train => train.legs.size)).sum() > max_loaded_legs {
       fail error.conflict(
         "at most {max_loaded_legs} legs can be loaded, so empty an old day first",
@@ -61,6 +65,19 @@ fn check_route(state: State, train: Train, field: Str) {
     train.legs[last].stops,
     "{field}.legs[{last}].stops",
     "must be true at the terminus",
+  )
+}
+
+fn check_stops_per_station(state: State, date: Date) {
+  var counts = Map<Text, Int>()
+  for row in state.trains.all().under(date) {
+    for stop in row.read(train => train.stops()) { counts.increment(stop.station) }
+  }
+
+  refusals.check(
+    counts.all((_, count) => count <= max_stops_per_station),
+    "trains",
+    "can make at most {max_stops_per_station} stops at one station",
   )
 }
 

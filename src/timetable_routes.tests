@@ -39,6 +39,21 @@ test "a faulty timetable is refused whole" {
   })
 }
 
+test "a station has at most 15,000 stops in a day" {
+  run_as_written()
+  with_server(() => {
+    cor = load_railway().cor
+    shuttle = samples.train(10, "GN ZL ".repeat(50))
+    full = List.filled_by(300, at => ("{at}", shuttle))
+    expect cor.put("/timetable/2027-03-02", timetable_json(full)).status() == 200
+
+    over = timetable_json(full + [("extra", samples.train(10, "GN ZL"))])
+    reply = cor.put("/timetable/2027-03-02", over)
+    expect reply.status() == 400 and reply.text_at("field") == "trains"
+    expect cor.get("/trains/2027-03-02/extra").status() == 404
+  })
+}
+
 test "a new network has to carry the loaded trains" {
   with_server(() => {
     cor = load_railway().cor
