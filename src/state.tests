@@ -24,6 +24,11 @@ fn takeover(author: Editor) -> Lapse {
 // Returns the rule that refuses this edit, if any does. It starts from one train, which Lotte has
 // announced at Gouda, and one old lapse.
 fn broken_rule(user: Str, role: Role, make_edit: fn(edit State, Editor)) -> Text? {
+  broken_by_change(user, role, (state, _, lotte) => make_edit(edit state, lotte))
+}
+
+// The same, for a change that can also edit the accounts.
+fn broken_by_change(user: Str, role: Role, change: fn(edit State, edit Tx, Editor)) -> Text? {
   var tx = saved_state.fake_tx(user, Moment.epoch(), Int(role)), before = State {}
   member = members.add_account(edit tx, "lotte", members.no_password(), database)
   lotte = Editor { id: member.id, name: member.name }
@@ -37,7 +42,7 @@ fn broken_rule(user: Str, role: Role, make_edit: fn(edit State, Editor)) -> Text
   before.lapses.put("old", takeover(lotte))
 
   var after = copy before
-  make_edit(edit after, lotte)
+  change(edit after, edit tx, lotte)
   saved_state.run_rules(before, after, edit tx)
   tx.broken_rule.map(rule => "{rule}")
 }
@@ -71,6 +76,15 @@ test "every editor is a member of staff" {
     :controller,
     (state, _) => open_incident(edit state, editor("nobody"), "GN-ZL"),
   ) == "every editor is a member of staff"
+}
+
+test "a station's editor can't remove their own account, whatever their role" {
+  broken = broken_by_change("lotte", each(Role.all), (_, tx, lotte) => {
+    // A fake Tx doesn't accept `as_self`.
+    members.remove_account(edit tx, lotte.id, members.allowed_by_app(), database)
+  })
+
+  expect broken == "every editor is a member of staff"
 }
 
 test "only the responsible editor writes or withdraws an announcement" {
