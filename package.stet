@@ -8,3 +8,5 @@ limits src/main.stet
   may edit ($DATA or data) including $MORE_DATA
   // A change that skipped its proof could save an invalid State, and nothing would notice.
   nobody may use saved_state.Tx.skip_proof
+  // These could remove an editor who is on duty without `State.rules` noticing.
+  nobody may use members.delete_account, members.allowed_by_app
