@@ -101,8 +101,8 @@ took down and the first 100 of them. `GET /lapses?after=…` has the rest. A lap
 - Every current announcement has its authority, and each one that loses it is listed once.
 - A new lapse has the announcement that was taken down, and the right reason, successor and time.
 - Only controllers change the network, the timetable and the incidents.
-- After a controller's or an admin's change, every station's and incident's editor is a member of
-  staff. That nobody else can remove a member is only tested.
+- Every station's and incident's editor is a member of staff. The build refuses the library's two
+  ways to remove a member that this check would miss.
 
 **Tested:**
 - The whole server against a slow model, on generated histories. Over two service days, they open,

@@ -151,9 +151,11 @@ pub State is saved_state.Stored {
       and boards.all_changes(before.boards, (_, _, _) => false)
     tx.guard_rule("only controllers change the plan", same_plan or access.is_controller(tx))
 
-    // Nobody below a controller can appoint or remove anyone, so their changes skip the search.
-    all_on_staff = not access.is_controller(tx)
-      or after.editors().all(editor => tx.members.get(editor.id) is not none)
+    // An editor can't appoint anyone, and package.stet lets them remove nobody but themselves. So
+    // their changes skip the search, as long as they're still a member.
+    can_skip_search = not access.is_controller(tx) and tx.members.get(tx.user_id) is not none
+    all_on_staff =
+      can_skip_search or after.editors().all(editor => tx.members.get(editor.id) is not none)
     tx.guard_rule("every editor is a member of staff", all_on_staff)
 
     by_its_editor = announcements.all_changes(before.announcements, (stop, was, now) => {
