@@ -108,7 +108,7 @@ took down and the first 100 of them. `GET /lapses?after=…` has the rest. A lap
 - The whole server against a slow model, on generated histories. Over two service days, they open,
   spread, reassign and clear incidents, reroute, retime and cancel trains, reload the network, change
   local editors, write and withdraw announcements, and cut the power. After each step, every field of
-  every incident, train, station and lapse is compared, apart from a lapse's id.
+  every incident, train, station and lapse is compared.
 - That each rule which is checked on every change refuses a change that breaks it.
 - Races, crashes and disk faults; each role's routes; and refusals of bad input.
 - The built program at all its limits at once, where the heaviest change takes about a second or less.

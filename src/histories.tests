@@ -73,11 +73,15 @@ type Action =
 
 type Actions = List<Action> where it.size <= 16
 
-// `lapses` has all that there should have been so far, and `began` is when this step did.
+data LapseId is Json { id: Text }
+
+// `lapses` has all that there should have been so far, and `lapse_ids` has the ids that the replies
+// gave them. `began` is when this step did.
 data History {
   crew: Crew,
   model: Model,
   lapses: List<ShownLapse> = [],
+  lapse_ids: List<LapseId> = [],
   step: Int = 0,
   began: Moment = Moment.epoch(),
 }
@@ -304,6 +308,7 @@ fn History.settle(edit self, reply: Reply, status: Int = 200) {
   lapses = @model.take_down(@during_step(listed.first()?.lapsed_at else Clock.now()))
   expect listed == lapses and reply.int_at("lapsed.count") == lapses.size
   @lapses += lapses
+  @lapse_ids += field<List<LapseId>>(reply, "lapsed.lapses")
 }
 
 // The model can't know to the millisecond when a change was made, so it takes the server's word.
@@ -364,7 +369,9 @@ fn History.compare(self) {
       == @model.details(incident)
   }
 
-  expect field<List<ShownLapse>>(reader.get("/lapses?limit=1000"), "lapses") == @lapses
+  listed = reader.get("/lapses?limit=1000")
+  expect field<List<ShownLapse>>(listed, "lapses") == @lapses
+  expect field<List<LapseId>>(listed, "lapses") == @lapse_ids
   expect reader.get("/network").body == @model.network.json()
   for day in Day.all { @compare_day(day.date) }
 }
