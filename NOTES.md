@@ -3,12 +3,29 @@
 ## Open questions
 The brief is silent on these. Each says what the service does until the owner decides.
 
+- **Are 10,000 announcements enough?** All local editors share that many, and all incidents share as
+  many again, which is far fewer than a national timetable's stops. Those for trains that have run
+  still count. One editor can use them up, and everyone else's new announcements then get 409 until
+  some are withdrawn or lapse. The alternatives are to expire old ones, or to give each editor a
+  share. A much higher limit would mean taking announcements down in several changes.
+- **Should an admin's access be revocable?** It isn't. No admin can remove another or reset their
+  password, not even one who's added later by `ADMIN_NAME`. So an admin who leaves, or whoever steals
+  their password, keeps control. The alternative is to let admins remove each other.
+- **Should marking a section again change its start?** Only `since` does, and it moves the start of
+  every section in the request, even to a later time, which releases the trains before it. Without
+  `since`, track that's marked for tomorrow and fails today still catches none of today's trains.
+  The alternative is to keep the earlier start, which would need another way to postpone one.
+- **Must a train's times fall on its service day?** No. Monday's file is accepted as Tuesday's
+  timetable, and an incident on Tuesday then catches none of its trains. No route lists the loaded
+  days either, so one under a mistyped date is hard to find. The alternative is to refuse a train
+  that departs far from its day, which needs to know when a service day begins and ends.
 - **When do incidents overlap?** When they block the same section, catch the same train, or affect
   the same station, even through different trains. A station then hears one incident editor, but a
   hub such as Utrecht can combine incidents that are far apart.
 - **Do combined incidents count as one?** Yes. Their editor speaks for a train that any of them
   catches, and for no other train.
-- **Whose editor leads?** That of the incident that was opened first.
+- **Whose editor leads?** That of the incident that was opened first, even if its blockage hasn't
+  begun. So the editor of tomorrow's planned works can lead today's breakdown.
 - **Are stations before a blockage affected?** No. The brief says "downstream", so even the last
   station before it stays with its local editor.
 - **Which runs does a blockage catch?** Every loaded train that isn't timetabled to have left the
@@ -26,6 +43,7 @@ The brief is silent on these. Each says what the service does until the owner de
    Its one lapse says truly what it was, why and when it ended and who took over, and never changes.
 6. Only controllers change the network, the timetable and the incidents.
 7. Every section joins loaded stations, and trains and incidents use only loaded sections.
+8. Every station's and incident's editor is a member of staff.
 
 ## Other rules
 - An announcement lapses when its stop gets another editor, moves between local and incident control
@@ -48,7 +66,7 @@ The brief is silent on these. Each says what the service does until the owner de
 - Nobody signs up. Admins come only from `ADMIN_NAME`, and set people's passwords, so an admin could
   sign in as any of them. A staff name can't have an @.
 - A station's or an open incident's editor can't be removed (409 `on_duty`). Resetting their password
-  shuts them out meanwhile.
+  shuts them out meanwhile, unless they're an admin.
 - The limits are 2,000 stations, 5,000 sections, 15,000 trains and 32 MiB for a day's timetable, 15,000
   stops at one station in a day, 100 legs for a train, 300,000 legs over all days, and 200 open
   incidents of 500 sections each. A day stays loaded until it's replaced, as by an empty list.
