@@ -63,8 +63,8 @@ stop's responsible editor. A `?` marks what can be left out.
 | `DELETE /incidents/:id/sections/:section` | controller | reopens a section |
 | `DELETE /incidents/:id` | controller | clears the incident |
 | `POST /staff` | admin | `name`, `password`, `role` |
-| `PUT /staff/:name/password` | admin | `password` |
-| `DELETE /staff/:name` | admin | |
+| `PUT /staff/:name/password` | admin | `password`; not for an admin's account |
+| `DELETE /staff/:name` | admin | not for an admin's account |
 
 Each of a controller's changes replies with `lapsed`, which has the `count` of announcements that it
 took down and the first 100 of them. `GET /lapses?after=…` has the rest. A lapse's `reason` is
@@ -87,14 +87,17 @@ took down and the first 100 of them. `GET /lapses?after=…` has the rest. A lap
 - An incident's editor gets a stop only if the train uses a section blocked by that incident, or by
   one that's combined with it.
 - No stop is under local control while any open incident affects it. Clearing, reopening or spreading
-  acts on the incident that the request names, and releases no stop that another affects.
+  one incident releases no stop that another affects.
 
 **Where the proofs stop:**
-- They don't say that a valid request is accepted, that what's saved is what was asked for, or that a
-  reply shows what's saved. Those are only tested.
+- They don't say that a valid request is accepted, that it changes the incident and the sections that
+  it names, that what's saved is what was asked for, or that a reply shows what's saved. Those are
+  only tested.
 - They take the toolchain's word for its store and its sign-in.
 - They start from an empty store. Nothing checks the combined incidents or the track again when the
-  server reads its data, so an upgrade that rewrites saved rows has to keep them right itself.
+  server reads its data, so an upgrade that rewrites saved rows has to keep them right itself. One
+  that changes what counts as an overlap leaves incidents combined the old way, until the next change
+  to an incident or a timetable.
 
 **Checked on every change,** which isn't saved otherwise:
 - Only the responsible editor writes or withdraws an announcement.
@@ -111,4 +114,5 @@ took down and the first 100 of them. `GET /lapses?after=…` has the rest. A lap
   every incident, train, station and lapse is compared.
 - That each rule which is checked on every change refuses a change that breaks it.
 - Races, crashes and disk faults; each role's routes; and refusals of bad input.
-- The built program at all its limits at once, where the heaviest change takes about a second or less.
+- The built program at all its limits at once, where the heaviest change takes about a second.
+- That several staff at once can read the busiest station's list that the limits allow.
