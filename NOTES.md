@@ -19,18 +19,6 @@ The brief is silent on these. Each says what the service does until the owner de
   timetable, and an incident on Tuesday then catches none of its trains. No route lists the loaded
   days either, so one under a mistyped date is hard to find. The alternative is to refuse a train
   that departs far from its day, which needs to know when a service day begins and ends.
-- **When do incidents overlap?** When they block the same section, catch the same train, or affect
-  the same station, even through different trains. A station then hears one incident editor, but a
-  hub such as Utrecht can combine incidents that are far apart.
-- **Do combined incidents count as one?** Yes. Their editor speaks for a train that any of them
-  catches, and for no other train.
-- **Whose editor leads?** That of the incident that was opened first, even if its blockage hasn't
-  begun. So the editor of tomorrow's planned works can lead today's breakdown.
-- **Are stations before a blockage affected?** No. The brief says "downstream", so even the last
-  station before it stays with its local editor.
-- **Which runs does a blockage catch?** Every loaded train that isn't timetabled to have left the
-  section before the blockage began, tomorrow's included. The service doesn't know about delays, so
-  to catch a late train a controller gives the blockage an earlier start.
 
 ## Rules that must always hold
 1. Each train's announcement at each station has exactly one responsible editor, and nobody else
@@ -46,6 +34,15 @@ The brief is silent on these. Each says what the service does until the owner de
 8. Every station's and incident's editor is a member of staff.
 
 ## Other rules
+- Incidents overlap when they block the same section, catch the same train, or affect the same
+  station, even through different trains. So a hub can combine incidents that are far apart.
+- Combined incidents count as one. Their editor speaks for a train that any of them catches, and for
+  no other train.
+- The editor of the incident that was opened first leads, even if its blockage hasn't begun.
+- Stations before a blockage aren't affected. Even the last one stays with its local editor.
+- A blockage catches every loaded train that isn't timetabled to have left the section before it
+  began, tomorrow's included. The service doesn't know about delays, so to catch a late train a
+  controller gives the blockage an earlier start.
 - An announcement lapses when its stop gets another editor, moves between local and incident control
   (even if the editor is the same person), or leaves the timetable. Retiming a train doesn't end it.
 - An announcement that its editor rewrites or withdraws isn't a lapse.
