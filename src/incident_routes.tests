@@ -1,6 +1,9 @@
+import json
 import server/scenarios { TestClient, kill, start, wait }
 import ./samples
-import ./scenes { load_railway, network_json, open_incident, timetable_json, with_server }
+import ./scenes {
+  Crew, announce, load_railway, network_json, open_incident, timetable_json, with_server,
+}
 
 with scenarios
 
@@ -78,6 +81,47 @@ test "marking a section again keeps its start, unless a new one is given" {
         == 200
       expect crew.cor.get(path).int_at("trains.size") == trains
     }
+  })
+}
+
+// Train 1 leaves ASD at 09:24, passes BKL at 09:43 and ends at UT. Returns the path of Ina's
+// incident, which blocks ASD-BKL.
+fn block_train_one(crew: Crew, since: Str) -> Text {
+  var train = samples.train(9, "ASD (BKL) UT")
+  train.departs += 24m
+  train.legs[0].arrives = samples.at_hour(9) + 43m
+  train.legs[1].arrives = samples.at_hour(9) + 51m
+  expect crew.cor.put("/timetable/2027-03-01", timetable_json([("1", train)])).status() == 200
+
+  body = json.object().put("title", "Works").put("editor", "ina").put("sections", ["ASD-BKL"])
+  opened = crew.cor.post("/incidents", body.put("since", since).finish())
+  "/incidents/" + opened.text_at("incident.id")
+}
+
+test "track that's marked for tomorrow and fails today catches today's trains" {
+  with_server(() => {
+    crew = scenes.load_network()
+    path = block_train_one(crew, since: "2027-03-02T01:00:00Z")
+    expect announce(crew.ute, "1", "UT", "Op tijd") == 200
+
+    reply = crew.cor.post("{path}/sections", `{"sections":["ASD-BKL"]}`)
+    expect reply.text_at("incident.blocks.0.since").starts_with("2027-03-01T09:00:")
+    expect reply.text_at("lapsed.lapses.0.reason") == "taken_over"
+    expect crew.ute.get("/trains/2027-03-01/1").text_at("stops.1.editor") == "ina"
+  })
+}
+
+test "spreading a blockage with a later start releases no train" {
+  with_server(() => {
+    crew = scenes.load_network()
+    path = block_train_one(crew, since: "2027-03-01T09:00:00Z")
+    expect announce(crew.ina, "1", "UT", "Rijdt niet") == 200
+
+    body = `{"sections":["ASD-BKL","BKL-UT"],"since":"2027-03-01T10:00:00Z"}`
+    reply = crew.cor.post("{path}/sections", body)
+    expect reply.int_at("lapsed.count") == 0
+    expect reply.text_at("incident.blocks.0.since") == "2027-03-01T09:00:00.000Z"
+    expect reply.text_at("incident.blocks.1.since") == "2027-03-01T10:00:00.000Z"
   })
 }
 
