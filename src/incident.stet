@@ -25,6 +25,16 @@ pub spec fn Incident.affects(self, train: Train, station: Str) -> Bool {
   }
 }
 
+// It blocks the section from that time, if not from before.
+pub spec fn Incident.blocks_by(self, section: Str, time: Moment) -> Bool {
+  @blocks.get(section) is some(since) and since <= time
+}
+
+// It blocks all that the other does, and no later.
+pub spec fn Incident.covers(self, other: Incident) -> Bool {
+  every section, since in other.blocks { @blocks_by(section, since) }
+}
+
 pub fn Incident.holds_up(self, leg: Leg) -> Bool {
   claim result == @catches(leg)
 

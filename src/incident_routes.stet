@@ -63,6 +63,10 @@ data Spread is Json { sections: Sections, since: Moment? }
 
 fn block(edit incident: Incident, state: State, more: Spread, now: Moment) {
   claim if (old incident).lies_on(state.sections) { incident.lies_on(state.sections) }
+  claim incident.covers(old incident)
+  claim if succeeds {
+    every section in more.sections { incident.blocks_by(section, more.since else now) }
+  }
 
   for at, section in more.sections {
     refusals.check(state.sections.has(section), "sections[{at}]", "isn't a section")
@@ -80,6 +84,11 @@ fn block(edit incident: Incident, state: State, more: Spread, now: Moment) {
 }
 
 fn spread(by: Controller, request: Request, id: Str, more: Spread) -> Response {
+  // This is what `replace_incident` needs, to hand no stop back.
+  claim before State.replace_incident(state, at, revised) {
+    state.open_incidents().get(at) is some(was) and revised.covers(was)
+  }
+
   revise(by, request, id, (incident, state, tx) => block(edit incident, state, more, tx.now))
 }
 

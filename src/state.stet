@@ -41,6 +41,7 @@ pub fn State.find_incident(self, id: Str) -> Size? {
 
 pub fn State.add_incident(edit self, incident: Incident) {
   claim identical(@open_incidents(), (old self).open_incidents() + [incident])
+  claim @hands_nothing_back(old self)
 
   @set_incidents(@incidents() + [incident])
 }
@@ -64,6 +65,9 @@ pub fn State.replace_incident(edit self, at: Size, revised: Incident) {
       }
     }
   }
+
+  // Nor does any other, if this one blocks all that it did.
+  claim if revised.covers(was[at]) { @hands_nothing_back(old self) }
 
   var incidents = @incidents()
   if revised.blocks.is_empty() { _ = incidents.remove(at) } else { incidents[at] = revised }

@@ -46,6 +46,17 @@ spec fn State.is_affected(self, stop: StopId, incident: Incident) -> Bool {
   @train_at(stop) is some(train) and incident.affects(train, stop.2)
 }
 
+// Each stop that an incident affected before is still affected by one.
+spec fn State.hands_nothing_back(self, before: State) -> Bool {
+  every stop: StopId {
+    every was in before.open_incidents() {
+      if before.is_affected(stop, was) {
+        any incident in @open_incidents() { @is_affected(stop, incident) }
+      }
+    }
+  }
+}
+
 spec fn State.speaks_for(self, authority: Authority, at: Int) -> Bool {
   @boards.row(board_key) is some(board) and authority.speaks_for(board, at)
 }
