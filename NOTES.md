@@ -11,10 +11,6 @@ The brief is silent on these. Each says what the service does until the owner de
 - **Should an admin's access be revocable?** It isn't. No admin can remove another or reset their
   password, not even one who's added later by `ADMIN_NAME`. So an admin who leaves, or whoever steals
   their password, keeps control. The alternative is to let admins remove each other.
-- **Should marking a section again change its start?** Only `since` does, and it moves the start of
-  every section in the request, even to a later time, which releases the trains before it. Without
-  `since`, track that's marked for tomorrow and fails today still catches none of today's trains.
-  The alternative is to keep the earlier start, which would need another way to postpone one.
 - **Must a train's times fall on its service day?** No. Monday's file is accepted as Tuesday's
   timetable, and an incident on Tuesday then catches none of its trains. No route lists the loaded
   days either, so one under a mistyped date is hard to find. The alternative is to refuse a train
@@ -32,6 +28,7 @@ The brief is silent on these. Each says what the service does until the owner de
 6. Only controllers change the network, the timetable and the incidents.
 7. Every section joins loaded stations, and trains and incidents use only loaded sections.
 8. Every station's and incident's editor is a member of staff.
+9. Marking track as blocked never hands a stop back to local staff.
 
 ## Other rules
 - Incidents overlap when they block the same section, catch the same train, or affect the same
@@ -52,7 +49,8 @@ The brief is silent on these. Each says what the service does until the owner de
 - A train that's due to leave a section at the very moment that its blockage begins is caught.
 - The clock alone never moves control. A blockage with a future start takes its trains at once, and
   a caught train stays with the incident until the section reopens.
-- Marking a section that the incident already blocks keeps its start, unless `since` is given.
+- Marking a section that the incident already blocks keeps the earlier of its start and the
+  request's (`since`, or now).
 - Reopening a section lifts only that incident's blockage of it. Reopening its last section clears
   an incident, which is then gone.
 - Combined incidents split into the ones that were opened. One incident stays whole, however far

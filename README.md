@@ -88,6 +88,7 @@ took down and the first 100 of them. `GET /lapses?after=…` has the rest. A lap
   one that's combined with it.
 - No stop is under local control while any open incident affects it. Clearing, reopening or spreading
   one incident releases no stop that another affects.
+- Opening an incident, or marking more of its track, hands no stop back to local staff.
 
 **Where the proofs stop:**
 - They don't say that a valid request is accepted, that it changes the incident and the sections that

@@ -248,7 +248,10 @@ fn History.spread(edit self, choice: Choice, track: Track, since: Moment) {
   body = json.object().put("sections", [track.code]).put("since", since).finish()
   if @model.network.sections.has(track.code) {
     @revise(choice, (incident, path) => {
-      incident.blocks[track.code] = since
+      if incident.blocks.get(track.code) is not some(began) or since < began {
+        incident.blocks[track.code] = since
+      }
+
       cor.post("{path}/sections", body)
     })
   } else if pick(@model.incidents, choice) is some(incident) {

@@ -68,11 +68,10 @@ fn block(edit incident: Incident, state: State, more: Spread, now: Moment) {
     every section in more.sections { incident.blocks_by(section, more.since else now) }
   }
 
+  since = more.since else now
   for at, section in more.sections {
     refusals.check(state.sections.has(section), "sections[{at}]", "isn't a section")
-
-    // Marking a section again keeps its start, or the trains caught since then would be released.
-    incident.blocks[section] = more.since else incident.blocks.get(section) else now
+    incident.blocks[section] = min(since, incident.blocks.get(section) else since)
   }
 
   if incident.blocks.size > max_sections_per_incident {
@@ -110,8 +109,9 @@ fn clear(by: Controller, request: Request, id: Str) -> Response {
   revise(by, request, id, (incident, _, _) => incident.blocks.clear())
 }
 
-// Edits one incident. If it then blocks nothing, it's over.
-fn revise(
+// Edits one incident. If it then blocks nothing, it's over. This is inline so that a caller can
+// claim what its own change saves.
+inline fn revise(
   by: Controller,
   request: Request,
   id: Str,

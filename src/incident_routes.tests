@@ -66,7 +66,7 @@ test "a new timetable can split incidents" {
   })
 }
 
-test "marking a section again keeps its start, unless a new one is given" {
+test "marking a section again keeps the earlier start" {
   with_server(() => {
     crew = load_railway()
     path = "/incidents/" + open_incident(crew, "ina", ["ASD-BKL"])
@@ -74,7 +74,7 @@ test "marking a section again keeps its start, unless a new one is given" {
     for (since, trains) in [
       ("null", 2),
       (`"2027-03-01T06:00:00+01:00"`, 3),
-      (`"9999-01-01T00:00:00Z"`, 0),
+      (`"9999-01-01T00:00:00Z"`, 3),
     ] {
       expect crew.cor.post("{path}/sections", `{"sections":["ASD-BKL"],"since":` + since + "}")
           .status()
