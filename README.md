@@ -60,6 +60,7 @@ stop's responsible editor. A `?` marks what can be left out.
 | `PUT /stations/:code/editor`, `/incidents/:id/editor` | controller | `editor` |
 | `POST /incidents` | controller | `title`, `editor`, `sections`, `since?` (now) |
 | `POST /incidents/:id/sections` | controller | `sections`, `since?`; blocks more track |
+| `PUT /incidents/:id/sections/:section` | controller | `since`; moves that blockage's start, earlier or later |
 | `DELETE /incidents/:id/sections/:section` | controller | reopens a section |
 | `DELETE /incidents/:id` | controller | clears the incident |
 | `POST /staff` | admin | `name`, `password`, `role` |

@@ -58,6 +58,7 @@ type Works =
 type Action =
   | open(Person, Track, Onset)
   | spread(Choice, Track, Onset)
+  | move_start(Choice, Choice, Onset)
   | reopen(Choice, Choice)
   | appoint(Choice, Person)
   | clear(Choice)
@@ -166,6 +167,12 @@ fn History.act(edit self, action: Action) {
   match action {
     :open(person, track, onset) => @open(person, track, samples.at_hour(onset.hour))
     :spread(choice, track, onset) => @spread(choice, track, samples.at_hour(onset.hour))
+    :move_start(choice, section_choice, onset) => @revise(choice, (incident, path) => {
+      section = pick(incident.blocks.keys(), section_choice) else panic("it blocks something")
+      since = samples.at_hour(onset.hour)
+      incident.blocks[section] = since
+      cor.put("{path}/sections/{section}", json.object().put("since", since).finish())
+    })
     :reopen(choice, section_choice) => @revise(choice, (incident, path) => {
       section = pick(incident.blocks.keys(), section_choice) else panic("it blocks something")
       _ = incident.blocks.swap_remove(section)
@@ -412,7 +419,7 @@ fn random_action(edit rng: Rng) -> Action {
   (a, b) = (u8(rng.below(256)), u8(rng.below(256)))
   (person, day) = (any_of(edit rng, Person.all), any_of(edit rng, Day.all))
   (track, onset) = (any_of(edit rng, Track.all), any_of(edit rng, Onset.all))
-  match rng.below(40) {
+  match rng.below(42) {
     0..=3 => :open(person, track, onset)
     4..=6 => :spread(a, track, onset)
     7..=9 => :reopen(a, b)
@@ -441,6 +448,7 @@ fn random_action(edit rng: Rng) -> Action {
     30 => :cancel_day(day)
     31..=36 => :announce_train(a)
     37..=38 => :withdraw(a, b)
+    39..=40 => :move_start(a, b, onset)
     else => :lose_power
   }
 }

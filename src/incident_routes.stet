@@ -20,6 +20,7 @@ pub fn add_routes(edit router: http.Router<Text>) {
   router.read("GET /incidents/:id", show)
   router.write("POST /incidents", open)
   router.write("POST /incidents/:id/sections", spread)
+  router.write("PUT /incidents/:id/sections/:section", move_start)
   router.write("DELETE /incidents/:id/sections/:section", reopen)
   router.write("PUT /incidents/:id/editor", appoint)
   router.write("DELETE /incidents/:id", clear)
@@ -89,6 +90,15 @@ fn spread(by: Controller, request: Request, id: Str, more: Spread) -> Response {
   }
 
   revise(by, request, id, (incident, state, tx) => block(edit incident, state, more, tx.now))
+}
+
+data Start is Json { since: Moment }
+
+fn move_start(by: Controller, request: Request, id: Str, section: Str, new: Start) -> Response {
+  revise(by, request, id, (incident, _, _) => {
+    if not incident.blocks.has(section) { fail error.not_found() }
+    incident.blocks[section] = new.since
+  })
 }
 
 fn reopen(by: Controller, request: Request, id: Str, section: Str) -> Response {

@@ -125,6 +125,39 @@ test "spreading a blockage with a later start releases no train" {
   })
 }
 
+test "a controller moves one blockage's start, later or earlier" {
+  with_server(() => {
+    crew = scenes.load_network()
+    path = block_train_one(crew, since: "2027-03-01T09:00:00Z") + "/sections/ASD-BKL"
+    expect announce(crew.ina, "1", "UT", "Rijdt niet") == 200
+
+    expect crew.cor.put(path, `{"since":"2027-03-01T09:43:00Z"}`).int_at("lapsed.count") == 0
+    later = crew.cor.put(path, `{"since":"2027-03-01T09:43:01Z"}`)
+    expect later.text_at("lapsed.lapses.0.reason") == "handed_back"
+
+    expect announce(crew.ute, "1", "UT", "Op tijd") == 200
+    earlier = crew.cor.put(path, `{"since":"2027-03-01T08:00:00Z"}`)
+    expect earlier.text_at("lapsed.lapses.0.reason") == "taken_over"
+  })
+}
+
+test "moving a start needs a controller, a time, and a section that the incident blocks" {
+  with_server(() => {
+    crew = scenes.load_network()
+    path = block_train_one(crew, since: "2027-03-01T09:00:00Z")
+    body = `{"since":"2027-03-01T10:00:00Z"}`
+    expect crew.ina.put("{path}/sections/ASD-BKL", body).status() == 403
+    expect crew.cor.put("{path}/sections/BKL-UT", body).status() == 404
+    expect crew.cor.put("/incidents/unknown/sections/ASD-BKL", body).status() == 404
+    for timeless in [`{}`, `{"since":null}`] {
+      expect crew.cor.put("{path}/sections/ASD-BKL", timeless).status() == 400
+    }
+
+    expect crew.cor.get(path).json_at("incident.blocks")
+      == `[{"section":"ASD-BKL","since":"2027-03-01T09:00:00.000Z"}]`
+  })
+}
+
 test "an incident needs a controller, real sections and a real editor" {
   with_server(() => {
     crew = load_railway()
