@@ -39,6 +39,14 @@ test "a faulty timetable is refused whole" {
   })
 }
 
+test "Monday's trains are refused as Tuesday's" {
+  with_server(() => {
+    cor = scenes.load_network().cor
+    reply = cor.put("/timetable/2027-03-02", timetable_json(samples.trains()))
+    expect reply.status() == 400 and reply.text_at("field") == "trains[0].departs"
+  })
+}
+
 test "a station has at most 15,000 stops in a day" {
   run_as_written()
   with_server(() => {
