@@ -155,6 +155,14 @@ pub State is saved_state.Stored {
       and boards.all_changes(before.boards, (_, _, _) => false)
     tx.guard_rule("only controllers change the plan", same_plan or access.is_controller(tx))
 
+    // This isn't part of `is_valid`, since days that were saved before this rule may break it.
+    on_their_days = trains.all_changes(
+      before.trains,
+      (id, _, now) => now is not some(train) or train.departs_on(id.0),
+    )
+    kept_service_days = tx.keeps_rule("a train departs on its service day", on_their_days)
+    proved require kept_service_days
+
     // An editor can't appoint anyone, and package.stet lets them remove nobody but themselves. So
     // their changes skip the search, as long as they're still a member.
     can_skip_search = not access.is_controller(tx) and tx.members.get(tx.user_id) is not none

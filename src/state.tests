@@ -67,6 +67,15 @@ test "only controllers change the plan" {
   }
 }
 
+test "a new or retimed train departs on its service day" {
+  (number, hour) = (each("200", "201"), each(-3, 30))
+  broken = broken_rule("cor", :controller, (state, _) => {
+    state.trains.put((monday, number), samples.train(hour, "RTD GD"))
+  })
+
+  expect broken == "a train departs on its service day"
+}
+
 test "every editor is a member of staff" {
   station = Station { name: "Utrecht", local_editor: editor("nobody") }
   expect broken_rule("cor", :controller, (state, _) => state.stations.put("UT", station))

@@ -11,6 +11,12 @@ pub data Leg { section: Code, to: Code, arrives: Moment, stops: Bool = true }
 pub type Legs = List<Leg> where 1 <= it.size <= 100
 pub data Train { origin: Code, departs: Moment, legs: Legs }
 
+// A service day runs from 22:00 UTC on the day before, until 06:00 UTC on the day after.
+pub fn Train.departs_on(self, day: Date) -> Bool {
+  midnight = day.start_of_day()
+  midnight - 2h <= @departs < midnight + 30h
+}
+
 pub data Stop { station: Text, time: Moment }
 
 pub fn Train.stops(self) -> List<Stop> {
