@@ -11,10 +11,6 @@ The brief is silent on these. Each says what the service does until the owner de
 - **Should an admin's access be revocable?** It isn't. No admin can remove another or reset their
   password, not even one who's added later by `ADMIN_NAME`. So an admin who leaves, or whoever steals
   their password, keeps control. The alternative is to let admins remove each other.
-- **Must a train's times fall on its service day?** No. Monday's file is accepted as Tuesday's
-  timetable, and an incident on Tuesday then catches none of its trains. No route lists the loaded
-  days either, so one under a mistyped date is hard to find. The alternative is to refuse a train
-  that departs far from its day, which needs to know when a service day begins and ends.
 
 ## Rules that must always hold
 1. Each train's announcement at each station has exactly one responsible editor, and nobody else
@@ -29,6 +25,9 @@ The brief is silent on these. Each says what the service does until the owner de
 7. Every section joins loaded stations, and trains and incidents use only loaded sections.
 8. Every station's and incident's editor is a member of staff.
 9. Marking track as blocked never hands a stop back to local staff.
+10. A train is loaded only if it departs from 22:00 UTC on the day before its service day, and before
+    06:00 UTC on the day after. It may arrive later. Days that were saved before this rule stay as
+    they are, and obstruct no other change.
 
 ## Other rules
 - Incidents overlap when they block the same section, catch the same train, or affect the same

@@ -80,6 +80,7 @@ took down and the first 100 of them. `GET /lapses?after=…` has the rest. A lap
 - A change opens, revises or clears at most one incident, and leaves the others as they were, in order.
 - Every section joins loaded stations, every train follows loaded sections, and every blocked section
   is in the network.
+- Every train that it loads or alters departs on its service day.
 - No lapse is ever altered or removed.
 
 **Proved of a stop's editor,** in any state that those changes can save:

@@ -87,15 +87,9 @@ data History {
   began: Moment = Moment.epoch(),
 }
 
-fn delay(take train: Train, hours: Int) -> Train {
-  train.departs += 1h * hours
-  for edit leg in train.legs { leg.arrives += 1h * hours }
-  train
-}
-
 fn sample_runs(day: Day) -> List<Run> {
   samples.trains().map(((number, train)) => {
-    Run { date: day.date, number, train: delay(train, day.first_hour) }
+    Run { date: day.date, number, train: samples.delay(train, 1h * day.first_hour) }
   })
 }
 
@@ -204,7 +198,7 @@ fn History.act(edit self, action: Action) {
     }
     :retime(choice, hours) => {
       run = pick(@model.runs, choice) else return
-      @replace_train(run, delay(run.train, hours))
+      @replace_train(run, samples.delay(run.train, 1h * hours))
     }
     :cancel_day(day) => @load_day(day.date, [])
     :announce_train(choice) => {
@@ -298,7 +292,7 @@ fn day_json(runs: [Run]) -> Text { timetable_json(runs.map(run => (run.number, r
 
 fn History.load_day(edit self, date: Str, runs: List<Run>) {
   reply = @crew.cor.put("/timetable/{date}", day_json(runs))
-  if runs.all(run => @model.network.carries(run.train)) {
+  if runs.all(run => run.is_on_its_day() and @model.network.carries(run.train)) {
     @model.runs = @model.runs.filter(run => run.date != date) + runs
     @settle(reply)
   } else {

@@ -1,6 +1,7 @@
 // A slow model of the brief and NOTES.md, which calls none of the server's code. It says what each
 // reply should be, and histories.tests compares those with the server's.
 import json { Json }
+import time
 import ./timetable { Train }
 
 pub data Run { date: Text, number: Text, train: Train }
@@ -28,6 +29,12 @@ pub fn Run.stops(self) -> List<(Text, Moment)> {
   }
 
   stops
+}
+
+pub fn Run.is_on_its_day(self) -> Bool {
+  evening = time.parse("{@date}T22:00:00Z") else panic("it's a date")
+  morning = time.parse("{@date}T06:00:00Z") else panic("it's a date")
+  @train.departs >= evening - 24h and @train.departs < morning + 24h
 }
 
 fn ModelIncident.downstream(self, run: Run) -> List<Text> {

@@ -34,6 +34,12 @@ pub fn trains() -> List<(Text, Train)> {
   ]
 }
 
+pub fn delay(take run: Train, by: Duration) -> Train {
+  run.departs += by
+  for edit leg in run.legs { leg.arrives += by }
+  run
+}
+
 pub fn editor(name: Str) -> Editor { Editor { id: name, name } }
 
 // An incident that blocks these sections from that hour. Its id is its editor's name.

@@ -9,7 +9,7 @@ import ./lapses
 import ./network { Code }
 import ./refusals
 import ./state { database, State }
-import ./timetable { Legs, Train }
+import ./timetable { Legs, Train, TrainId }
 
 // Every change to an incident reads all the loaded legs, while other writers wait.
 const max_loaded_legs = 300_000
@@ -30,10 +30,22 @@ data Day is Json { trains: TrainEntries }
 
 fn load(by: Controller, request: Request, date: Date, day: Day) -> Response {
   database.write(request, by.caller, (state, tx) => {
+    spec was = state.trains
     _ = state.trains.remove_range(:under(date))
     for at, TrainEntry { number, origin, departs, legs } in day.trains {
+      invariant every id: TrainId {
+        if state.trains.row(id) is some(saved) {
+          identical(state.trains.row(id), was.row(id)) or saved.departs_on(id.0)
+        }
+      }
+
       refusals.check(not state.trains.has((date, number)), "trains[{at}].number", "is listed twice")
       train = Train { origin, departs, legs }
+      refusals.check(
+        train.departs_on(date),
+        "trains[{at}].departs",
+        "must be from 22:00 UTC on the day before, and before 06:00 UTC on the day after",
+      )
       check_route(state, train, "trains[{at}]")
       state.trains.insert((date, number), train)
     }

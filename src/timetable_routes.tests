@@ -1,5 +1,5 @@
 import server/scenarios
-import ./samples
+import ./samples { delay }
 import ./scenes { load_railway, network_json, timetable_json, with_server }
 
 with scenarios
@@ -7,7 +7,7 @@ with scenarios
 test "a controller replaces one day's trains, and leaves the other days alone" {
   with_server(() => {
     crew = load_railway()
-    whole = timetable_json(samples.trains())
+    whole = timetable_json(samples.trains().map(((number, run)) => (number, delay(run, 24h))))
     expect crew.lotte.put("/timetable/2027-03-02", whole).status() == 403
     expect crew.cor.put("/timetable/2027-03-02", whole).status() == 200
 
@@ -47,15 +47,39 @@ test "Monday's trains are refused as Tuesday's" {
   })
 }
 
+test "a service day's trains depart from 22:00 the day before, and before 06:00 the day after" {
+  with_server(() => {
+    cor = scenes.load_network().cor
+    (first, last) = (samples.train(22, "GN ZL"), delay(samples.train(48 + 6, "ZL GN"), -1s))
+    widest = timetable_json([("1", first), ("2", last)])
+    expect widest.contains("2027-03-01T22:00:00") and widest.contains("2027-03-03T05:59:59")
+    expect cor.put("/timetable/2027-03-02", widest).status() == 200
+
+    for (day, field) in [
+      (timetable_json([("1", delay(first, -1s)), ("2", last)]), "trains[0].departs"),
+      (timetable_json([("1", first), ("2", delay(last, 1s))]), "trains[1].departs"),
+    ] {
+      reply = cor.put("/timetable/2027-03-02", day)
+      expect reply.status() == 400 and reply.text_at("field") == field
+    }
+
+    for far in ["0001-01-01", "9999-12-31"] {
+      expect cor.put("/timetable/{far}", widest).text_at("field") == "trains[0].departs"
+    }
+
+    expect cor.get("/timetable/2027-03-02").body == widest
+  })
+}
+
 test "a station has at most 15,000 stops in a day" {
   run_as_written()
   with_server(() => {
     cor = load_railway().cor
-    shuttle = samples.train(10, "GN ZL ".repeat(50))
+    shuttle = samples.train(34, "GN ZL ".repeat(50))
     full = List.filled_by(300, at => ("{at}", shuttle))
     expect cor.put("/timetable/2027-03-02", timetable_json(full)).status() == 200
 
-    over = timetable_json(full + [("extra", samples.train(10, "GN ZL"))])
+    over = timetable_json(full + [("extra", samples.train(34, "GN ZL"))])
     reply = cor.put("/timetable/2027-03-02", over)
     expect reply.status() == 400 and reply.text_at("field") == "trains"
     expect cor.get("/trains/2027-03-02/extra").status() == 404

@@ -32,16 +32,16 @@ fn network() -> Text {
 }
 
 // Every train runs along the ring from station 0.
-fn timetable(train_count: Size, leg_count: Size) -> Text {
+fn timetable(day: Str, train_count: Size, leg_count: Size) -> Text {
   legs = array(leg_count, n => {
     json.object()
       .put("section", code(n))
       .put("to", station(n + 1))
-      .put("arrives", "{today}T10:00:00Z")
+      .put("arrives", "{day}T10:00:00Z")
       .finish()
   })
 
-  rest = `","origin":"` + station(0) + `","departs":"` + today + `T09:00:00Z","legs":` + legs + "}"
+  rest = `","origin":"` + station(0) + `","departs":"` + day + `T09:00:00Z","legs":` + legs + "}"
   `{"trains":` + array(train_count, n => `{"number":"` + code(n) + rest) + "}"
 }
 
@@ -86,7 +86,7 @@ fn main() {
     _ = api.post("/incidents", :bytes("application/json", incident()))
   }
 
-  _ = timed(api, "load the most trains", "PUT", "/timetable/{today}", timetable(15_000, 16))
+  _ = timed(api, "load the most trains", "PUT", "/timetable/{today}", timetable(today, 15_000, 16))
   _ = timed(api, "show them", "GET", "/timetable/{today}")
   _ = timed(api, "show a station", "GET", "/stations/{station(16)}/trains/{today}")
   for day in [today, "2027-03-02"] {
@@ -95,11 +95,14 @@ fn main() {
       "load the longest trains",
       "PUT",
       "/timetable/{day}",
-      timetable(trains_per_day, legs_per_train),
+      timetable(day, trains_per_day, legs_per_train),
     )
   }
 
-  check(is_over_limit(api, "PUT", "/timetable/2027-03-03", timetable(1, 1)), "legs have no limit")
+  check(
+    is_over_limit(api, "PUT", "/timetable/2027-03-03", timetable("2027-03-03", 1, 1)),
+    "legs have no limit",
+  )
 
   opened = timed(api, "open the last incident", "POST", "/incidents", incident())
   id = opened.at("incident").at("id").text()
@@ -118,7 +121,7 @@ fn main() {
   check(cleared.at("lapsed").at("count").int() == 0, "the other incidents' stops were released")
 
   reloaded =
-    timed(api, "lapse every announcement", "PUT", "/timetable/{today}", timetable(1_875, 80))
+    timed(api, "lapse every announcement", "PUT", "/timetable/{today}", timetable(today, 1_875, 80))
   check(reloaded.at("lapsed").at("count").int() == 2 * announcement_quota, "some didn't lapse")
 
   _ = exec.stop(server, :kill, 0s)
