@@ -51,6 +51,7 @@ stop's responsible editor. A `?` marks what can be left out.
 | `POST /logout` | all staff | |
 | `POST /password` | all staff | `old_password`, `password` |
 | `GET /staff`, `/network`, `/timetable/:date`, `/incidents` | all staff | |
+| `GET /timetable` | all staff | each `date` that has `trains`, and how many |
 | `GET /incidents/:id` | all staff | its lead, and the trains and stations that it affects |
 | `GET /trains/:date/:number`, `/stations/:station/trains/:date` | all staff | each stop's editor and announcement |
 | `GET /lapses` | all staff | query: `station?`, `order?` (`oldest` or `newest`), `after?` (a lapse's id), `limit?` |

@@ -4,8 +4,8 @@ import json { Json }
 import random { Rng }
 import server/scenarios { Reply, TestClient, power_loss, start, wait }
 import ./model {
-  Model, ModelIncident, ModelNetwork, Run, ShownDetails, ShownIncident, ShownLapse, ShownStop,
-  Written,
+  Model, ModelIncident, ModelNetwork, Run, ShownDay, ShownDetails, ShownIncident, ShownLapse,
+  ShownStop, Written,
 }
 import ./samples
 import ./scenes { Crew, load_railway, timetable_json, with_server }
@@ -377,6 +377,7 @@ fn History.compare(self) {
   expect field<List<ShownLapse>>(listed, "lapses") == @lapses
   expect field<List<LapseId>>(listed, "lapses") == @lapse_ids
   expect reader.get("/network").body == @model.network.json()
+  expect field<List<ShownDay>>(reader.get("/timetable"), "days") == @model.days()
   for day in Day.all { @compare_day(day.date) }
 }
 

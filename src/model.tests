@@ -99,6 +99,13 @@ pub fn Model.accepts(self, new: ModelNetwork) -> Bool {
   })
 }
 
+pub data ShownDay is Json { date: Text, trains: Int }
+
+pub fn Model.days(self) -> List<ShownDay> {
+  dates = Set.of(@runs.map(run => run.date)).keys().sorted()
+  dates.map(date => ShownDay { date, trains: @runs.count(run => run.date == date) })
+}
+
 pub data ShownAnnouncement { text: Text, written_at: Moment }
 
 pub data ShownStop is Json {

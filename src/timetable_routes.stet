@@ -18,6 +18,7 @@ const max_loaded_legs = 300_000
 const max_stops_per_station = 15_000
 
 pub fn add_routes(edit router: http.Router<Text>) {
+  router.read("GET /timetable", list)
   router.with(http.Options { max_body: 32 << 20 }, group => {
     group.write("PUT /timetable/:date", load)
     group.read("GET /timetable/:date", show)
@@ -100,5 +101,16 @@ fn show(_: SignedIn<Text>, request: Request, date: Date) -> Day {
     })
 
     Day { trains }
+  })
+}
+
+data DaySummary { date: Date, trains: Int }
+data DayList is Json { days: List<DaySummary> }
+
+fn list(_: SignedIn<Text>, request: Request) -> DayList {
+  database.read(request, state => {
+    var counts = Map<Date, Int>()
+    for row in state.trains.all() { counts.increment(row.key().0) }
+    DayList { days: counts.map((date, trains) => DaySummary { date, trains }) }
   })
 }

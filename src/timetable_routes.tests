@@ -1,6 +1,6 @@
 import server/scenarios
 import ./samples { delay }
-import ./scenes { load_railway, network_json, timetable_json, with_server }
+import ./scenes { Crew, load_railway, network_json, timetable_json, with_server }
 
 with scenarios
 
@@ -68,6 +68,22 @@ test "a service day's trains depart from 22:00 the day before, and before 06:00 
     }
 
     expect cor.get("/timetable/2027-03-02").body == widest
+  })
+}
+
+test "all staff can list the days that have trains, earliest first" {
+  with_server(() => {
+    Crew { cor, lotte, .. } = scenes.load_network()
+    expect lotte.get("/timetable").body == `{"days":[]}`
+
+    run = samples.train(34, "GN ZL")
+    _ = cor.put("/timetable/2027-03-02", timetable_json([("1", run), ("2", run)]))
+    _ = cor.put("/timetable/2027-03-01", timetable_json([("1", delay(run, -24h))]))
+    expect lotte.get("/timetable").body
+      == `{"days":[{"date":"2027-03-01","trains":1},{"date":"2027-03-02","trains":2}]}`
+
+    _ = cor.put("/timetable/2027-03-01", timetable_json([]))
+    expect lotte.get("/timetable").body == `{"days":[{"date":"2027-03-02","trains":2}]}`
   })
 }
 
