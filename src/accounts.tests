@@ -1,4 +1,4 @@
-import server/scenarios { anonymous }
+import server/scenarios { TestClient, anonymous, start }
 import ./scenes { hire, with_server }
 
 with scenarios
@@ -42,5 +42,41 @@ test "a new password ends the old sessions" {
     expect root.put("/staff/lotte/password", `{"password":"lotte password"}`).status() == 204
     expect renewed.get("/staff").status() == 401
     expect scenes.log_in("lotte").get("/staff").status() == 200
+  })
+}
+
+fn restart_with_admin(name: Str) {
+  start(["ADMIN_NAME={name}", "ADMIN_PASSWORD={name} password"])
+}
+
+fn try_to_log_in(name: Str) -> scenarios.Reply {
+  anonymous().post("/login", "name={name}&password={name}+password", :form)
+}
+
+// Returns the reply's status. The new password is the one that `log_in` sends.
+fn reset_as(admin: TestClient, name: Str) -> Int {
+  body = json.object().put("password", "{name} password").finish()
+  admin.put("/staff/{name}/password", body).status()
+}
+
+test "an admin who is added at a restart can shut out the one before" {
+  with_server(() => {
+    crew = scenes.load_network()
+    expect crew.cor.put("/stations/UT/editor", `{"editor":"root"}`).status() == 200
+    restart_with_admin("rescue")
+    expect crew.root.delete("/staff/rescue").status() == 403
+    expect reset_as(crew.root, "rescue") == 403
+
+    rescue = scenes.log_in("rescue")
+    expect reset_as(rescue, "root") == 204
+    expect crew.root.get("/staff").status() == 401
+    expect rescue.delete("/staff/root").text_at("error") == "on_duty"
+    expect rescue.put("/stations/UT/editor", `{"editor":"ute"}`).status() == 200
+    expect rescue.delete("/staff/root").status() == 204
+
+    for spelling in ["root", "Root"] {
+      restart_with_admin(spelling)
+      expect try_to_log_in(spelling).status() == 401
+    }
   })
 }
