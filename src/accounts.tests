@@ -80,3 +80,64 @@ test "an admin who is added at a restart can shut out the one before" {
     }
   })
 }
+
+type Person = root | ada | bo | cas
+type Step = restart(Person) | remove(by: Person, whom: Person) | reset(by: Person, whom: Person)
+
+// `added` has everyone who has been an admin, earliest first. `sessions` has those who still are.
+data Admins { added: List<Person>, sessions: Map<Person, TestClient> }
+
+fn Admins.new() -> Admins {
+  Admins { added: [:root], sessions: Map.of_pairs([(Person.root, scenes.log_in("root"))]) }
+}
+
+fn Admins.take_step(edit self, step: Step) {
+  match step {
+    :restart(person) => {
+      restart_with_admin(person.name)
+      if not @added.has(person) {
+        @added.push(person)
+        @sessions[person] = scenes.log_in(person.name)
+      }
+    }
+    :remove(by, whom) => @shut_out(by, whom, admin => admin.delete("/staff/{whom.name}").status())
+    :reset(by, whom) => {
+      is_on_staff = @sessions.has(whom)
+      @shut_out(by, whom, admin => reset_as(admin, whom.name))
+      if is_on_staff and not @sessions.has(whom) { @sessions[whom] = scenes.log_in(whom.name) }
+    }
+  }
+
+  staff = @added
+    .filter(person => @sessions.has(person))
+    .map(person => StaffView { name: person.name, role: :admin })
+  for _, admin in @sessions {
+    expect admin.get("/staff").json_at("staff") == json.encode(staff)
+  }
+}
+
+fn Admins.shut_out(edit self, by: Person, whom: Person, send: fn(TestClient) -> Int) {
+  status = send(@sessions.get(by) else return)
+  if not @sessions.has(whom) {
+    expect status == 404
+  } else if @added.last_where(person => person == by or person == whom) == whom {
+    expect status == 403
+  } else {
+    expect status == 204 and @sessions[whom].get("/staff").status() == 401
+    _ = @sessions.swap_remove(whom)
+  }
+}
+
+type Steps = List<Step> where it.size <= 10
+
+test "admins can shut out just those added before them, whatever the restarts" (steps: Steps) {
+  set_time_limit(5m)
+  with_server(() => {
+    var admins = Admins()
+    admins.take_step(:restart(:bo))
+    for step in steps { admins.take_step(step) }
+    for by in Person.all {
+      for whom in Person.all { admins.take_step(:reset(by, whom)) }
+    }
+  })
+}
