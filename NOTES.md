@@ -8,9 +8,6 @@ The brief is silent on these. Each says what the service does until the owner de
   still count. One editor can use them up, and everyone else's new announcements then get 409 until
   some are withdrawn or lapse. The alternatives are to expire old ones, or to give each editor a
   share. A much higher limit would mean taking announcements down in several changes.
-- **Should an admin's access be revocable?** It isn't. No admin can remove another or reset their
-  password, not even one who's added later by `ADMIN_NAME`. So an admin who leaves, or whoever steals
-  their password, keeps control. The alternative is to let admins remove each other.
 
 ## Rules that must always hold
 1. Each train's announcement at each station has exactly one responsible editor, and nobody else
@@ -28,6 +25,7 @@ The brief is silent on these. Each says what the service does until the owner de
 10. A train is loaded only if it departs from 22:00 UTC on the day before its service day, and before
     06:00 UTC on the day after. It may arrive later. Days that were saved before this rule stay as
     they are, and obstruct no other change.
+11. No admin can shut out an admin who was added after them.
 
 ## Other rules
 - Incidents overlap when they block the same section, catch the same train, or affect the same
@@ -60,7 +58,13 @@ The brief is silent on these. Each says what the service does until the owner de
 - Nobody signs up. Admins come only from `ADMIN_NAME`, and set people's passwords, so an admin could
   sign in as any of them. A staff name can't have an @.
 - A station's or an open incident's editor can't be removed (409 `on_duty`). Resetting their password
-  shuts them out meanwhile, unless they're an admin.
+  shuts them out meanwhile. That 409 comes first, even for an admin whom the caller may not remove.
+- An admin may remove, or reset the password of, any admin added before them, which ends that admin's
+  sessions at once. They get 403 for themselves or a later admin. Admins who were saved before this
+  rule stay equals, and get 403 for each other.
+- A restart changes nobody's standing. `ADMIN_NAME` adds nobody if it has named an admin before, even a
+  removed one, or if a member of staff has that name.
+- Shutting out an admin leaves the staff whom they added, with the passwords that they set.
 - The limits are 2,000 stations, 5,000 sections, 15,000 trains and 32 MiB for a day's timetable, 15,000
   stops at one station in a day, 100 legs for a train, 300,000 legs over all days, and 200 open
   incidents of 500 sections each. A day stays loaded until it's replaced, as by an empty list.

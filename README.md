@@ -39,6 +39,9 @@ call POST /incidents '{"title": "Seinstoring", "editor": "ina", "sections": ["AS
 call GET /trains/2027-03-01/3029
 ```
 
+If an admin leaves or their password is stolen, restart the server with a new `ADMIN_NAME` and
+`ADMIN_PASSWORD`. An admin can remove or reset the admins who were added before them, and no other.
+
 ## Routes
 
 The roles are editor, controller and admin, and each includes those before it. No role overrides a
@@ -65,8 +68,8 @@ stop's responsible editor. A `?` marks what can be left out.
 | `DELETE /incidents/:id/sections/:section` | controller | reopens a section |
 | `DELETE /incidents/:id` | controller | clears the incident |
 | `POST /staff` | admin | `name`, `password`, `role` |
-| `PUT /staff/:name/password` | admin | `password`; not for an admin's account |
-| `DELETE /staff/:name` | admin | not for an admin's account |
+| `PUT /staff/:name/password` | admin | `password`; ends their sessions |
+| `DELETE /staff/:name` | admin | not while they edit a station or an incident |
 
 Each of a controller's changes replies with `lapsed`, which has the `count` of announcements that it
 took down and the first 100 of them. `GET /lapses?after=…` has the rest. A lapse's `reason` is
@@ -117,6 +120,8 @@ took down and the first 100 of them. `GET /lapses?after=…` has the rest. A lap
   local editors, write and withdraw announcements, and cut the power. After each step, every field of
   every incident, train, station and lapse is compared.
 - That each rule which is checked on every change refuses a change that breaks it.
+- Which admin can shut out which, on generated histories of restarts, resets and removals. It's proved
+  that the rank worked out for a new admin is above everyone's. The toolchain compares the ranks.
 - Races, crashes and disk faults; each role's routes; and refusals of bad input.
 - The built program at all its limits at once, where the heaviest change takes about a second.
 - That several staff at once can read the busiest station's list that the limits allow.

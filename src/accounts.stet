@@ -27,7 +27,10 @@ pub fn add_routes(edit router: http.Router<Text>) {
 
 // server/members limits the rate of logins itself.
 fn log_in(_: Anyone<NoLimit>, request: Request) -> Response {
-  members.log_in_by_name(request, database)
+  members.log_in(request, members.login_in(request, "name"), database, (_, member) => {
+    // The reply numbers the role, and not the rank, so it's the same for every admin.
+    members.Member { ..member, role: Int(access.role_of(member.role)) }.to_response()
+  })
 }
 
 fn log_out(caller: SignedIn<Text>, request: Request) -> Response {
@@ -38,7 +41,7 @@ data StaffView is Json { name: Text, role: Role }
 data StaffList is Json { staff: List<StaffView> }
 
 fn view(member: members.Member) -> StaffView {
-  StaffView { name: member.name, role: Role.all[member.role] }
+  StaffView { name: member.name, role: access.role_of(member.role) }
 }
 
 fn list(_: SignedIn<Text>) -> StaffList {
@@ -48,7 +51,7 @@ fn list(_: SignedIn<Text>) -> StaffList {
 // The library takes a name with an @ for an unconfirmed address, and wouldn't find its member.
 type StaffName = Text where not it.contains("@"), "can't have an @"
 
-// An admin can't remove a peer, so one added by mistake would stay.
+// Admins come only from ADMIN_NAME, which ranks them in the order that they're added.
 type BelowAdmin = Role where it is not :admin, "must be editor or controller"
 
 data NewMember is Json { name: StaffName, password: Text, role: BelowAdmin }

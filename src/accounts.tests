@@ -1,3 +1,4 @@
+import tasks
 import server/scenarios { TestClient, anonymous, start }
 import ./scenes { hire, with_server }
 
@@ -139,5 +140,28 @@ test "admins can shut out just those added before them, whatever the restarts" (
     for by in Person.all {
       for whom in Person.all { admins.take_step(:reset(by, whom)) }
     }
+  })
+}
+
+test "every admin logs in with the same role" {
+  with_server(() => {
+    restart_with_admin("rescue")
+    for name in ["root", "rescue"] { expect try_to_log_in(name).int_at("role") == 2 }
+  })
+}
+
+test "an admin can't outrun a reset by changing their own password" {
+  with_server(() => {
+    restart_with_admin("rescue")
+    (root, rescue) = (scenes.log_in("root"), scenes.log_in("rescue"))
+    change = `{"old_password":"root password","password":"a thief's words"}`
+    (changed, reset) = simulate(
+      only: [],
+      () => tasks.all(() => root.post("/password", change), () => reset_as(rescue, "root")),
+    )
+
+    expect reset == 204 and try_to_log_in("root").status() == 200
+    thief = if changed.status() == 200 { anonymous().with_login(changed) } else { root }
+    expect thief.get("/staff").status() == 401
   })
 }
