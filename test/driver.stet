@@ -5,6 +5,8 @@ import json
 import settings
 import web
 
+const password = "a long password"
+
 pub fn array(size: Size, item: fn(Int) -> Text) -> Text {
   "[" + List.filled_by(size, at => item(at)).join(",") + "]"
 }
@@ -21,7 +23,7 @@ pub fn start() -> exec.Child {
     overrides: exec.any_environment(),
     settings: [
       exec.EnvVar { name: "ADMIN_NAME", value: "root" },
-      exec.EnvVar { name: "ADMIN_PASSWORD", value: "a long password" },
+      exec.EnvVar { name: "ADMIN_PASSWORD", value: password },
     ],
   }
 
@@ -43,11 +45,25 @@ pub fn timed(api: web.Client, what: Str, method: Literal, path: Url, body: Str =
   json.parse(reply.body)
 }
 
-// Returns a client of the running server, who is signed in as its admin.
-pub fn log_in() -> web.Client {
+// Returns a client of the running server, who is signed in as its admin unless another is named.
+pub fn log_in(name: Str = "root") -> web.Client {
   url = settings.url("URL") else panic("URL isn't set")
   var api = web.Client { site: web.site(url), timeout: 60s }
-  login = timed(api, "log in", "POST", "/login", `{"name":"root","password":"a long password"}`)
+  body = json.object().put("name", name).put("password", password).finish()
+  login = timed(api, "log in", "POST", "/login", body)
   api.auth = web.bearer_from_secret(login.at("token").text(), url)
   api
+}
+
+// Adds an editor, and returns their client.
+pub fn hire(admin: web.Client, name: Str) -> web.Client {
+  body = json.object().put("name", name).put("password", password).put("role", "editor").finish()
+  _ = admin.post("/staff", :bytes("application/json", body))
+  log_in(name)
+}
+
+pub fn status_of(api: web.Client, method: Literal, path: Url, body: Str) -> Int {
+  request = web.Request { method, body: :bytes("application/json", body) }
+  :response(reply) = api.send(path, request) else panic("there was no reply")
+  reply.status
 }
