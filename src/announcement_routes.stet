@@ -7,11 +7,9 @@ import server/saved_state { Tx }
 import server/verbs { Verbs }
 import ./announcement { Announcement, Message, StopId }
 import ./authority { Authority, Control }
+import ./room
 import ./state { database, State }
 import ./timetable { Stop }
-
-// Local and incident editors each have this many, so local staff can't crowd out an incident.
-const max_announcements = 10_000
 
 pub fn add_routes(edit router: http.Router<Text>) {
   router.read("GET /trains/:date/:number", show_train)
@@ -103,18 +101,9 @@ fn write(
 ) -> Response {
   stop: StopId = (date, number, station)
   database.write(request, caller, (state, tx) => {
-    authority = own_authority(state, tx, stop)
-    state.announcements.put(stop, Announcement {
-      text: draft.text,
-      written_under: authority,
-      written_at: tx.now,
-    })
-
-    if state.announcements.count_by(it => it.control, authority.control().name)
-        > max_announcements {
-      fail error.conflict("too many announcements are in force", code: "too_many")
-    }
-
+    written_under = own_authority(state, tx, stop)
+    new = Announcement { text: draft.text, written_under, written_at: tx.now }
+    room.publish(edit state, edit tx, stop, new)
     http.json_of(200, AnnouncementView { text: draft.text, written_at: tx.now })
   })
 }

@@ -1,0 +1,143 @@
+// These tests have the real limits and an exact clock. test/crowded.stet goes through the server.
+import server/members
+import ./access
+import ./authority { Control }
+import ./incident { Incident }
+import ./network { Station }
+import ./samples { at_hour, monday }
+import ./state { database, empty_state }
+
+// Each desk has a line of its own, and announces at its terminus, which has the desk's name.
+table Desk | author: Str | kind: Control {
+  lotte    | "lotte"     | :local
+  uma      | "uma"       | :local
+  storm    | "lotte"     | :incident
+  flood    | "ina"       | :incident
+}
+
+// When a train is due at its terminus. Each sets out at midnight.
+table Due   | time: Moment      | is_long_gone: Bool {
+  morning   | at_hour(8)        | true
+  just_gone | at_hour(12) - 1ms | true
+  noon      | at_hour(12)       | false
+  tonight   | at_hour(21)       | false
+  next_week | at_hour(200)      | false
+}
+
+// Its `tx` has the staff, and a clock that stands at 18:00.
+type Railway { state: State, tx: Tx }
+
+fn Railway.new() -> Railway {
+  var state = empty_state(), tx = saved_state.fake_tx("", at_hour(18))
+  for name in ["lotte", "uma", "ina"] {
+    _ = members.add_account(edit tx, name, members.no_password(), database)
+  }
+
+  for desk in Desk.all {
+    editor = access.editor_named(tx, desk.author, "editor")
+    state.stations.put(desk.name, Station { name: desk.name, local_editor: editor })
+    if desk.kind is :incident {
+      state.add_incident(Incident { ..samples.blocking(desk.name, "A-{desk.name}", 0), editor })
+    }
+  }
+
+  Railway { state, tx }
+}
+
+// Loads a train, and returns its last stop.
+fn Railway.add_train(edit self, desk: Desk, due: Due) -> StopId {
+  var train = samples.train(0, "B A {desk.name}")
+  train.legs[1].arrives = due.time
+  number = @state.trains.size().zero_pad(5)
+  @state.trains.insert((monday, number), train)
+  (monday, number, desk.name)
+}
+
+fn Railway.draft(self, stop: StopId, written_at: Moment) -> Announcement {
+  written_under = @state.authority(stop) else panic("the train is loaded")
+  Announcement { text: "Op tijd", written_under, written_at }
+}
+
+// Loads that many trains, each with an announcement, and returns their stops.
+fn Railway.fill(edit self, desk: Desk, due: Due, count: Size) -> List<StopId> {
+  List.filled_by(count, _ => {
+    stop = @add_train(desk, due)
+    @state.announcements.put(stop, @draft(stop, at_hour(0)))
+    stop
+  })
+}
+
+// The stop's editor writes there, in a change that has to pass the rules. Returns the stops whose
+// announcements expired, or none if it's refused.
+fn Railway.write(edit self, stop: StopId) -> List<StopId>? {
+  new = @draft(stop, @tx.now)
+  saved_state.act_as(edit @tx, new.written_under.editor.id)
+  var after = copy @state
+  publish(edit after, edit @tx, stop, new) catch error.Error { status: 409, .. } { return none }
+  saved_state.run_rules(@state, after, edit @tx)
+  expect @tx.broken_rule is none and after.announcements.get(stop) == new
+
+  added = after.lapses.all().to_list().filter(((id, _)) => not @state.lapses.has(id))
+  expect added.all(((_, lapse)) => lapse.reason.name == "expired" and lapse.passed_to is none)
+  gone = @state.announcements.all().keys().filter(other => not after.announcements.has(other))
+  expect added.map(((_, lapse)) => lapse.stop) == gone
+  @state = after
+  gone
+}
+
+test "a new announcement expires those of its kind for trains due over six hours ago" {
+  var railway = Railway()
+  gone = railway.fill(:lotte, :just_gone, 1)
+  _ = (railway.fill(:lotte, :noon, 1), railway.fill(:flood, :morning, 1))
+  tonight = railway.fill(:lotte, :tonight, 9_998)
+  (first, second) = (railway.add_train(:lotte, :tonight), railway.add_train(:lotte, :noon))
+
+  expect railway.write(tonight[0]) is some([])
+  expect railway.write(first) == gone
+  expect railway.write(second) is none
+}
+
+// A count that's at a limit, or next to it.
+type Offset = Int where -1 <= it <= 1
+data Few { desk: Desk, due: Due }
+type Sprinkling = List<Few> where it.size <= 6
+
+table Crowd | size: Size {
+  under     | 9_999
+  crowded   | 10_000
+  over      | 10_001
+  near_full | 11_999
+  full      | 12_000
+}
+
+test "whatever others have written, an editor gets just the room that's due" (
+  writer: Few,
+  crowd: Crowd,
+  offset: Offset,
+  sprinkling: Sprinkling,
+) {
+  set_time_limit(5m)
+  var railway = Railway(), expirable = List<StopId>(), own = 99 + offset, count = own
+  mine = railway.fill(writer.desk, :tonight, own)
+  for Few { desk, due } in sprinkling {
+    stops = railway.fill(desk, due, 1)
+    if desk.kind != writer.desk.kind { continue }
+    count += 1
+    if due.is_long_gone { expirable += stops } else if desk == writer.desk { own += 1 }
+  }
+
+  for rival in Desk.all.filter(desk => desk != writer.desk and desk.kind == writer.desk.kind) {
+    _ = railway.fill(rival, :tonight, crowd.size - count)
+  }
+
+  stop = railway.add_train(writer.desk, writer.due)
+  expect railway.write(mine[0]) is some([])
+  (expired, left) = (railway.write(stop), crowd.size - expirable.size)
+  if crowd.size < 10_000 {
+    expect expired is some([])
+  } else if left < 10_000 or (left < 12_000 and own < 100) {
+    expect expired == expirable
+  } else {
+    expect expired is none
+  }
+}
