@@ -1,17 +1,11 @@
 # Notes
 
 ## Open questions
-The brief is silent on these. Each says what the service does until the owner decides.
-
-- **Are 10,000 announcements enough?** All local editors share that many, and all incidents share as
-  many again, which is far fewer than a national timetable's stops. Those for trains that have run
-  still count. One editor can use them up, and everyone else's new announcements then get 409 until
-  some are withdrawn or lapse. The alternatives are to expire old ones, or to give each editor a
-  share. A much higher limit would mean taking announcements down in several changes.
+None.
 
 ## Rules that must always hold
 1. Each train's announcement at each station has exactly one responsible editor, and nobody else
-   can write or withdraw it.
+   can write or withdraw it. Making room is the only way that one editor's request ends another's.
 2. An incident grants nothing over a train that avoids its blocked sections.
 3. Clearing one incident never releases something that another still affects. A change to one
    incident leaves the others as they were, and in their order.
@@ -26,6 +20,8 @@ The brief is silent on these. Each says what the service does until the owner de
     06:00 UTC on the day after. It may arrive later. Days that were saved before this rule stay as
     they are, and obstruct no other change.
 11. No admin can shut out an admin who was added after them.
+12. Making room never takes down an announcement for a train that is still to run, is running, or was
+    due at its terminus within the last six hours. Each one taken down is listed once.
 
 ## Other rules
 - Incidents overlap when they block the same section, catch the same train, or affect the same
@@ -68,5 +64,10 @@ The brief is silent on these. Each says what the service does until the owner de
 - The limits are 2,000 stations, 5,000 sections, 15,000 trains and 32 MiB for a day's timetable, 15,000
   stops at one station in a day, 100 legs for a train, 300,000 legs over all days, and 200 open
   incidents of 500 sections each. A day stays loaded until it's replaced, as by an empty list.
-- An announcement has at most 1,000 bytes. 10,000 can be in force under local control, and as many
-  again under incidents.
+- An announcement has at most 1,000 bytes.
+- Local and incident announcements are two kinds, counted apart. A write at a stop that has none, while
+  10,000 or more of its kind are in force, first expires all of that kind whose train was timetabled to
+  reach its terminus more than six hours ago, even if an incident still holds it. Nothing else expires any.
+- That write is accepted if fewer than 10,000 remain, or if fewer than 12,000 remain and fewer than 100
+  of them are the writer's. Otherwise it gets 409 `too_many`, and nothing changes or expires.
+- Rewriting or withdrawing is never refused for room. A controller's change can take down all 24,000.

@@ -73,8 +73,11 @@ stop's responsible editor. A `?` marks what can be left out.
 
 Each of a controller's changes replies with `lapsed`, which has the `count` of announcements that it
 took down and the first 100 of them. `GET /lapses?after=…` has the rest. A lapse's `reason` is
-`taken_over`, `handed_back`, `editor_changed` or `stop_removed`. An error has an `error` code, a
-`message` and often a `field`. To retry a write safely, send an `Idempotency-Key` header.
+`taken_over`, `handed_back`, `editor_changed`, `stop_removed` or `expired`. The last has no `passed_to`,
+and means that a new announcement needed its room, over six hours after its train was due at its terminus.
+
+An error has an `error` code, a `message` and often a `field`. To retry a write safely, send an
+`Idempotency-Key` header.
 
 ## How sure it is
 
@@ -96,6 +99,10 @@ took down and the first 100 of them. `GET /lapses?after=…` has the rest. A lap
   one incident releases no stop that another affects.
 - Opening an incident, or marking more of its track, hands no stop back to local staff.
 
+**Proved of writing an announcement:**
+- A rewrite is never refused for room, and changes no other announcement.
+- Making room takes down nothing for a train that's due at its terminus six hours ago or later.
+
 **Where the proofs stop:**
 - They don't say that a valid request is accepted, that it changes the incident and the sections that
   it names, that what's saved is what was asked for, or that a reply shows what's saved. Those are
@@ -108,6 +115,8 @@ took down and the first 100 of them. `GET /lapses?after=…` has the rest. A lap
 
 **Checked on every change,** which isn't saved otherwise:
 - Only the responsible editor writes or withdraws an announcement.
+- An announcement expires only for a new one of its kind, when 10,000 are in force and its train was
+  due over six hours ago. Each one that expires is listed once.
 - Every current announcement has its authority, and each one that loses it is listed once.
 - A new lapse has the announcement that was taken down, and the right reason, successor and time.
 - Only controllers change the network, the timetable and the incidents.
@@ -119,6 +128,8 @@ took down and the first 100 of them. `GET /lapses?after=…` has the rest. A lap
   spread, reassign and clear incidents, reroute, retime and cancel trains, reload the network, change
   local editors, write and withdraw announcements, and cut the power. After each step, every field of
   every incident, train, station and lapse is compared.
+- Which new announcements get room, and that all that should expire do, at and around each limit.
+  The model leaves this out, since its histories never fill the room.
 - That each rule which is checked on every change refuses a change that breaks it.
 - Which admin can shut out which, on generated histories of restarts, resets and removals. It's proved
   that the rank worked out for a new admin is above everyone's. The toolchain compares the ranks.

@@ -13,15 +13,18 @@ pub type Message = Text
 
 pub data Announcement { text: Message, written_under: Authority, written_at: Moment }
 
-pub data AnnouncementIndexes { control: store.Index<Text> }
+// An `author` is a kind of control and an editor's id.
+pub data AnnouncementIndexes { control: store.Index<Text>, author: store.Index<(Text, Text)> }
 
 pub AnnouncementIndexes is store.Indexes<StopId, Announcement> {
   fn add_keys(edit self, _stop: StopId, announcement: Announcement) {
-    @control.add(announcement.written_under.control().name)
+    kind = announcement.written_under.control().name
+    @control.add(kind)
+    @author.add((kind, announcement.written_under.editor.id))
   }
 }
 
-pub type Reason = taken_over | handed_back | editor_changed | stop_removed
+pub type Reason = taken_over | handed_back | editor_changed | stop_removed | expired
 
 // Its author is still responsible, and in the same capacity. So "on time" doesn't outlast the start
 // of a disruption, or "not running" its end, even where one person has both jobs.
@@ -51,7 +54,7 @@ pub fn Announcement.reason_to_lapse(self, authority: Authority?) -> Reason? {
   }
 }
 
-// An announcement that has lost its authority.
+// An announcement that has lost its authority, or has expired to make room.
 pub data Lapse {
   stop: StopId,
   announcement: Announcement,

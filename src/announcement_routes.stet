@@ -14,12 +14,13 @@ import ./timetable { Stop }
 pub fn add_routes(edit router: http.Router<Text>) {
   router.read("GET /trains/:date/:number", show_train)
 
-  // The busiest station's list can take most of a second.
+  // The busiest station's list can take most of a second, and so can a write that expires
+  // thousands.
   router.with(http.Options { cpu: 10s }, group => {
     group.read("GET /stations/:station/trains/:date", show_station)
+    group.write("PUT /trains/:date/:number/announcements/:station", write)
   })
 
-  router.write("PUT /trains/:date/:number/announcements/:station", write)
   router.write("DELETE /trains/:date/:number/announcements/:station", withdraw)
 }
 

@@ -141,3 +141,65 @@ test "whatever others have written, an editor gets just the room that's due" (
     expect expired is none
   }
 }
+
+// Lotte's change writes at one stop, takes down the announcement at another, and lists these
+// lapses. Returns the rule that refuses it, if any does.
+fn Railway.broken_rule(
+  edit self,
+  written: StopId,
+  stop: StopId,
+  list: fn(Lapse) -> List<Lapse>,
+) -> Text? {
+  new = @draft(written, @tx.now)
+  saved_state.act_as(edit @tx, new.written_under.editor.id)
+  var after = copy @state
+  after.announcements.put(written, new)
+  after.announcements.remove(stop)
+
+  announcement = @draft(stop, at_hour(0))
+  expiry = Lapse { stop, announcement, reason: :expired, passed_to: none, lapsed_at: @tx.now }
+  for id, lapse in list(expiry) { after.lapses.insert("{id}", lapse) }
+  saved_state.run_rules(@state, after, edit @tx)
+  @tx.broken_rule.map(rule => "{rule}")
+}
+
+type Flaw = not_crowded | only_a_rewrite | other_kind | too_recent
+
+test "the rules let an editor end another's announcement only to make room" {
+  flaw = each(Flaw.all)
+  var railway = Railway()
+  (desk, due): (Desk, Due) = match flaw {
+    :other_kind => (:flood, :morning)
+    :too_recent => (:uma, each(:noon, :tonight, :next_week))
+    :not_crowded | :only_a_rewrite => (:uma, :morning)
+  }
+
+  victim = railway.fill(desk, due, 1)[0]
+  own = railway.fill(:lotte, :tonight, if flaw is :not_crowded { 9_998 } else { 10_000 })
+  written = if flaw is :only_a_rewrite { own[0] } else { railway.add_train(:lotte, :tonight) }
+  expect railway.broken_rule(written, victim, lapse => [lapse])
+    == "only its editor changes an announcement"
+}
+
+fn broken_by_listing(list: fn(Lapse) -> List<Lapse>) -> Text? {
+  var railway = Railway()
+  gone = railway.fill(:uma, :morning, 10_000)
+  written = railway.add_train(:lotte, :tonight)
+  railway.broken_rule(written, gone[0], list)
+}
+
+test "the rules have an expiry listed once, as that" {
+  expect broken_by_listing(lapse => [lapse]) is none
+  expect broken_by_listing(_ => []) == "each lapse is listed once"
+  expect broken_by_listing(lapse => [lapse, lapse]) == "each lapse is listed once"
+  expect broken_by_listing(lapse => [Lapse { ..lapse, reason: :stop_removed }])
+    == "a lapse says what happened"
+  expect broken_by_listing(lapse => [Lapse { ..lapse, passed_to: samples.editor("uma") }])
+    == "a lapse says what happened"
+}
+
+test "withdrawing an announcement that could have expired isn't a lapse" {
+  var railway = Railway()
+  own = railway.fill(:lotte, :morning, 10_000)
+  expect railway.broken_rule(own[0], own[0], _ => []) is none
+}

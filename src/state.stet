@@ -5,7 +5,7 @@ import server/saved_state { Tx }
 import server/store
 import ./access
 import ./announcement { Announcement, AnnouncementIndexes, Lapse, LapseIndexes, StopId }
-import ./authority { Authority }
+import ./authority { Authority, Control }
 import ./board { Board }
 import ./incident { Incident }
 import ./network { Editor, Section, Station }
@@ -135,6 +135,18 @@ pub fn State.authority(self, stop: StopId) -> Authority? {
   })
 }
 
+pub fn State.count_in_force(self, kind: Control) -> Int {
+  @announcements.count_by(it => it.control, kind.name)
+}
+
+// A new announcement of this kind has to make room first.
+pub fn State.is_crowded(self, kind: Control) -> Bool { @count_in_force(kind) >= 10_000 }
+
+// The stop's announcement may expire to make room.
+pub fn State.is_long_past(self, stop: StopId, now: Moment) -> Bool {
+  @trains.read((stop.0, stop.1), train => train.is_long_gone(now)) == true
+}
+
 // Everyone who is responsible for something, with repeats.
 pub fn State.editors(self) -> List<Editor> {
   @stations.all().map(row => row.read(station => copy station.local_editor))
@@ -170,10 +182,11 @@ pub State is saved_state.Stored {
       can_skip_search or after.editors().all(editor => tx.members.get(editor.id) is not none)
     tx.guard_rule("every editor is a member of staff", all_on_staff)
 
+    expired = expired_by_change(before, after, tx.now)
     by_its_editor = announcements.all_changes(before.announcements, (stop, was, now) => {
       responsible = after.authority(stop)
       has_lapsed = now is none and was is some(gone) and not gone.is_in_force(responsible)
-      has_lapsed or responsible?.editor.id == tx.user_id
+      has_lapsed or expired.has(stop) or responsible?.editor.id == tx.user_id
     })
 
     tx.guard_rule("only its editor changes an announcement", by_its_editor)
@@ -194,7 +207,7 @@ pub State is saved_state.Stored {
     proved require kept_old_lapses
 
     all_true = lapses.all_changes(before.lapses, (_, _, now) => {
-      now is not some(lapse) or is_true_of_change(lapse, before, after, tx.now)
+      now is not some(lapse) or is_true_of_change(lapse, before, after, expired, tx.now)
     })
 
     tx.guard_rule("a lapse says what happened", all_true)
@@ -205,7 +218,7 @@ pub State is saved_state.Stored {
       true
     })
 
-    lapsed = if same_plan { Set<StopId>() } else { before.without_authority_in(after) }
+    lapsed = if same_plan { expired } else { before.without_authority_in(after).union(expired) }
     tx.guard_rule(
       "each lapse is listed once",
       listed.size == lapsed.size and Set.of(listed) == lapsed,
@@ -230,12 +243,41 @@ spec fn differ_in_at_most_one(was: [Incident], now: [Incident]) -> Bool {
     }
 }
 
+// The stops whose announcements the change has removed to make room. It can only do that by adding
+// one of a kind that was crowded, and only to those of that kind whose trains are long gone.
+fn expired_by_change(before: State, after: State, time: Moment) -> Set<StopId> {
+  var added = Set<Control>(), removed = Map<StopId, Control>()
+  _ = after.announcements.all_changes(before.announcements, (stop, was, now) => {
+    if was is none and now is some(new) { added.add(new.written_under.control()) }
+    if was is some(gone) and now is none { removed[stop] = gone.written_under.control() }
+    true
+  })
+
+  removed.retain((stop, kind) => {
+    added.has(kind) and before.is_crowded(kind) and before.is_long_past(stop, time)
+  })
+
+  Set.of(removed.keys())
+}
+
 // The lapse has the announcement that was there, and says why it ended, when, and who took over.
-fn is_true_of_change(lapse: Lapse, before: State, after: State, now: Moment) -> Bool {
-  successor = after.authority(lapse.stop)
+fn is_true_of_change(
+  lapse: Lapse,
+  before: State,
+  after: State,
+  expired: Set<StopId>,
+  now: Moment,
+) -> Bool {
+  has_true_cause = if expired.has(lapse.stop) {
+    lapse.reason is :expired and lapse.passed_to is none
+  } else {
+    successor = after.authority(lapse.stop)
+    lapse.announcement.reason_to_lapse(successor) == lapse.reason
+      and lapse.passed_to == successor?.editor
+  }
+
   before.announcements.get(lapse.stop) == lapse.announcement
-    and lapse.announcement.reason_to_lapse(successor) == lapse.reason
-    and lapse.passed_to == successor?.editor
+    and has_true_cause
     and lapse.lapsed_at == now
 }
 

@@ -145,7 +145,7 @@ fn falsify(edit lapse: Lapse) {
     1 => lapse.announcement.text = "Rijdt niet"
     2 => lapse.announcement.written_under.editor = editor("ute")
     3 => lapse.announcement.written_at += 1s
-    4 => lapse.reason = each(:handed_back, :editor_changed, :stop_removed)
+    4 => lapse.reason = each(:handed_back, :editor_changed, :stop_removed, :expired)
     5 => lapse.passed_to = editor("ute")
     6 => lapse.passed_to = none
     else => lapse.lapsed_at += 1s

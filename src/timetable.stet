@@ -17,6 +17,8 @@ pub fn Train.departs_on(self, day: Date) -> Bool {
   midnight - 2h <= @departs < midnight + 30h
 }
 
+pub fn Train.is_long_gone(self, now: Moment) -> Bool { now - @legs[@legs.size - 1].arrives > 6h }
+
 pub data Stop { station: Text, time: Moment }
 
 pub fn Train.stops(self) -> List<Stop> {

@@ -42,6 +42,11 @@ pub spec fn State.open_incidents(self) -> [Incident] {
 
 spec fn State.train_at(self, stop: StopId) -> Train? { @trains.row((stop.0, stop.1)) }
 
+// The stop's train is due at its terminus at that time or later.
+pub spec fn State.is_due_from(self, stop: StopId, time: Moment) -> Bool {
+  @train_at(stop) is some(train) and train.legs.last() is some(last) and time <= last.arrives
+}
+
 spec fn State.is_affected(self, stop: StopId, incident: Incident) -> Bool {
   @train_at(stop) is some(train) and incident.affects(train, stop.2)
 }

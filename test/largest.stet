@@ -13,7 +13,9 @@ const legs_per_train = 100
 const incident_count = 200
 const sections_per_incident = 500
 const announcement_quota = 10_000
-const today = "2027-03-01"
+
+// The server has the real clock, and these trains' announcements mustn't expire.
+const today = "2127-03-01"
 
 // Codes are as long as they can be. Section n joins station n to the next, around a ring.
 fn code(n: Int) -> Text { n.zero_pad(32) }
@@ -89,7 +91,7 @@ fn main() {
   _ = timed(api, "load the most trains", "PUT", "/timetable/{today}", timetable(today, 15_000, 16))
   _ = timed(api, "show them", "GET", "/timetable/{today}")
   _ = timed(api, "show a station", "GET", "/stations/{station(16)}/trains/{today}")
-  for day in [today, "2027-03-02"] {
+  for day in [today, "2127-03-02"] {
     _ = timed(
       api,
       "load the longest trains",
@@ -100,7 +102,7 @@ fn main() {
   }
 
   check(
-    is_over_limit(api, "PUT", "/timetable/2027-03-03", timetable("2027-03-03", 1, 1)),
+    is_over_limit(api, "PUT", "/timetable/2027-03-03", timetable("2127-03-03", 1, 1)),
     "legs have no limit",
   )
 
