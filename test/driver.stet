@@ -16,13 +16,13 @@ pub fn check(holds: Bool, problem: Literal) {
 }
 
 // Starts the server, and waits until it says that it's ready.
-pub fn start() -> exec.Child {
+pub fn start(admin: Setting = "root") -> exec.Child {
   program = settings.program("PROGRAM") else panic("PROGRAM isn't set")
   options = exec.Start {
     output: :pipe,
     overrides: exec.any_environment(),
     settings: [
-      exec.EnvVar { name: "ADMIN_NAME", value: "root" },
+      exec.EnvVar { name: "ADMIN_NAME", value: admin },
       exec.EnvVar { name: "ADMIN_PASSWORD", value: password },
     ],
   }
