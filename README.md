@@ -125,9 +125,9 @@ An error has an `error` code, a `message` and often a `field`. To retry a write 
 
 **Tested:**
 - The whole server against a slow model, on generated histories. Over two service days, they open,
-  spread, reassign and clear incidents, reroute, retime and cancel trains, reload the network, change
-  local editors, write and withdraw announcements, and cut the power. After each step, every field of
-  every incident, train, station and lapse is compared.
+  spread, postpone, reassign and clear incidents, reroute, retime and cancel trains, reload the network,
+  change local editors, write and withdraw announcements, and cut the power. After each step, every
+  field of every incident, day, train, station and lapse is compared.
 - Which new announcements get room, and that all that should expire do, at and around each limit.
   The model leaves this out, since its histories never fill the room.
 - That each rule which is checked on every change refuses a change that breaks it.
@@ -135,4 +135,7 @@ An error has an `error` code, a `message` and often a `field`. To retry a write 
   that the rank worked out for a new admin is above everyone's. The toolchain compares the ranks.
 - Races, crashes and disk faults; each role's routes; and refusals of bad input.
 - The built program at all its limits at once, where the heaviest change takes about a second.
+  That includes taking down all 24,000 announcements.
+- That data which was saved before service days were checked, and before admins were ranked, opens with
+  the same replies and can still be changed.
 - That several staff at once can read the busiest station's list that the limits allow.
