@@ -87,7 +87,7 @@ An error has an `error` code, a `message` and often a `field`. To retry a write 
 - A change opens, revises or clears at most one incident, and leaves the others as they were, in order.
 - Every section joins loaded stations, every train follows loaded sections, and every blocked section
   is in the network.
-- Every train that it loads or alters departs on its service day.
+- Every train that it loads or alters departs on its service day. That day's hours are only tested.
 - No lapse is ever altered or removed.
 
 **Proved of a stop's editor,** in any state that those changes can save:
@@ -101,7 +101,7 @@ An error has an `error` code, a `message` and often a `field`. To retry a write 
 
 **Proved of writing an announcement:**
 - A rewrite is never refused for room, and changes no other announcement.
-- Making room takes down nothing for a train that's due at its terminus six hours ago or later.
+- Making room takes down an announcement only if its train was due at its terminus over six hours ago.
 
 **Where the proofs stop:**
 - They don't say that a valid request is accepted, that it changes the incident and the sections that
