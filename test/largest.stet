@@ -102,7 +102,7 @@ fn main() {
   }
 
   check(
-    is_over_limit(api, "PUT", "/timetable/2027-03-03", timetable("2127-03-03", 1, 1)),
+    is_over_limit(api, "PUT", "/timetable/2127-03-03", timetable("2127-03-03", 1, 1)),
     "legs have no limit",
   )
 
@@ -119,6 +119,9 @@ fn main() {
   fill_quota(api, first: 81)
   fill_quota(api, first: 91)
   _ = timed(api, "reload the network", "PUT", "/network", network())
+  _ = timed(api, "list the days", "GET", "/timetable")
+  start_path: Url = "/incidents/{id}/sections/{code(legs_per_train - 10)}"
+  _ = timed(api, "move a start", "PUT", start_path, `{"since":"` + today + `T12:00:00Z"}`)
   cleared = timed(api, "clear an incident", "DELETE", "/incidents/{id}")
   check(cleared.at("lapsed").at("count").int() == 0, "the other incidents' stops were released")
 
