@@ -41,7 +41,7 @@ None.
 - A section is blocked in both directions. To block one track, load each track as its own section.
 - A train that's due to leave a section at the very moment that its blockage begins is caught.
 - The clock alone never moves control. A blockage with a future start takes its trains at once, and
-  a caught train stays with the incident until the section reopens.
+  a caught train stays with the incident until the section reopens, or a controller moves its start.
 - Marking a section that the incident already blocks keeps the earlier of its start and the
   request's (`since`, or now).
 - Reopening a section lifts only that incident's blockage of it. Reopening its last section clears
