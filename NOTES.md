@@ -6,7 +6,8 @@ None.
 ## Rules that must always hold
 1. Each train's announcement at each station has exactly one responsible editor, and nobody else
    can write or withdraw it. Making room is the only way that one editor's request ends another's.
-2. An incident grants nothing over a train that avoids its blocked sections.
+2. An incident grants nothing over a train that avoids its blocked sections. It affects a train only if
+   that train is timetabled on one of its sections during that section's blockage.
 3. Clearing one incident never releases something that another still affects. A change to one
    incident leaves the others as they were, and in their order.
 4. Incidents that overlap have one editor, and incidents that nothing links any more have their own.
@@ -15,35 +16,51 @@ None.
 6. Only controllers change the network, the timetable and the incidents.
 7. Every section joins loaded stations, and trains and incidents use only loaded sections.
 8. Every station's and incident's editor is a member of staff.
-9. Marking track as blocked never hands a stop back to local staff.
+9. Marking track as blocked, moving an end later or removing an end never hands a stop back to local
+   staff, and never splits combined incidents.
 10. A train is loaded only if it departs from 22:00 UTC on the day before its service day, and before
     06:00 UTC on the day after. It may arrive later. Days that were saved before this rule stay as
     they are, and obstruct no other change.
 11. No admin can shut out an admin who was added after them.
 12. Making room never takes down an announcement for a train that is still to run, is running, or was
     due at its terminus within the last six hours. Each one taken down is listed once.
+13. While no blockage has an end, every reply is as it was before they could, on older data too.
 
 ## Other rules
-- Incidents overlap when they block the same section, catch the same train, or affect the same
-  station, even through different trains. So a hub can combine incidents that are far apart.
+- Incidents overlap when they block the same section and each of those blockages starts before the other
+  ends, when they catch the same train, or when their times at a station share a moment, even through
+  different trains. So a hub can combine incidents that are far apart.
+- An incident's time at a station runs from the earliest to the latest timetabled stop that it affects
+  there, both included. Only stops beyond a caught leg count. If any of its blockages has no end, its
+  time at every station that it affects has none. Its times are its own, whatever it's combined with.
 - Combined incidents count as one. Their editor speaks for a train that any of them catches, and for
   no other train.
 - The editor of the incident that was opened first leads, even if its blockage hasn't begun.
 - Stations before a blockage aren't affected. Even the last one stays with its local editor.
-- A blockage catches every loaded train that isn't timetabled to have left the section before it
-  began, tomorrow's included. The service doesn't know about delays, so to catch a late train a
-  controller gives the blockage an earlier start.
+- A blockage catches a leg if the train is due to leave the section at or after its start, and to enter
+  it before its end. With no end, that includes tomorrow's trains. The service doesn't know about
+  delays, so to catch a late train a controller gives the blockage an earlier start.
+- A train enters a section at the previous leg's `arrives`, or at `departs`. Each leg is judged alone,
+  and all the stops beyond a caught one are affected, however long after the end they are.
 - An announcement lapses when its stop gets another editor, moves between local and incident control
   (even if the editor is the same person), or leaves the timetable. Retiming a train doesn't end it.
 - An announcement that its editor rewrites or withdraws isn't a lapse.
 - A train has no announcement where it only passes through. If it stops at a station twice it has
   one there, which is affected if either stop is.
 - A section is blocked in both directions. To block one track, load each track as its own section.
-- A train that's due to leave a section at the very moment that its blockage begins is caught.
-- The clock alone never moves control. A blockage with a future start takes its trains at once, and
-  a caught train stays with the incident until the section reopens, or a controller moves its start.
+- The clock alone never moves control, and reopens nothing. A blockage with a future start takes its
+  trains at once. Even after its end, a caught train stays with the incident and a later one stays local,
+  until a controller reopens the section or changes its period.
+- A blockage with an end shows `until`, and `overdue`, which is true from that moment on. One with no end
+  shows neither.
 - Marking a section that the incident already blocks keeps the earlier of its start and the
-  request's (`since`, or now).
+  request's (`since`, or now), and the later end, so it blocks any gap between the two periods too. If
+  either has no end, it then has none.
+- A `PUT` on a section sets its whole period, so one without `until` removes its end. A `PUT` on an
+  incident's `until` sets the end of all its own blockages, and of none that it's combined with.
+- `until` may be in the past, but must be later than the request's start, or for a whole incident, than
+  every one of its starts. Otherwise the reply is 400 with the field `until`, and nothing changes. An
+  unknown incident, or a section that it doesn't block, gets 404 first.
 - Reopening a section lifts only that incident's blockage of it. Reopening its last section clears
   an incident, which is then gone.
 - Combined incidents split into the ones that were opened. One incident stays whole, however far
