@@ -67,3 +67,12 @@ pub fn status_of(api: web.Client, method: Literal, path: Url, body: Str) -> Int 
   :response(reply) = api.send(path, request) else panic("there was no reply")
   reply.status
 }
+
+// Each line has a path, and what a GET of it has to reply.
+pub fn check_replies(api: web.Client, replies: Str) {
+  for line in replies.lines() {
+    (path, reply) = line.cut(' ')
+    url = Url.inside("/", path) else panic("it isn't a path")
+    check(api.get(url).body.utf8() == reply, "a reply has changed")
+  }
+}

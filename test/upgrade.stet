@@ -2,7 +2,7 @@
 // incident, two announcements, a lapse, and the admins root and peer, who were added in that order.
 import exec
 import io
-import ./driver { check, log_in, start, status_of, timed }
+import ./driver { check, check_replies, log_in, start, status_of, timed }
 
 const journal: [u8] = embed "old_data/journal"
 
@@ -23,11 +23,7 @@ fn main() {
   io.save("data/state.0", journal)
   var server = start(admin: "peer")
   api = log_in()
-  for line in old_replies.lines() {
-    (path, reply) = line.cut(' ')
-    url = Url.inside("/", path) else panic("it isn't a path")
-    check(api.get(url).body.utf8() == reply, "a reply has changed")
-  }
+  check_replies(api, old_replies)
 
   days = timed(api, "list the days", "GET", "/timetable").at("days").json()
   check(days == `[{"date":"2027-03-02","trains":1}]`, "Tuesday isn't listed")
