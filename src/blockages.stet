@@ -16,7 +16,15 @@ pub type Blockages {
     }
   }
 
-pub Blockages is store.Row
+// Only the incidents are saved. The largest change is close to the most that the store can write at
+// once, and an index of 100,000 different periods would add megabytes to it.
+pub data SavedBlockages { incidents: List<Incident> = [] }
+pub SavedBlockages is store.Row { removed = ["first_blockers"] }
+
+pub Blockages is StandIn {
+  fn stand_in(self) -> SavedBlockages { SavedBlockages { incidents: @incidents } }
+  fn from_stand_in(take saved: SavedBlockages) -> Blockages? { Blockages(saved.incidents) }
+}
 
 // The section has a first blocker, whose blockage began no later than `since`.
 fn is_covered(
