@@ -1,18 +1,25 @@
-// The open incidents, arranged so that a lookup costs the same however many there are.
+// The open incidents, arranged so that a lookup stays quick however many there are.
 import server/store
 import ./incident { Incident }
-import ./timetable { Leg, Train }
+import ./timeline { Blocker, Timeline }
+import ./timetable { Train }
 
-// `incidents` is oldest first. For each blocked section, `first_blockers` has the position of the
-// incident whose blockage there began first, which catches every leg that the others do.
+// `incidents` is oldest first, and `timelines` has their blockages by section.
 pub type Blockages {
-  pub readonly incidents: List<Incident> = [],
-  first_blockers: Map<Text, Size> = Map(),
+  pub readonly incidents: List<Incident>,
+  pub readonly timelines: Map<Text, Timeline>,
 }
-  claim every _, blocker in @first_blockers { blocker < @incidents.size }
-  claim every incident in @incidents {
-    every section, since in incident.blocks {
-      is_covered(@incidents, @first_blockers, section, since)
+  claim every section, timeline in @timelines {
+    every blocker in timeline.blockers {
+      blocker.incident < @incidents.size
+        and @incidents[blocker.incident].blocks.get(section) == blocker.period
+    }
+  }
+
+  claim every at, incident in @incidents {
+    every section, period in incident.blocks {
+      @timelines.get(section) is some(timeline)
+        and timeline.blockers.has(Blocker { incident: at, period })
     }
   }
 
@@ -26,55 +33,45 @@ pub Blockages is StandIn {
   fn from_stand_in(take saved: SavedBlockages) -> Blockages? { Blockages(saved.incidents) }
 }
 
-// The section has a first blocker, whose blockage began no later than `since`.
-fn is_covered(
-  incidents: [Incident],
-  first_blockers: Map<Text, Size>,
-  section: Str,
-  since: Moment,
-) -> Bool {
-  first_blockers.get(section) is some(blocker)
-    and incidents.get(blocker) is some(incident)
-    and incident.blocks.get(section) is some(first)
-    and first <= since
-}
-
 pub fn Blockages.new(take incidents: List<Incident>) -> Blockages {
   claim identical(result.incidents, old incidents)
 
-  var first_blockers = Map<Text, Size>()
+  var by_section = Map<Text, List<Blocker>>()
   for at, incident in incidents {
-    for section, since in incident.blocks {
-      if not is_covered(incidents, first_blockers, section, since) { first_blockers[section] = at }
+    for section, period in incident.blocks {
+      by_section.get_or_insert(section, []).push(Blocker { incident: at, period })
     }
   }
 
-  Blockages { incidents, first_blockers }
+  var timelines = Map<Text, Timeline>()
+  for section, blockers in by_section { timelines[section] = Timeline(blockers) }
+
+  Blockages { incidents, timelines }
 }
 
-// Returns the position of an incident that catches the leg, if any does.
-pub fn Blockages.catcher(self, leg: Leg) -> Size? {
+// Returns the position of an incident that catches that leg of the train, if any does.
+pub fn Blockages.catcher(self, train: Train, leg: Size) -> Size? {
   claim match result {
-    some(at) => at < @incidents.size and @incidents[at].catches(leg)
-    none => every incident in @incidents { not incident.catches(leg) }
+    some(at) => at < @incidents.size and @incidents[at].catches(train, leg)
+    none => every incident in @incidents { not incident.catches(train, leg) }
   }
 
-  blocker = try @first_blockers.get(leg.section)
-  if @incidents[blocker].holds_up(leg) { blocker } else { none }
+  timeline = try @timelines.get(train.legs[leg].section)
+  timeline.catcher(train.enters(leg), train.legs[leg].arrives)?.incident
 }
 
 // Returns the positions of the train's first leg that's caught, and of an incident that catches it.
 pub fn Blockages.first_catch(self, train: Train) -> (Size, Size)? {
   claim if result is some((leg, at)) {
-    leg < train.legs.size and at < @incidents.size and @incidents[at].catches(train.legs[leg])
+    leg < train.legs.size and at < @incidents.size and @incidents[at].catches(train, leg)
   }
 
   claim every leg in 0..(result?.0 else train.legs.size) {
-    every incident in @incidents { not incident.catches(train.legs[leg]) }
+    every incident in @incidents { not incident.catches(train, leg) }
   }
 
-  for at, leg in train.legs {
-    if @catcher(leg) is some(catcher) { return (at, catcher) }
+  for leg in 0..train.legs.size {
+    if @catcher(train, leg) is some(catcher) { return (leg, catcher) }
   }
 
   none

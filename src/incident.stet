@@ -1,51 +1,60 @@
 // One incident, and what it affects.
 import server/store
 import ./network { Editor, Name, Section }
-import ./timetable { Leg, Train }
+import ./period { Period }
+import ./timetable { Train }
 
-// `blocks` has each blocked section's code, and when its blockage began.
-pub data Incident { id: Text, title: Name, editor: Editor, blocks: Map<Text, Moment> }
+// `blocks` has each blocked section's code, and its blockage's period.
+pub data Incident { id: Text, title: Name, editor: Editor, blocks: Map<Text, Period> }
 
 // Every section that it blocks is one of these.
 pub spec fn Incident.lies_on(self, sections: store.Table<Text, Section>) -> Bool {
   every code, _ in @blocks { sections.row(code) is not none }
 }
 
-// The train isn't due to have left the section before it was blocked.
-pub spec fn Incident.catches(self, leg: Leg) -> Bool {
-  @blocks.get(leg.section) is some(since) and not (leg.arrives < since)
+// On that leg, the train is due to leave a blocked section at or after the blockage's start, and to
+// enter it before any end.
+pub spec fn Incident.catches(self, train: Train, at: Size) -> Bool {
+  at < train.legs.size
+    and @blocks.get(train.legs[at].section) is some(period)
+    and not (train.legs[at].arrives < period.since)
+    and not (period.until is some(end) and end <= train.enters(at))
 }
 
 // The train stops at the station after a leg that this incident catches.
 pub spec fn Incident.affects(self, train: Train, station: Str) -> Bool {
   any caught in 0..train.legs.size {
-    @catches(train.legs[caught]) and any later in caught..train.legs.size {
+    @catches(train, caught) and any later in caught..train.legs.size {
       train.legs[later].stops and train.legs[later].to == station
     }
   }
 }
 
-// It blocks the section from that time, if not from before.
-pub spec fn Incident.blocks_by(self, section: Str, time: Moment) -> Bool {
-  @blocks.get(section) is some(since) and since <= time
+// It blocks the section for all of that period, if not for longer.
+pub spec fn Incident.blocks_during(self, section: Str, period: Period) -> Bool {
+  @blocks.get(section) is some(blocked) and blocked.covers(period)
 }
 
-// It blocks all that the other does, and no later.
+// It blocks all that the other does, from no later and until no earlier.
 pub spec fn Incident.covers(self, other: Incident) -> Bool {
-  every section, since in other.blocks { @blocks_by(section, since) }
+  every section, period in other.blocks { @blocks_during(section, period) }
 }
 
-pub fn Incident.holds_up(self, leg: Leg) -> Bool {
-  claim result == @catches(leg)
+fn Incident.holds_up(self, train: Train, at: Size) -> Bool {
+  claim result == @catches(train, at)
 
-  since = @blocks.get(leg.section) else return false
-  since <= leg.arrives
+  leg = train.legs[at]
+  period = @blocks.get(leg.section) else return false
+  period.catches(train.enters(at), leg.arrives)
 }
 
 // Lists the stations where this incident affects the train, in the order of its route.
 pub fn Incident.affected_stations(self, train: Train) -> Set<Text> {
   claim every station: Text { result.has(station) == @affects(train, station) }
 
-  caught = train.legs.find_where(leg => @holds_up(leg)) else return Set()
-  train.stations_from(caught)
+  for at in 0..train.legs.size {
+    if @holds_up(train, at) { return train.stations_from(at) }
+  }
+
+  Set()
 }

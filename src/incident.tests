@@ -20,3 +20,18 @@ test "a train that comes back to a station is affected there" {
   expect affected(blocking("ina", "BKL-UT"), "ASD BKL UT BKL ASD") == "UT BKL ASD"
   expect affected(blocking("ina", "ASD-BKL", hour: 12), "ASD BKL UT BKL ASD") == "ASD"
 }
+
+test "a train that enters the section as its blockage ends isn't affected" {
+  expect affected(blocking("ina", "ASD-BKL", until: 10), "ASD BKL UT HT") == ""
+  expect affected(blocking("ina", "BKL-UT", until: 11), "ASD BKL UT HT") == ""
+}
+
+test "all the stops beyond a caught leg are affected, however long after the end" {
+  expect affected(blocking("ina", "ASD-BKL", until: 11), "ASD BKL UT HT") == "BKL UT HT"
+}
+
+test "each use of a section is judged alone" {
+  route = "ASD BKL UT HT UT BKL ASD"
+  expect affected(blocking("ina", "ASD-BKL", hour: 12, until: 15), route) == ""
+  expect affected(blocking("ina", "ASD-BKL", hour: 12, until: 16), route) == "ASD"
+}

@@ -9,6 +9,7 @@ import ./incident { Incident }
 import ./incident_views { Details, Summary }
 import ./lapses { Lapsed }
 import ./network { Code, Name }
+import ./period { Period }
 import ./refusals
 import ./state { database, State }
 
@@ -66,13 +67,15 @@ fn block(edit incident: Incident, state: State, more: Spread, now: Moment) {
   claim if (old incident).lies_on(state.sections) { incident.lies_on(state.sections) }
   claim incident.covers(old incident)
   claim if succeeds {
-    every section in more.sections { incident.blocks_by(section, more.since else now) }
+    every section in more.sections {
+      incident.blocks_during(section, Period { since: more.since else now, until: none })
+    }
   }
 
-  since = more.since else now
+  period = Period { since: more.since else now, until: none }
   for at, section in more.sections {
     refusals.check(state.sections.has(section), "sections[{at}]", "isn't a section")
-    incident.blocks[section] = min(since, incident.blocks.get(section) else since)
+    incident.blocks[section] = period.joined_with(incident.blocks.get(section) else period)
   }
 
   if incident.blocks.size > max_sections_per_incident {
@@ -97,7 +100,7 @@ data Start is Json { since: Moment }
 fn move_start(by: Controller, request: Request, id: Str, section: Str, new: Start) -> Response {
   revise(by, request, id, (incident, _, _) => {
     if not incident.blocks.has(section) { fail error.not_found() }
-    incident.blocks[section] = new.since
+    incident.blocks[section] = Period { since: new.since, until: none }
   })
 }
 

@@ -26,7 +26,7 @@ pub fn summary(board: Board, at: Size) -> Summary {
     if other != at and leads[other] == leads[at] { combined_with.push(incidents[other].id) }
   }
 
-  blocks = incident.blocks.map((section, since) => Block { section, since })
+  blocks = incident.blocks.map((section, period) => Block { section, since: period.since })
   Summary {
     id: incident.id,
     title: incident.title,

@@ -7,7 +7,7 @@ import ./timetable { Train }
 pub spec fn touches(incident: Incident, subject: Subject, trains: [Train]) -> Bool {
   match subject {
     :section(section) => incident.blocks.has(section)
-    :train(at) => at < trains.size and any leg in trains[at].legs { incident.catches(leg) }
+    :train(at) => at < trains.size and any leg: Size { incident.catches(trains[at], leg) }
     :station(station) => any train in trains { incident.affects(train, station) }
   }
 }
@@ -72,14 +72,14 @@ fn train_touches(blockages: Blockages, trains: [Train], position: Size) -> Set<T
   train = trains[position]
   (first_leg, first_catcher) = blockages.first_catch(train) else return Set()
   var found = Set<Touch>()
-  for at, leg in train.legs {
+  for at in 0..train.legs.size {
     invariant every done in 0..at {
-      if blockages.catcher(train.legs[done]) is some(link) {
+      if blockages.catcher(train, done) is some(link) {
         found.has(Touch { incident: link, subject: :train(position) })
       }
     }
 
-    if blockages.catcher(leg) is some(incident) {
+    if blockages.catcher(train, at) is some(incident) {
       found.add(Touch { incident, subject: :train(position) })
     }
   }
@@ -90,8 +90,8 @@ fn train_touches(blockages: Blockages, trains: [Train], position: Size) -> Set<T
   }
 
   prove found.has(Touch { incident: first_catcher, subject: :train(position) })
-  prove every leg in train.legs {
-    if blockages.catcher(leg) is some(link) {
+  prove every leg in 0..train.legs.size {
+    if blockages.catcher(train, leg) is some(link) {
       found.has(Touch { incident: link, subject: :train(position) })
     }
   }
@@ -124,11 +124,11 @@ pub spec fn cover_train(
   position: Size,
 ) -> Bool {
   every incident in incidents {
-    (every leg in train.legs {
-      if incident.catches(leg) {
+    (every leg in 0..train.legs.size {
+      if incident.catches(train, leg) {
         any link: Size {
           link < incidents.size
-            and incidents[link].catches(leg)
+            and incidents[link].catches(train, leg)
             and found.has(Touch { incident: link, subject: :train(position) })
         }
       }

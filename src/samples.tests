@@ -2,6 +2,7 @@
 import time { Date }
 import ./incident { Incident }
 import ./network { Editor }
+import ./period { Period }
 import ./timetable { Leg, Train }
 
 pub const monday = Date { year: 2027, month: 3, day: 1 }
@@ -42,9 +43,10 @@ pub fn delay(take run: Train, by: Duration) -> Train {
 
 pub fn editor(name: Str) -> Editor { Editor { id: name, name } }
 
-// An incident that blocks these sections from that hour. Its id is its editor's name.
-pub fn blocking(name: Str, sections: Str, hour: Int = 9) -> Incident {
-  var blocks = Map<Text, Moment>()
-  for section in sections.words() { blocks[section] = at_hour(hour) }
+// An incident that blocks these sections between those hours. Its id is its editor's name.
+pub fn blocking(name: Str, sections: Str, hour: Int = 9, until: Int? = none) -> Incident {
+  period = Period { since: at_hour(hour), until: until.map(end => at_hour(end)) }
+  var blocks = Map<Text, Period>()
+  for section in sections.words() { blocks[section] = period }
   Incident { id: name, title: "Signal failure", editor: editor(name), blocks }
 }

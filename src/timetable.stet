@@ -19,6 +19,13 @@ pub fn Train.departs_on(self, day: Date) -> Bool {
 
 pub fn Train.is_long_gone(self, now: Moment) -> Bool { now - @legs[@legs.size - 1].arrives > 6h }
 
+// When the train is due to enter the section of the leg at that position.
+pub fn Train.enters(self, at: Size) -> Moment {
+  require at < @legs.size
+
+  if at == 0 { @departs } else { @legs[at - 1].arrives }
+}
+
 pub data Stop { station: Text, time: Moment }
 
 pub fn Train.stops(self) -> List<Stop> {
@@ -77,8 +84,7 @@ pub fn Train.first_leg_off_track(self, sections: store.Table<Text, Section>) -> 
 // Returns the position of the first leg that ends before it begins.
 pub fn Train.first_leg_back_in_time(self) -> Int? {
   for at, leg in @legs {
-    begins = if at == 0 { @departs } else { @legs[at - 1].arrives }
-    if leg.arrives < begins { return at }
+    if leg.arrives < @enters(at) { return at }
   }
 
   none
