@@ -77,6 +77,27 @@ pub fn Blockages.first_catch(self, train: Train) -> (Size, Size)? {
   none
 }
 
+// For each incident, returns the position of the train's first leg that it catches, or else the
+// number of legs.
+pub fn Blockages.first_caught_legs(self, train: Train) -> List<Size> {
+  claim result.size == @incidents.size
+  claim every at, first in result {
+    (first == train.legs.size or @incidents[at].catches(train, first))
+      and every leg in 0..first { not @incidents[at].catches(train, leg) }
+  }
+
+  var first_legs: List<Size> = List.filled(@incidents.size, train.legs.size)
+  for at, leg in reverse train.legs {
+    timeline = @timelines.get(leg.section) else continue
+    enters = train.enters(at)
+    for blocker in timeline.blockers {
+      if blocker.period.catches(enters, leg.arrives) { first_legs[blocker.incident] = at }
+    }
+  }
+
+  first_legs
+}
+
 // Returns the position of an incident that affects the train at the station, if any does.
 pub fn Blockages.cause(self, train: Train, station: Str) -> Size? {
   claim match result {

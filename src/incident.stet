@@ -30,6 +30,11 @@ pub spec fn Incident.affects(self, train: Train, station: Str) -> Bool {
   }
 }
 
+// The train stops at the end of that leg, and this incident catches it there or before.
+pub spec fn Incident.affects_stop(self, train: Train, at: Size) -> Bool {
+  train.legs.get(at)?.stops == true and any caught in 0..=at { @catches(train, caught) }
+}
+
 // It blocks the section for all of that period, if not for longer.
 pub spec fn Incident.blocks_during(self, section: Str, period: Period) -> Bool {
   @blocks.get(section) is some(blocked) and blocked.covers(period)
