@@ -1,7 +1,6 @@
 // Who is responsible for a train's announcement at a station.
 import ./board { Board }
 import ./network { Editor }
-import ./overlaps
 import ./timetable { Train }
 import ./incident { Incident }
 
@@ -60,6 +59,6 @@ pub proof fn one_editor_speaks_for_all(
   }
 
   prove every incident in board.blockages.incidents {
-    if incident.affects(train, station) { overlaps.touches(incident, :station(station), trains) }
+    if incident.affects(train, station) { incident.catches_any_leg(train) }
   }
 }

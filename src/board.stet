@@ -37,8 +37,6 @@ pub fn Board.new(incidents: [Incident], trains: [Train]) -> Board {
   claim result.is_for(trains)
 
   blockages = Blockages(copy incidents)
-  found = overlaps.find_touches(blockages, trains)
-  leads = groups.leads(incidents.size, found)
-  proof overlaps.enough_to_combine(leads, found, incidents, trains)
+  leads = groups.leads(overlaps.find_links(blockages, trains))
   Board { blockages, leads }
 }

@@ -21,6 +21,10 @@ pub spec fn Incident.catches(self, train: Train, at: Size) -> Bool {
     and not (period.until is some(end) and end <= train.enters(at))
 }
 
+pub spec fn Incident.catches_any_leg(self, train: Train) -> Bool {
+  any at in 0..train.legs.size { @catches(train, at) }
+}
+
 // The train stops at the station after a leg that this incident catches.
 pub spec fn Incident.affects(self, train: Train, station: Str) -> Bool {
   any caught in 0..train.legs.size {
@@ -44,6 +48,8 @@ pub spec fn Incident.blocks_during(self, section: Str, period: Period) -> Bool {
 pub spec fn Incident.covers(self, other: Incident) -> Bool {
   every section, period in other.blocks { @blocks_during(section, period) }
 }
+
+pub fn Incident.is_endless(self) -> Bool { @blocks.any((_, period) => period.until is none) }
 
 fn Incident.holds_up(self, train: Train, at: Size) -> Bool {
   claim result == @catches(train, at)

@@ -1,168 +1,96 @@
 // What it means for incidents to overlap, and how the overlaps are found.
 import ./blockages { Blockages }
-import ./groups { Subject, Touch }
+import ./groups { Links }
 import ./incident { Incident }
+import ./station_times
 import ./timetable { Train }
 
-pub spec fn touches(incident: Incident, subject: Subject, trains: [Train]) -> Bool {
-  match subject {
-    :section(section) => incident.blocks.has(section)
-    :train(at) => at < trains.size and any leg: Size { incident.catches(trains[at], leg) }
-    :station(station) => any train in trains { incident.affects(train, station) }
+pub spec fn overlap(a: Incident, b: Incident, trains: [Train]) -> Bool {
+  share_a_section(a, b) or share_a_train(a, b, trains) or share_a_station(a, b, trains)
+}
+
+spec fn share_a_section(a: Incident, b: Incident) -> Bool {
+  any section, period in a.blocks {
+    b.blocks.get(section) is some(other) and period.overlaps(other)
   }
 }
 
-// Incidents that share a section, a train or a station have the same label.
+spec fn share_a_train(a: Incident, b: Incident, trains: [Train]) -> Bool {
+  any train in trains { a.catches_any_leg(train) and b.catches_any_leg(train) }
+}
+
+spec fn share_a_station(a: Incident, b: Incident, trains: [Train]) -> Bool {
+  any station: Text {
+    any moment: Moment {
+      station_times.includes(a, trains, station, moment)
+        and station_times.includes(b, trains, station, moment)
+    }
+  }
+}
+
+// Incidents that overlap have the same label.
 pub spec fn combines_overlaps(labels: [Size], incidents: [Incident], trains: [Train]) -> Bool {
   every a in 0..incidents.size {
     every b in 0..incidents.size {
-      every subject: Subject {
-        if touches(incidents[a], subject, trains) and touches(incidents[b], subject, trains) {
-          labels.get(a) == labels.get(b)
-        }
-      }
+      if overlap(incidents[a], incidents[b], trains) { labels.get(a) == labels.get(b) }
     }
   }
 }
 
-// Finds enough touches to link all the incidents that overlap. Listing every one would take a pass
-// over the timetable for each incident.
-pub fn find_touches(blockages: Blockages, trains: [Train]) -> Set<Touch> {
+// Finds enough links to join all the incidents that overlap.
+pub fn find_links(blockages: Blockages, trains: [Train]) -> Links {
+  claim result.count == blockages.incidents.size
   claim are_real(result, blockages.incidents, trains)
-  claim cover_sections(result, blockages.incidents)
-  claim every at in 0..trains.size { cover_train(result, blockages.incidents, trains[at], at) }
-
-  var found = section_touches(blockages.incidents)
-  for position in 0..trains.size {
-    invariant are_real(found, blockages.incidents, trains)
-    invariant cover_sections(found, blockages.incidents)
-    invariant every at in 0..position { cover_train(found, blockages.incidents, trains[at], at) }
-
-    found.add_all(train_touches(blockages, trains, position))
-  }
-
-  found
-}
-
-fn section_touches(incidents: [Incident]) -> Set<Touch> {
-  claim every touch in result {
-    touch.incident < incidents.size
-      and touch.subject is :section(section)
-      and incidents[touch.incident].blocks.has(section)
-  }
-
-  claim cover_sections(result, incidents)
-
-  var found = Set<Touch>()
-  for at, incident in incidents {
-    for section, _ in incident.blocks {
-      found.add(Touch { incident: at, subject: :section(section) })
+  claim every labels: [Size] {
+    if groups.keeps_together(labels, result) {
+      combines_overlaps(labels, blockages.incidents, trains)
     }
   }
 
-  found
+  var links = Links(blockages.incidents.size)
+  link_by_sections(edit links, blockages)
+  for train in trains { link_by_train(edit links, blockages, train) }
+  link_by_stations(edit links, blockages, trains)
+  links
 }
 
-fn train_touches(blockages: Blockages, trains: [Train], position: Size) -> Set<Touch> {
-  require position < trains.size
-
-  claim are_real(result, blockages.incidents, trains)
-  claim cover_train(result, blockages.incidents, trains[position], position)
-
-  train = trains[position]
-  (first_leg, first_catcher) = blockages.first_catch(train) else return Set()
-  var found = Set<Touch>()
-  for at in 0..train.legs.size {
-    invariant every done in 0..at {
-      if blockages.catcher(train, done) is some(link) {
-        found.has(Touch { incident: link, subject: :train(position) })
-      }
-    }
-
-    if blockages.catcher(train, at) is some(incident) {
-      found.add(Touch { incident, subject: :train(position) })
-    }
-  }
-
-  downstream = train.stations_from(first_leg)
-  for station in downstream {
-    found.add(Touch { incident: first_catcher, subject: :station(station) })
-  }
-
-  prove found.has(Touch { incident: first_catcher, subject: :train(position) })
-  prove every leg in 0..train.legs.size {
-    if blockages.catcher(train, leg) is some(link) {
-      found.has(Touch { incident: link, subject: :train(position) })
-    }
-  }
-
-  found
-}
-
-pub spec fn are_real(found: Set<Touch>, incidents: [Incident], trains: [Train]) -> Bool {
-  every touch in found {
-    touch.incident < incidents.size and touches(incidents[touch.incident], touch.subject, trains)
-  }
-}
-
-pub spec fn cover_sections(found: Set<Touch>, incidents: [Incident]) -> Bool {
-  every at: Size {
-    if at < incidents.size {
-      every section, _ in incidents[at].blocks {
-        found.has(Touch { incident: at, subject: :section(section) })
+fn link_by_sections(edit links: Links, blockages: Blockages) {
+  for _, timeline in blockages.timelines {
+    for a in timeline.blockers {
+      for b in timeline.blockers {
+        if a.period.overlaps(b.period) { links.add(a.incident, b.incident) }
       }
     }
   }
 }
 
-// For each leg that's caught, one of its catchers is linked to the train. Each affected station is
-// linked to the train too.
-pub spec fn cover_train(
-  found: Set<Touch>,
-  incidents: [Incident],
-  train: Train,
-  position: Size,
-) -> Bool {
-  every incident in incidents {
-    (every leg in 0..train.legs.size {
-      if incident.catches(train, leg) {
-        any link: Size {
-          link < incidents.size
-            and incidents[link].catches(train, leg)
-            and found.has(Touch { incident: link, subject: :train(position) })
+// Links one of the train's catchers to all of them. Linking each to each would be too slow.
+fn link_by_train(edit links: Links, blockages: Blockages, train: Train) {
+  (_, hub) = blockages.first_catch(train) else return
+  for incident, first_leg in blockages.first_caught_legs(train) {
+    if first_leg < train.legs.size { links.add(hub, incident) }
+  }
+}
+
+fn link_by_stations(edit links: Links, blockages: Blockages, trains: [Train]) {
+  is_endless = blockages.incidents.map(incident => incident.is_endless())
+  for _, spans in station_times.find(blockages, trains) {
+    for a in 0..spans.size {
+      one = spans[a] else continue
+      for b in 0..spans.size {
+        other = spans[b] else continue
+        if one.first <= other.first and (is_endless[a] or other.first <= one.last) {
+          links.add(a, b)
         }
       }
-    })
-      and every station: Text {
-        if incident.affects(train, station) {
-          any link: Size {
-            found.has(Touch { incident: link, subject: :train(position) })
-              and found.has(Touch { incident: link, subject: :station(station) })
-          }
-        }
-      }
+    }
   }
 }
 
-pub proof fn enough_to_combine(
-  labels: [Size],
-  found: Set<Touch>,
-  incidents: [Incident],
-  trains: [Train],
-) {
-  require incidents.size <= 1 << 48, trains.size <= 1 << 48
-  require groups.keeps_together(labels, found), cover_sections(found, incidents)
-  require every at in 0..trains.size { cover_train(found, incidents, trains[at], at) }
-
-  claim combines_overlaps(labels, incidents, trains)
-
-  prove every at in 0..incidents.size {
-    every subject: Subject {
-      if touches(incidents[at], subject, trains) {
-        any link: Size {
-          found.has(Touch { incident: link, subject }) and labels.get(link) == labels.get(at)
-        }
-      }
+pub spec fn are_real(links: Links, incidents: [Incident], trains: [Train]) -> Bool {
+  every a in 0..incidents.size {
+    every b in 0..incidents.size {
+      if links.has(a, b) { overlap(incidents[a], incidents[b], trains) }
     }
   }
 }

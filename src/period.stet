@@ -17,6 +17,10 @@ pub fn Period.catches(self, enters: Moment, leaves: Moment) -> Bool {
   @since <= leaves and @ends_after(enters)
 }
 
+pub fn Period.overlaps(self, other: Period) -> Bool {
+  @ends_after(other.since) and other.ends_after(@since)
+}
+
 // It starts no later than the other, and ends no earlier.
 pub fn Period.covers(self, other: Period) -> Bool {
   @since <= other.since and (@until is not some(end) or not other.ends_after(end))

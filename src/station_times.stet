@@ -10,12 +10,23 @@ pub data Span { first: Moment, last: Moment }
 pub type StationTimes = Map<Text, List<Span?>>
 
 // The incident affects a stop that one of these trains makes at that station and time.
-pub spec fn affects_at(incident: Incident, trains: [Train], station: Str, time: Moment) -> Bool {
+spec fn affects_at(incident: Incident, trains: [Train], station: Str, time: Moment) -> Bool {
   any train in trains {
     any at, leg in train.legs {
       leg.to == station and leg.arrives == time and incident.affects_stop(train, at)
     }
   }
+}
+
+// The moment is in the incident's time at the station, which runs from the earliest stop that it
+// affects there to the latest. That has no end if one of its blockages has none.
+pub spec fn includes(incident: Incident, trains: [Train], station: Str, moment: Moment) -> Bool {
+  (any time: Moment {
+    affects_at(incident, trains, station, time) and time <= moment
+  })
+    and (incident.is_endless() or any time: Moment {
+      affects_at(incident, trains, station, time) and moment <= time
+    })
 }
 
 pub fn find(blockages: Blockages, trains: [Train]) -> StationTimes {
