@@ -21,7 +21,7 @@ pub fn add_routes(edit router: http.Router<Text>) {
   router.read("GET /incidents/:id", show)
   router.write("POST /incidents", open)
   router.write("POST /incidents/:id/sections", spread)
-  router.write("PUT /incidents/:id/sections/:section", move_start)
+  router.write("PUT /incidents/:id/sections/:section", set_period)
   router.write("DELETE /incidents/:id/sections/:section", reopen)
   router.write("PUT /incidents/:id/editor", appoint)
   router.write("DELETE /incidents/:id", clear)
@@ -30,22 +30,31 @@ pub fn add_routes(edit router: http.Router<Text>) {
 data IncidentList is Json { incidents: List<Summary> }
 
 fn list(_: SignedIn<Text>, request: Request) -> IncidentList {
+  now = Clock.now()
   database.read(request, state => {
     board = state.board()
-    incidents = List.filled_by(board.leads.size, at => incident_views.summary(board, at))
+    incidents = List.filled_by(board.leads.size, at => incident_views.summary(board, at, now))
     IncidentList { incidents }
   })
 }
 
 fn show(_: SignedIn<Text>, request: Request, id: Str) -> Details {
+  now = Clock.now()
   database.read(
     request,
-    state => incident_views.details(state, error.found(state.find_incident(id))),
+    state => incident_views.details(state, error.found(state.find_incident(id)), now),
   )
 }
 
 type Sections = List<Code> where 1 <= it.size <= max_sections_per_incident
-data NewIncident is Json { title: Name, editor: Text, sections: Sections, since: Moment? }
+
+data NewIncident is Json {
+  title: Name,
+  editor: Text,
+  sections: Sections,
+  since: Moment?,
+  until: Moment?,
+}
 
 fn open(by: Controller, request: Request, new: NewIncident) -> Response {
   database.write(request, by.caller, (state, tx) => {
@@ -55,25 +64,25 @@ fn open(by: Controller, request: Request, new: NewIncident) -> Response {
 
     editor = access.editor_named(tx, new.editor, "editor")
     var incident = Incident { id: tx.new_id(), title: new.title, editor, blocks: Map() }
-    block(edit incident, state, Spread { sections: new.sections, since: new.since }, tx.now)
+    block(edit incident, state, new.sections, checked_period(new.since else tx.now, new.until))
     state.add_incident(incident)
     finish(edit state, edit tx, 201, incident.id)
   })
 }
 
-data Spread is Json { sections: Sections, since: Moment? }
+fn checked_period(since: Moment, until: Moment?) -> Period {
+  refusals.check(until is not some(end) or since < end, "until", "must be later than the start")
+  Period { since, until }
+}
 
-fn block(edit incident: Incident, state: State, more: Spread, now: Moment) {
+fn block(edit incident: Incident, state: State, sections: Sections, period: Period) {
   claim if (old incident).lies_on(state.sections) { incident.lies_on(state.sections) }
   claim incident.covers(old incident)
   claim if succeeds {
-    every section in more.sections {
-      incident.blocks_during(section, Period { since: more.since else now, until: none })
-    }
+    every section in sections { incident.blocks_during(section, period) }
   }
 
-  period = Period { since: more.since else now, until: none }
-  for at, section in more.sections {
+  for at, section in sections {
     refusals.check(state.sections.has(section), "sections[{at}]", "isn't a section")
     incident.blocks[section] = period.joined_with(incident.blocks.get(section) else period)
   }
@@ -86,21 +95,25 @@ fn block(edit incident: Incident, state: State, more: Spread, now: Moment) {
   }
 }
 
+data Spread is Json { sections: Sections, since: Moment?, until: Moment? }
+
 fn spread(by: Controller, request: Request, id: Str, more: Spread) -> Response {
   // This is what `replace_incident` needs, to hand no stop back.
   claim before State.replace_incident(state, at, revised) {
     state.open_incidents().get(at) is some(was) and revised.covers(was)
   }
 
-  revise(by, request, id, (incident, state, tx) => block(edit incident, state, more, tx.now))
+  revise(by, request, id, (incident, state, tx) => {
+    block(edit incident, state, more.sections, checked_period(more.since else tx.now, more.until))
+  })
 }
 
-data Start is Json { since: Moment }
+data NewPeriod is Json { since: Moment, until: Moment? }
 
-fn move_start(by: Controller, request: Request, id: Str, section: Str, new: Start) -> Response {
+fn set_period(by: Controller, request: Request, id: Str, section: Str, new: NewPeriod) -> Response {
   revise(by, request, id, (incident, _, _) => {
     if not incident.blocks.has(section) { fail error.not_found() }
-    incident.blocks[section] = Period { since: new.since, until: none }
+    incident.blocks[section] = checked_period(new.since, new.until)
   })
 }
 
@@ -147,6 +160,6 @@ data Outcome is Json { incident: Summary?, lapsed: Lapsed }
 
 fn finish(edit state: State, edit tx: Tx, status: u16, id: Str) -> Response {
   lapsed = lapses.take_down(edit state, edit tx)
-  incident = state.find_incident(id).map(at => incident_views.summary(state.board(), at))
+  incident = state.find_incident(id).map(at => incident_views.summary(state.board(), at, tx.now))
   http.json_of(status, Outcome { incident, lapsed })
 }

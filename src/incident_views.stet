@@ -4,7 +4,8 @@ import time { Date }
 import ./board { Board }
 import ./state { State }
 
-pub data Block { section: Text, since: Moment }
+// A blockage with no end shows neither `until` nor `overdue`.
+pub data Block { section: Text, since: Moment, until: Moment?, overdue: Bool? }
 
 // `editor` was appointed to this incident, but it's `lead_editor` who speaks for it.
 pub data Summary {
@@ -17,7 +18,7 @@ pub data Summary {
   combined_with: List<Text>,
 }
 
-pub fn summary(board: Board, at: Size) -> Summary {
+pub fn summary(board: Board, at: Size, now: Moment) -> Summary {
   (incidents, leads) = (board.blockages.incidents[..], board.leads[..])
   incident = incidents[at]
   lead = incidents[leads[at]]
@@ -26,7 +27,13 @@ pub fn summary(board: Board, at: Size) -> Summary {
     if other != at and leads[other] == leads[at] { combined_with.push(incidents[other].id) }
   }
 
-  blocks = incident.blocks.map((section, period) => Block { section, since: period.since })
+  blocks = incident.blocks.map((section, period) => Block {
+    section,
+    since: period.since,
+    until: period.until,
+    overdue: period.until.map(end => end <= now),
+  })
+
   Summary {
     id: incident.id,
     title: incident.title,
@@ -44,7 +51,7 @@ pub data AffectedTrain { date: Date, number: Text, stations: List<Text> }
 pub data Details { incident: Summary, stations: List<Text>, trains: List<AffectedTrain> }
 pub Details is Json
 
-pub fn details(state: State, at: Size) -> Details {
+pub fn details(state: State, at: Size, now: Moment) -> Details {
   board = state.board()
   incident = board.blockages.incidents[at]
   var stations = Set<Text>(), trains = List<AffectedTrain>()
@@ -56,5 +63,5 @@ pub fn details(state: State, at: Size) -> Details {
     stations.add_all(affected)
   }
 
-  Details { incident: summary(board, at), stations: stations.keys().sorted(), trains }
+  Details { incident: summary(board, at, now), stations: stations.keys().sorted(), trains }
 }
