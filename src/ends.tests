@@ -1,7 +1,8 @@
 // Scenes in which blockages have an end.
 import json
+import tasks
 import time
-import server/scenarios { Reply }
+import server/scenarios { Reply, kill, move_clock, start, wait }
 import ./scenes { Crew, announce, timetable_json, with_server }
 import ./timetable { Leg, Train }
 
@@ -75,6 +76,10 @@ fn Crew.mark(self, path: Str, sections: List<Text>, since: Moment?, until: Momen
 
 fn Crew.set_period(self, path: Str, section: Str, since: Moment?, until: Moment?) -> Reply {
   @cor.put("{path}/sections/{section}", json.encode(Body { since, until }))
+}
+
+fn Crew.set_end(self, path: Str, until: Moment?) -> Reply {
+  @cor.put("{path}/until", json.encode(Body { until }))
 }
 
 // Joins one field of each item in a list.
@@ -157,5 +162,127 @@ test "an end has to be later than the request's start, and may be in the past" {
     expect refuses(crew.set_period(path, "ASD-BKL", none, at("10:00")), "since")
     expect crew.set_period(path, "BKL-UT", at("10:00"), at("10:00")).status() == 404
     expect crew.periods(path) == "06:00-07:00"
+  })
+}
+
+test "moving an end takes trains over and hands them back" {
+  with_server(() => {
+    crew = load_seven_trains()
+    expect announce(crew.ute, "2", "UT", "Op tijd") == 200
+    path = crew.open("ina", "BKL-UT", at("09:00"), at("10:20"))
+    expect crew.trains(path) == "1" and crew.ute.get("/trains/{monday}/2").contains("Op tijd")
+    expect lapse(crew.set_period(path, "BKL-UT", at("09:00"), at("10:20:01"))) == "2 taken_over ina"
+
+    expect crew.set_period(path, "BKL-UT", at("09:00"), none).json_at("incident.blocks")
+      == `[{"section":"BKL-UT","since":"2027-03-01T09:00:00.000Z"}]`
+    expect crew.trains(path) == "1 2 3 4"
+
+    expect announce(crew.ina, "1", "UT", "Rijdt niet") == 200
+    expect crew.ina.put("/trains/{tuesday}/4/announcements/UT", `{"text":"Bus"}`).status() == 200
+    expect lapse(crew.set_end(path, at("10:00"))) == "4 handed_back ute"
+  })
+}
+
+test "an incident's end needs a controller, and a time after all of its starts" {
+  with_server(() => {
+    move_clock(-1h)
+    crew = load_seven_trains()
+    expect refuses(crew.try_to_open("ina", "ASD-BKL", at("09:00"), at("09:00")), "until")
+    expect refuses(crew.try_to_open("ina", "ASD-BKL", none, at("07:00")), "until")
+    expect crew.leads() == ""
+
+    path = crew.open("ina", "ASD-BKL", at("09:00"), none)
+    _ = crew.mark(path, ["BKL-UT"], at("11:00"), none)
+    expect refuses(crew.set_end(path, at("11:00")), "until")
+    expect crew.periods(path) == "09:00- 11:00-" and crew.trains(path) == "1 2 3 4"
+
+    expect crew.set_end(path, at("12:00")).status() == 200
+    expect crew.ina.put("{path}/until", json.encode(Body { until: at("13:00") })).status() == 403
+    expect refuses(crew.set_end(path, none), "until")
+    expect refuses(crew.cor.put("{path}/until", `{"until":null}`), "until")
+    expect crew.set_end("/incidents/unknown", at("13:00")).status() == 404
+    expect crew.periods(path) == "09:00-12:00 11:00-12:00" and crew.trains(path) == "1 2 3"
+  })
+}
+
+test "a later end combines incidents by a train or a section, and moves no other's end" {
+  with_server(() => {
+    crew = load_seven_trains()
+    works = crew.open("ivo", "BKL-UT", at("10:25"), at("12:00"))
+    fault = crew.open("ina", "BKL-UT", at("09:00"), at("10:20"))
+    expect crew.trains(works) == "2 3" and crew.trains(fault) == "1" and crew.leads() == "ivo ina"
+
+    expect announce(crew.ina, "1", "UT", "Rijdt niet") == 200
+    expect lapse(crew.set_end(fault, at("10:25"))) == "1 editor_changed ivo"
+    expect crew.trains(fault) == "1 2" and crew.periods(works) == "10:25-12:00"
+
+    first = crew.open("ute", "ASD-BKL", at("13:00"), at("14:00"))
+    second = crew.open("lotte", "ASD-BKL", at("14:00"), at("15:00"))
+    expect crew.trains(first) == "" and crew.trains(second) == ""
+    expect crew.leads() == "ivo ivo ute lotte"
+    _ = crew.set_end(first, at("14:00:01"))
+    expect crew.leads() == "ivo ivo ute ute"
+  })
+}
+
+test "a fault is combined with tomorrow's works until it has an end" {
+  with_server(() => {
+    crew = load_seven_trains()
+    works = crew.open("ivo", "BKL-UT", at("09:00", tuesday), at("10:00", tuesday))
+    fault = crew.open("ina", "GD-UT", at("09:00"), none)
+    expect crew.trains(works) == "4" and crew.trains(fault) == "5 6 7" and crew.leads() == "ivo ivo"
+
+    _ = crew.set_end(fault, at("12:00"))
+    expect crew.trains(fault) == "5 6 7" and crew.leads() == "ivo ina"
+    expect announce(crew.ina, "5", "UT", "Rijdt niet") == 200
+  })
+}
+
+test "an end that passes shows as overdue, and moves no control" {
+  with_server(() => {
+    crew = load_seven_trains()
+    path = crew.open("ina", "BKL-UT", at("09:00"), at("10:00"))
+    expect announce(crew.ina, "1", "UT", "Rijdt niet") == 200
+    for (clock, overdue) in [("09:59:59", "false"), ("10:00", "true"), ("10:15", "true")] {
+      wait(at(clock) - Clock.now() + 1ms)  // A wait is rounded down to a millisecond.
+      expect crew.ute.get(path).json_at("incident.blocks.0.overdue") == overdue
+      expect crew.ute.get("/incidents").json_at("incidents.0.blocks.0.overdue") == overdue
+    }
+
+    for restarts in [false, true] {
+      if restarts {
+        kill()
+        start([])
+      }
+
+      expect column(crew.ute.get("/trains/{monday}/1"), "stops", "editor") == "lotte ina"
+      expect crew.ute.get("/trains/{monday}/1").contains("Rijdt niet")
+      expect crew.ute.get("/trains/{monday}/2").text_at("stops.1.control") == "local"
+      expect crew.ute.get("/lapses").int_at("lapses.size") == 0
+    }
+
+    expect crew.set_end(path, at("10:00")).json_at("incident.blocks.0.overdue") == "true"
+    expect crew.set_end(path, at("11:00")).json_at("incident.blocks.0.overdue") == "false"
+    expect crew.trains(path) == "1 2"
+  })
+}
+
+test "an end that races a spread is set before it or after it, on every blockage" {
+  with_server(() => {
+    crew = load_seven_trains()
+    path = crew.open("ina", "ASD-BKL", at("09:00"), none)
+    (ended, marked) = simulate(
+      only: [],
+      () => tasks.all(
+        () => crew.set_end(path, at("12:00")),
+        () => crew.mark(path, ["ASD-BKL", "BKL-UT"], at("11:00"), at("13:00")),
+      ),
+    )
+
+    expect ended.status() == 200 and marked.status() == 200
+    expect (ended.int_at("incident.blocks.size"), crew.periods(path)) is (
+      1,
+      "09:00-13:00 11:00-13:00",
+    ) | (2, "09:00-12:00 11:00-12:00")
   })
 }

@@ -23,6 +23,7 @@ pub fn add_routes(edit router: http.Router<Text>) {
   router.write("POST /incidents/:id/sections", spread)
   router.write("PUT /incidents/:id/sections/:section", set_period)
   router.write("DELETE /incidents/:id/sections/:section", reopen)
+  router.write("PUT /incidents/:id/until", set_end)
   router.write("PUT /incidents/:id/editor", appoint)
   router.write("DELETE /incidents/:id", clear)
 }
@@ -114,6 +115,14 @@ fn set_period(by: Controller, request: Request, id: Str, section: Str, new: NewP
   revise(by, request, id, (incident, _, _) => {
     if not incident.blocks.has(section) { fail error.not_found() }
     incident.blocks[section] = checked_period(new.since, new.until)
+  })
+}
+
+data NewEnd is Json { until: Moment }
+
+fn set_end(by: Controller, request: Request, id: Str, new: NewEnd) -> Response {
+  revise(by, request, id, (incident, _, _) => {
+    for _, edit period in incident.blocks { period = checked_period(period.since, new.until) }
   })
 }
 

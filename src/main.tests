@@ -119,6 +119,7 @@ fn set_up_shift(name: Str) -> Customer {
   _ = controller.delete("{path}/sections/GN-ZL")
   _ = controller.post("{path}/sections", `{"sections":["GN-ZL"]}`)  // so that it can reopen again
   _ = controller.put("{path}/sections/HT-UT", `{"since":"2027-03-01T08:00:00Z"}`)
+  _ = controller.put("{path}/until", `{"until":"2027-03-02T00:00:00Z"}`)
   _ = controller.put("{path}/editor", appointment)
   for shown in [
     "/timetable/2027-03-01", "/trains/2027-03-01/100", "/stations/UT/trains/2027-03-01",
