@@ -3,10 +3,14 @@
 import json { Json }
 import random { Rng }
 import server/scenarios { Reply, TestClient, power_loss, start, wait }
+import ./authority
+import ./board { Board }
+import ./incident { Incident }
 import ./model {
-  Model, ModelIncident, ModelNetwork, Run, ShownDay, ShownDetails, ShownIncident, ShownLapse,
-  ShownStop, Written,
+  Model, ModelBlock, ModelIncident, ModelNetwork, Run, ShownDay, ShownDetails, ShownIncident,
+  ShownLapse, ShownStop, Written,
 }
+import ./period { Period }
 import ./samples
 import ./scenes { Crew, load_railway, timetable_json, with_server }
 import ./timetable { Leg, Train }
@@ -33,6 +37,25 @@ table Onset | hour: Int {
   next_noon | 36
 }
 
+// Trains enter and leave sections on the hour. No history lasts long enough for an end to pass, but
+// the first has passed already.
+table Ending | hour: Int {
+  early      | 7
+  morning    | 11
+  noon       | 12
+  lunch      | 13
+  afternoon  | 15
+  evening    | 20
+  next_lunch | 37
+}
+
+fn block_of(onset: Onset, ending: Ending?) -> ModelBlock {
+  ModelBlock {
+    since: samples.at_hour(onset.hour),
+    until: ending.map(end => samples.at_hour(end.hour)),
+  }
+}
+
 type Person = ina | ivo | ute
 
 // This picks one of the incidents, trains, stations or sections that there are at the time.
@@ -56,9 +79,10 @@ type Works =
   | restore
 
 type Action =
-  | open(Person, Track, Onset)
-  | spread(Choice, Track, Onset)
-  | move_start(Choice, Choice, Onset)
+  | open(Person, Track, Onset, Ending?)
+  | spread(Choice, Track, Onset, Ending?)
+  | set_period(Choice, Choice, Onset, Ending?)
+  | set_end(Choice, Ending)
   | reopen(Choice, Choice)
   | appoint(Choice, Person)
   | clear(Choice)
@@ -159,14 +183,11 @@ fn History.take_step(edit self, action: Action) {
 fn History.act(edit self, action: Action) {
   cor = copy @crew.cor
   match action {
-    :open(person, track, onset) => @open(person, track, samples.at_hour(onset.hour))
-    :spread(choice, track, onset) => @spread(choice, track, samples.at_hour(onset.hour))
-    :move_start(choice, section_choice, onset) => @revise(choice, (incident, path) => {
-      section = pick(incident.blocks.keys(), section_choice) else panic("it blocks something")
-      since = samples.at_hour(onset.hour)
-      incident.blocks[section] = since
-      cor.put("{path}/sections/{section}", json.object().put("since", since).finish())
-    })
+    :open(person, track, onset, ending) => @open(person, track, block_of(onset, ending))
+    :spread(choice, track, onset, ending) => @spread(choice, track, block_of(onset, ending))
+    :set_period(choice, section_choice, onset, ending) =>
+      @set_period(choice, section_choice, block_of(onset, ending))
+    :set_end(choice, ending) => @set_end(choice, samples.at_hour(ending.hour))
     :reopen(choice, section_choice) => @revise(choice, (incident, path) => {
       section = pick(incident.blocks.keys(), section_choice) else panic("it blocks something")
       _ = incident.blocks.swap_remove(section)
@@ -219,15 +240,16 @@ fn History.act(edit self, action: Action) {
 
 fn appointment(person: Person) -> Text { json.object().put("editor", person.name).finish() }
 
-fn History.open(edit self, person: Person, track: Track, since: Moment) {
+fn History.open(edit self, person: Person, track: Track, block: ModelBlock) {
   title = "Storm {@step}"
   body = json.object()
     .put("title", title)
     .put("editor", person.name)
     .put("sections", [track.code])
-    .put("since", since)
+    .put("since", block.since)
+    .put("until", block.until)
   reply = @crew.cor.post("/incidents", body.finish())
-  if not @model.network.sections.has(track.code) {
+  if not @model.network.sections.has(track.code) or not block.is_valid() {
     expect reply.status() == 400
     return
   }
@@ -236,7 +258,7 @@ fn History.open(edit self, person: Person, track: Track, since: Moment) {
     id: reply.text_at("incident.id"),
     title,
     editor: person.name,
-    blocks: Map.of_pairs([(track.code, since)]),
+    blocks: Map.of_pairs([(track.code, block)]),
   }
 
   @model.incidents.push(incident)
@@ -244,20 +266,48 @@ fn History.open(edit self, person: Person, track: Track, since: Moment) {
   expect field<ShownIncident>(reply, "incident") == @model.summary(incident)
 }
 
-fn History.spread(edit self, choice: Choice, track: Track, since: Moment) {
-  cor = copy @crew.cor
-  body = json.object().put("sections", [track.code]).put("since", since).finish()
-  if @model.network.sections.has(track.code) {
-    @revise(choice, (incident, path) => {
-      if incident.blocks.get(track.code) is not some(began) or since < began {
-        incident.blocks[track.code] = since
-      }
+fn History.spread(edit self, choice: Choice, track: Track, block: ModelBlock) {
+  was = pick(@model.incidents, choice) else return
+  body =
+    json.object().put("sections", [track.code]).put("since", block.since).put("until", block.until)
+  reply = @crew.cor.post("/incidents/{was.id}/sections", body.finish())
+  is_valid = @model.network.sections.has(track.code) and block.is_valid()
+  @revise_if(is_valid, choice, reply, incident => incident.mark(track.code, block))
+}
 
-      cor.post("{path}/sections", body)
-    })
-  } else if pick(@model.incidents, choice) is some(incident) {
-    expect cor.post("/incidents/{incident.id}/sections", body).status() == 400
+fn History.set_period(edit self, choice: Choice, section_choice: Choice, block: ModelBlock) {
+  was = pick(@model.incidents, choice) else return
+  section = pick(was.blocks.keys(), section_choice) else panic("it blocks something")
+  body = json.object().put("since", block.since).put("until", block.until)
+  reply = @crew.cor.put("/incidents/{was.id}/sections/{section}", body.finish())
+  @revise_if(block.is_valid(), choice, reply, incident => incident.blocks[section] = block)
+}
+
+fn History.set_end(edit self, choice: Choice, until: Moment) {
+  was = pick(@model.incidents, choice) else return
+  reply = @crew.cor.put("/incidents/{was.id}/until", json.object().put("until", until).finish())
+  @revise_if(was.blocks.all((_, block) => until > block.since), choice, reply, incident => {
+    for _, edit block in incident.blocks { block.until = until }
+  })
+}
+
+// The model makes the change if the request was valid. Otherwise the server has to have refused it.
+fn History.revise_if(
+  edit self,
+  is_valid: Bool,
+  choice: Choice,
+  reply: Reply,
+  change: fn(edit ModelIncident),
+) {
+  if not is_valid {
+    expect reply.status() == 400
+    return
   }
+
+  @revise(choice, (incident, _) => {
+    change(edit incident)
+    reply
+  })
 }
 
 // `change` edits the model's incident, and asks the same of the server's, which is at that path.
@@ -410,13 +460,13 @@ test "the server agrees with the model" (actions: Actions) with scenarios {
 
 fn any_of<T: Copy>(edit rng: Rng, items: [T]) -> T { items[rng.below(items.size)] }
 
-fn random_action(edit rng: Rng) -> Action {
+fn random_action(edit rng: Rng, ending: Ending?) -> Action {
   (a, b) = (u8(rng.below(256)), u8(rng.below(256)))
   (person, day) = (any_of(edit rng, Person.all), any_of(edit rng, Day.all))
   (track, onset) = (any_of(edit rng, Track.all), any_of(edit rng, Onset.all))
   match rng.below(42) {
-    0..=3 => :open(person, track, onset)
-    4..=6 => :spread(a, track, onset)
+    0..=3 => :open(person, track, onset, ending)
+    4..=6 => :spread(a, track, onset, ending)
     7..=9 => :reopen(a, b)
     10..=11 => :appoint(a, person)
     12..=13 => :clear(a)
@@ -443,23 +493,95 @@ fn random_action(edit rng: Rng) -> Action {
     30 => :cancel_day(day)
     31..=36 => :announce_train(a)
     37..=38 => :withdraw(a, b)
-    39..=40 => :move_start(a, b, onset)
+    39..=40 => :set_period(a, b, onset, ending)
     else => :lose_power
+  }
+}
+
+fn random_action_with_ends(edit rng: Rng) -> Action {
+  ending = any_of(edit rng, Ending.all)
+  match rng.below(12) {
+    0 => :open(any_of(edit rng, Person.all), any_of(edit rng, Track.all), :dawn, ending)
+    1 => :set_end(u8(rng.below(256)), ending)
+    2 => :run_all_trains_but(:monday, u8(rng.below(256)))  // so that it seldom lacks trains
+    3..=4 => random_action(edit rng, none)
+    else => random_action(edit rng, ending)
   }
 }
 
 // Generated histories are short, so they seldom have many incidents open among many announcements.
 test "the server agrees with the model over a long history" with scenarios {
   set_time_limit(5m)
-  var rng = random.new(each(0..8))
+  seed = each(0..12)
+  has_ends = seed >= 8
+  var rng = random.new(seed)
   with_server(() => {
     var history = History()
     for _ in 0..200 {
       history.act(:announce_train(u8(rng.below(256))))
-      history.take_step(random_action(edit rng))
+      action = if has_ends {
+        random_action_with_ends(edit rng)
+      } else {
+        random_action(edit rng, none)
+      }
+
+      history.take_step(action)
     }
 
     // It was eventful enough to have every reason for a lapse.
     expect Set.of(history.lapses.map(lapse => lapse.reason)).size == 4
   })
+}
+
+fn random_busy_day(edit rng: Rng) -> Model {
+  var model = Model { network: sample_network(), runs: [] }
+  for number in 0..rng.between(1, 12) {
+    origin = any_of(edit rng, model.network.local_editors.keys())
+    departs = samples.at_hour(rng.below(20))
+    ways = rng.bytes(rng.between(1, 6))
+    hops = ways.map(way => Hop { way, stops: rng.chance(0.7) })
+    train = model.network.walk(origin, departs, hops) else panic("every station has track")
+    model.runs.push(Run { date: "2027-03-01", number: "{number}", train })
+  }
+
+  for id in 0..rng.between(2, 8) {
+    var blocks = Map<Text, ModelBlock>()
+    for _ in 0..rng.between(1, 3) {
+      since = samples.at_hour(rng.below(24))
+      until = if rng.chance(0.9) { some(since + 1h * rng.between(1, 6)) } else { none }
+      blocks[any_of(edit rng, model.network.sections.keys())] = ModelBlock { since, until }
+    }
+
+    model.incidents.push(ModelIncident { id: "{id}", title: "Works", editor: "ina", blocks })
+  }
+
+  model
+}
+
+fn board_for(model: Model) -> Board {
+  incidents = model.incidents.map((ModelIncident { id, title, editor, blocks }) => {
+    periods =
+      blocks.map((section, ModelBlock { since, until }) => (section, Period { since, until }))
+    Incident { id, title, editor: samples.editor(editor), blocks: Map.of_pairs(periods) }
+  })
+
+  Board(incidents, model.runs.map(run => run.train))
+}
+
+// Histories have few trains, so their incidents' times at a station seldom just meet or just miss.
+test "the board agrees with the model on busy days" {
+  set_time_limit(5m)
+  var rng = random.new(0)
+  for _ in 0..2_000 {
+    model = random_busy_day(edit rng)
+    board = board_for(model)
+    expect board.leads.map(lead => model.incidents[lead].id)
+      == model.incidents.map(incident => model.group(incident)[0].id)
+    for run in model.runs {
+      for (station, _) in run.stops() {
+        expect authority.decide(board, run.train, station, samples.editor("lotte")).incident
+          == model.lead(run, station)?.id
+      }
+    }
+  }
 }

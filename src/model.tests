@@ -5,7 +5,8 @@ import time
 import ./timetable { Train }
 
 pub data Run { date: Text, number: Text, train: Train }
-pub data ModelIncident { id: Text, title: Text, editor: Text, blocks: Map<Text, Moment> }
+pub data ModelBlock { since: Moment, until: Moment? }
+pub data ModelIncident { id: Text, title: Text, editor: Text, blocks: Map<Text, ModelBlock> }
 
 // `text` was written by `author`, who was or wasn't an incident's editor.
 pub data Written { text: Text, author: Text, for_incident: Bool, at: Moment }
@@ -37,37 +38,88 @@ pub fn Run.is_on_its_day(self) -> Bool {
   @train.departs >= evening - 24h and @train.departs < morning + 24h
 }
 
-fn ModelIncident.downstream(self, run: Run) -> List<Text> {
-  var is_held_up = false, stations = List<Text>()
+// No test has a time as late as this.
+const end_of_time = Moment.from_seconds(500_000_000_000)
+
+fn ModelBlock.end(self) -> Moment { @until else end_of_time }
+
+pub fn ModelBlock.is_valid(self) -> Bool { @end() > @since }
+
+pub fn ModelIncident.mark(edit self, section: Str, asked: ModelBlock) {
+  edit block = @blocks.get_or_insert(section, asked)
+  if asked.since < block.since { block.since = asked.since }
+  if asked.end() > block.end() { block.until = asked.until }
+}
+
+fn ModelIncident.affected_stops(self, run: Run) -> List<(Text, Moment)> {
+  var is_held_up = false, enters = run.train.departs, stops = List<(Text, Moment)>()
   for leg in run.train.legs {
-    if @blocks.get(leg.section) is some(since) and leg.arrives >= since { is_held_up = true }
-    if is_held_up and leg.stops { _ = stations.push_unique(leg.to) }
+    if @blocks.get(leg.section) is some(block)
+        and leg.arrives >= block.since
+        and enters < block.end() {
+      is_held_up = true
+    }
+
+    if is_held_up and leg.stops { stops.push((leg.to, leg.arrives)) }
+    enters = leg.arrives
   }
 
-  stations
+  stops
 }
 
-// The names of the sections, trains and stations that it touches.
-fn Model.footprint(self, incident: ModelIncident) -> Set<Text> {
-  var names = Set.of(incident.blocks.keys())
+fn ModelIncident.downstream(self, run: Run) -> List<Text> {
+  Set.of(@affected_stops(run).map(stop => stop.0)).keys()
+}
+
+// What an incident touches. `times` has the first and last moment of its time at each station.
+data Footprint {
+  blocks: Map<Text, ModelBlock>,
+  trains: Set<Text> = Set(),
+  times: Map<Text, (Moment, Moment)> = Map(),
+}
+
+fn Model.footprint(self, incident: ModelIncident) -> Footprint {
+  var footprint = Footprint { blocks: incident.blocks }
+  all_end = incident.blocks.all((_, block) => block.until is not none)
   for run in @runs {
-    for station in incident.downstream(run) { names.extend(["{run.date} {run.number}", station]) }
-  }
-
-  names
-}
-
-// The incidents that a chain of overlaps links to this one, including itself, oldest first.
-fn Model.group(self, incident: ModelIncident) -> List<ModelIncident> {
-  footprints = @incidents.map(other => @footprint(other))
-  var area = @footprint(incident)
-  for _ in footprints {
-    for footprint in footprints {
-      if area.has_any(footprint) { area.add_all(footprint) }
+    for (station, due) in incident.affected_stops(run) {
+      footprint.trains.add("{run.date} {run.number}")
+      (first, last) = footprint.times.get(station) else (due, due)
+      footprint.times[station] =
+        (min(first, due), if all_end { max(last, due) } else { end_of_time })
     }
   }
 
-  @incidents.filter(other => other.blocks.any((section, _) => area.has(section)))
+  footprint
+}
+
+fn Footprint.overlaps(self, other: Footprint) -> Bool {
+  by_section = @blocks.any((section, mine) => {
+    other.blocks.get(section) is some(theirs)
+      and mine.since < theirs.end()
+      and theirs.since < mine.end()
+  })
+
+  by_station = @times.any((station, mine) => {
+    other.times.get(station) is some(theirs) and max(mine.0, theirs.0) <= min(mine.1, theirs.1)
+  })
+
+  by_section or by_station or @trains.has_any(other.trains)
+}
+
+// The incidents that a chain of overlaps links to this one, including itself, oldest first.
+pub fn Model.group(self, incident: ModelIncident) -> List<ModelIncident> {
+  footprints = Map.of(@incidents, other => (other.id, @footprint(other)))
+  var ids: List<Text> = [incident.id]
+  for _ in @incidents {
+    for id, footprint in footprints {
+      if not ids.has(id) and ids.any(member => footprints[member].overlaps(footprint)) {
+        ids.push(id)
+      }
+    }
+  }
+
+  @incidents.filter(other => ids.has(other.id))
 }
 
 pub fn Model.lead(self, run: Run, station: Text) -> ModelIncident? {
@@ -137,7 +189,7 @@ pub fn Model.stops(self, run: Run) -> List<ShownStop> {
   })
 }
 
-pub data ShownBlock { section: Text, since: Moment }
+pub data ShownBlock { section: Text, since: Moment, until: Moment?, overdue: Bool? }
 
 pub data ShownIncident is Json {
   id: Text,
@@ -164,7 +216,10 @@ pub fn Model.summary(self, incident: ModelIncident) -> ShownIncident {
     id: incident.id,
     title: incident.title,
     editor: incident.editor,
-    blocks: sections.map(section => ShownBlock { section, since: incident.blocks[section] }),
+    blocks: sections.map(section => {
+      ModelBlock { since, until } = incident.blocks[section]
+      ShownBlock { section, since, until, overdue: until.map(end => Clock.now() >= end) }
+    }),
     lead: group[0].id,
     lead_editor: group[0].editor,
     combined_with: group.map(other => other.id).filter(id => id != incident.id),
