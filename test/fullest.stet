@@ -1,5 +1,5 @@
 // Checks that one change can take down all 24,000 announcements, when their lapses are as large as
-// can be, and the same change saves the largest timetable and the most incidents.
+// can be, and the same change saves the largest timetable and the most incidents, with ends.
 import exec
 import json
 import tasks
@@ -41,6 +41,7 @@ fn open_incident(root: web.Client, editor: Int, sections: List<Text>) {
     .put("editor", name(editor))
     .put("sections", sections)
     .put("since", "2127-03-01T12:00:00Z")
+    .put("until", "9999-12-31T00:00:00Z")
   _ = root.post("/incidents", :bytes("application/json", body.finish()))
 }
 

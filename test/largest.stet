@@ -122,6 +122,7 @@ fn main() {
   _ = timed(api, "list the days", "GET", "/timetable")
   start_path: Url = "/incidents/{id}/sections/{code(legs_per_train - 10)}"
   _ = timed(api, "move a start", "PUT", start_path, `{"since":"` + today + `T12:00:00Z"}`)
+  _ = timed(api, "set an end", "PUT", "/incidents/{id}/until", `{"until":"2127-03-03T00:00:00Z"}`)
   cleared = timed(api, "clear an incident", "DELETE", "/incidents/{id}")
   check(cleared.at("lapsed").at("count").int() == 0, "the other incidents' stops were released")
 
