@@ -31,13 +31,15 @@ pub fn decide(board: Board, train: Train, station: Str, local_editor: Editor) ->
       result.speaks_for(board, at) and incident.affects(train, station)
     }
 
-  // However "affects" is defined, nothing is granted over a train that avoids the blocked track.
+  // However "affects" is defined, nothing is granted over a train that avoids the track while it's
+  // blocked.
   claim result.incident is none or any at, incident in board.blockages.incidents {
-    result.speaks_for(board, at) and any leg in train.legs { incident.blocks.has(leg.section) }
+    result.speaks_for(board, at) and incident.is_in_the_way_of(train)
   }
 
   cause = board.blockages.cause(train, station)
     else return Authority { editor: local_editor, incident: none }
+  proof board.blockages.incidents[cause].affects_only_trains_in_its_way(train, station)
   lead = board.blockages.incidents[board.leads[cause]]
   Authority { editor: lead.editor, incident: lead.id }
 }

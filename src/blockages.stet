@@ -23,6 +23,14 @@ pub type Blockages {
     }
   }
 
+// Each of these is a blockage that its incident has on that section.
+spec fn are_real(blockers: [Blocker], section: Str, incidents: [Incident]) -> Bool {
+  every blocker in blockers {
+    blocker.incident < incidents.size
+      and incidents[blocker.incident].blocks.get(section) == blocker.period
+  }
+}
+
 // Only the incidents are saved. The largest change is close to the most that the store can write at
 // once, and an index of 100,000 different periods would add megabytes to it.
 pub data SavedBlockages { incidents: List<Incident> = [] }
@@ -38,13 +46,29 @@ pub fn Blockages.new(take incidents: List<Incident>) -> Blockages {
 
   var by_section = Map<Text, List<Blocker>>()
   for at, incident in incidents {
+    invariant every code, blockers in by_section { are_real(blockers, code, incidents) }
+
     for section, period in incident.blocks {
+      invariant every code, blockers in by_section { are_real(blockers, code, incidents) }
+
       by_section.get_or_insert(section, []).push(Blocker { incident: at, period })
     }
   }
 
+  prove every at, incident in incidents {
+    every section, period in incident.blocks {
+      by_section.get(section) is some(blockers) and blockers.has(Blocker { incident: at, period })
+    }
+  }
+
   var timelines = Map<Text, Timeline>()
-  for section, blockers in by_section { timelines[section] = Timeline(blockers) }
+  for section, blockers in by_section {
+    invariant every code, listed in by_section {
+      _rest.has(code) or (timelines.get(code) is some(timeline) and timeline.blockers == listed)
+    }
+
+    timelines[section] = Timeline(blockers)
+  }
 
   Blockages { incidents, timelines }
 }
@@ -88,9 +112,25 @@ pub fn Blockages.first_caught_legs(self, train: Train) -> List<Size> {
 
   var first_legs: List<Size> = List.filled(@incidents.size, train.legs.size)
   for at, leg in reverse train.legs {
+    invariant first_legs.size == @incidents.size
+    invariant every n, first in first_legs {
+      (first == train.legs.size or @incidents[n].catches(train, first))
+        and every before in at..first { not @incidents[n].catches(train, before) }
+    }
+
     timeline = @timelines.get(leg.section) else continue
     enters = train.enters(at)
-    for blocker in timeline.blockers {
+    for position, blocker in timeline.blockers {
+      invariant first_legs.size == @incidents.size
+      invariant every n, first in first_legs {
+        (first == train.legs.size or @incidents[n].catches(train, first))
+          and every before in at + 1..first { not @incidents[n].catches(train, before) }
+      }
+
+      invariant every done in timeline.blockers[..position] {
+        if done.period.catches(enters, leg.arrives) { first_legs.get(done.incident) == at }
+      }
+
       if blocker.period.catches(enters, leg.arrives) { first_legs[blocker.incident] = at }
     }
   }

@@ -40,3 +40,18 @@ pub fn Board.new(incidents: [Incident], trains: [Train]) -> Board {
   leads = groups.leads(overlaps.find_links(blockages, trains))
   Board { blockages, leads }
 }
+
+// Each incident of the earlier board is still combined with the one that led it.
+pub spec fn Board.splits_nothing(self, before: Board) -> Bool {
+  every at, lead in before.leads { at < @leads.size and @leads.get(at) == @leads.get(lead) }
+}
+
+pub proof fn growing_splits_nothing(now: Board, was: Board, trains: [Train]) {
+  require now.is_for(trains), was.is_for(trains)
+  require overlaps.have_only_grown(now.blockages.incidents, was.blockages.incidents)
+
+  claim now.splits_nothing(was)
+
+  overlaps.growing_ends_no_overlap(now.blockages.incidents, was.blockages.incidents, trains)
+  prove combines_overlaps(now.leads, was.blockages.incidents, trains)
+}

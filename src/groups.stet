@@ -54,10 +54,38 @@ pub fn leads(links: Links) -> List<Size> {
 
   var groups = graph.UnionFind()
   for a in 0..links.count {
+    invariant every done in 0..a {
+      every other: Size {
+        if links.has(done, other) {
+          groups.smallest_in_set(done) == groups.smallest_in_set(other)
+        }
+      }
+    }
+
+    invariant joins_no_others(groups, links)
+
     for b in 0..links.count {
+      invariant every done in 0..=a {
+        every other: Size {
+          if (done < a or other < b) and links.has(done, other) {
+            groups.smallest_in_set(done) == groups.smallest_in_set(other)
+          }
+        }
+      }
+
+      invariant joins_no_others(groups, links)
+
       if links.has(a, b) { _ = groups.union(a, b) }
     }
   }
 
   groups.labels(links.count)
+}
+
+spec fn joins_no_others(groups: graph.UnionFind, links: Links) -> Bool {
+  every labels: [Size] {
+    if keeps_together(labels, links) {
+      every at in 0..links.count { labels.get(at) == labels.get(groups.smallest_in_set(at)) }
+    }
+  }
 }

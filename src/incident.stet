@@ -39,6 +39,26 @@ pub spec fn Incident.affects_stop(self, train: Train, at: Size) -> Bool {
   train.legs.get(at)?.stops == true and any caught in 0..=at { @catches(train, caught) }
 }
 
+// At some moment of one of its blockages, the train is timetabled on that section. Loading refuses
+// a leg that goes back in time, but the proofs don't know that, so here it's just at its arrival.
+pub spec fn Incident.is_in_the_way_of(self, train: Train) -> Bool {
+  any at, leg in train.legs {
+    @blocks.get(leg.section) is some(period) and any moment: Moment {
+      period.includes(moment) and min(train.enters(at), leg.arrives) <= moment <= leg.arrives
+    }
+  }
+}
+
+pub proof fn Incident.affects_only_trains_in_its_way(self, train: Train, station: Str) {
+  claim if @affects(train, station) { @is_in_the_way_of(train) }
+
+  prove every at, leg in train.legs {
+    if @catches(train, at) and @blocks.get(leg.section) is some(period) {
+      period.includes(max(period.since, min(train.enters(at), leg.arrives)))
+    }
+  }
+}
+
 // It blocks the section for all of that period, if not for longer.
 pub spec fn Incident.blocks_during(self, section: Str, period: Period) -> Bool {
   @blocks.get(section) is some(blocked) and blocked.covers(period)

@@ -99,7 +99,7 @@ fn block(edit incident: Incident, state: State, sections: Sections, period: Peri
 data Spread is Json { sections: Sections, since: Moment?, until: Moment? }
 
 fn spread(by: Controller, request: Request, id: Str, more: Spread) -> Response {
-  // This is what `replace_incident` needs, to hand no stop back.
+  // This is what `replace_incident` needs, to hand no stop back and split nothing.
   claim before State.replace_incident(state, at, revised) {
     state.open_incidents().get(at) is some(was) and revised.covers(was)
   }
@@ -112,6 +112,16 @@ fn spread(by: Controller, request: Request, id: Str, more: Spread) -> Response {
 data NewPeriod is Json { since: Moment, until: Moment? }
 
 fn set_period(by: Controller, request: Request, id: Str, section: Str, new: NewPeriod) -> Response {
+  // With no later start, and a later end or none, it blocks all that it did.
+  claim before State.replace_incident(state, at, revised) {
+    if state.open_incidents().get(at) is some(was)
+        and was.blocks.get(section) is some(period)
+        and new.since <= period.since
+        and (new.until is not some(end) or not period.ends_after(end)) {
+      revised.covers(was)
+    }
+  }
+
   revise(by, request, id, (incident, _, _) => {
     if not incident.blocks.has(section) { fail error.not_found() }
     incident.blocks[section] = checked_period(new.since, new.until)
@@ -121,6 +131,14 @@ fn set_period(by: Controller, request: Request, id: Str, section: Str, new: NewP
 data NewEnd is Json { until: Moment }
 
 fn set_end(by: Controller, request: Request, id: Str, new: NewEnd) -> Response {
+  // If no blockage ended later than this, it blocks all that it did.
+  claim before State.replace_incident(state, at, revised) {
+    if state.open_incidents().get(at) is some(was)
+        and every _, period in was.blocks { not period.ends_after(new.until) } {
+      revised.covers(was)
+    }
+  }
+
   revise(by, request, id, (incident, _, _) => {
     for _, edit period in incident.blocks { period = checked_period(period.since, new.until) }
   })

@@ -2,7 +2,8 @@
 import ./blockages { Blockages }
 import ./groups { Links }
 import ./incident { Incident }
-import ./station_times
+import ./station_times { Span }
+import ./timeline { Blocker }
 import ./timetable { Train }
 
 pub spec fn overlap(a: Incident, b: Incident, trains: [Train]) -> Bool {
@@ -49,39 +50,218 @@ pub fn find_links(blockages: Blockages, trains: [Train]) -> Links {
 
   var links = Links(blockages.incidents.size)
   link_by_sections(edit links, blockages)
-  for train in trains { link_by_train(edit links, blockages, train) }
+  for position, train in trains {
+    invariant links.count == blockages.incidents.size
+      and are_real(links, blockages.incidents, trains)
+    invariant every a, one in blockages.incidents {
+      every b, other in blockages.incidents {
+        if share_a_section(one, other) { links.has(a, b) }
+      }
+    }
+
+    invariant every done in 0..position {
+      every at, incident in blockages.incidents {
+        if incident.catches_any_leg(trains[done]) {
+          blockages.first_catch(trains[done]) is some((_, hub)) and links.has(hub, at)
+        }
+      }
+    }
+
+    link_by_train(edit links, blockages, train)
+  }
+
   link_by_stations(edit links, blockages, trains)
   links
 }
 
 fn link_by_sections(edit links: Links, blockages: Blockages) {
+  spec incidents = blockages.incidents
+  claim links.count == old links.count
+  claim every a in 0..incidents.size {
+    every b in 0..incidents.size {
+      links.has(a, b) == ((old links).has(a, b) or share_a_section(incidents[a], incidents[b]))
+    }
+  }
+
   for _, timeline in blockages.timelines {
-    for a in timeline.blockers {
-      for b in timeline.blockers {
-        if a.period.overlaps(b.period) { links.add(a.incident, b.incident) }
+    invariant every a in 0..incidents.size {
+      every b in 0..incidents.size {
+        links.has(a, b)
+          == ((old links).has(a, b) or any section, done in blockages.timelines {
+            not _rest.has(section) and block_together(done.blockers, done.blockers, a, b)
+          })
       }
+    }
+
+    link_blockers(edit links, timeline.blockers)
+  }
+}
+
+// One of the first blockers is a's, one of the others is b's, and their periods overlap.
+spec fn block_together(ones: [Blocker], others: [Blocker], a: Size, b: Size) -> Bool {
+  any one in ones {
+    any other in others {
+      one.incident == a and other.incident == b and one.period.overlaps(other.period)
+    }
+  }
+}
+
+fn link_blockers(edit links: Links, blockers: [Blocker]) {
+  claim links.count == old links.count
+  claim every a: Size {
+    every b: Size {
+      links.has(a, b) == ((old links).has(a, b) or block_together(blockers, blockers, a, b))
+    }
+  }
+
+  for row, one in blockers {
+    invariant every a: Size {
+      every b: Size {
+        links.has(a, b)
+          == ((old links).has(a, b) or block_together(blockers[..row], blockers, a, b))
+      }
+    }
+
+    spec before = links
+    for column, other in blockers {
+      invariant every a: Size {
+        every b: Size {
+          links.has(a, b) == (before.has(a, b) or block_together([one], blockers[..column], a, b))
+        }
+      }
+
+      if one.period.overlaps(other.period) { links.add(one.incident, other.incident) }
     }
   }
 }
 
 // Links one of the train's catchers to all of them. Linking each to each would be too slow.
 fn link_by_train(edit links: Links, blockages: Blockages, train: Train) {
+  spec incidents = blockages.incidents
+  claim links.count == old links.count
+  claim every a in 0..incidents.size {
+    every b in 0..incidents.size {
+      links.has(a, b)
+        == ((old links).has(a, b)
+          or (blockages.first_catch(train)?.1 == a and incidents[b].catches_any_leg(train)))
+    }
+  }
+
   (_, hub) = blockages.first_catch(train) else return
   for incident, first_leg in blockages.first_caught_legs(train) {
+    invariant every a in 0..incidents.size {
+      every b in 0..incidents.size {
+        links.has(a, b)
+          == ((old links).has(a, b)
+            or (a == hub and b < incident and incidents[b].catches_any_leg(train)))
+      }
+    }
+
     if first_leg < train.legs.size { links.add(hub, incident) }
   }
 }
 
 fn link_by_stations(edit links: Links, blockages: Blockages, trains: [Train]) {
+  spec incidents = blockages.incidents
+  claim links.count == old links.count
+  claim every a in 0..incidents.size {
+    every b in 0..incidents.size {
+      (links.has(a, b) or links.has(b, a))
+        == ((old links).has(a, b)
+          or (old links).has(b, a)
+          or share_a_station(incidents[a], incidents[b], trains))
+    }
+  }
+
   is_endless = blockages.incidents.map(incident => incident.is_endless())
-  for _, spans in station_times.find(blockages, trains) {
-    for a in 0..spans.size {
-      one = spans[a] else continue
-      for b in 0..spans.size {
-        other = spans[b] else continue
-        if one.first <= other.first and (is_endless[a] or other.first <= one.last) {
-          links.add(a, b)
+  times = station_times.find(blockages, trains)
+  prove every station, spans in times {
+    every a in 0..incidents.size {
+      every b in 0..incidents.size {
+        if includes_start(spans, is_endless, a, b) {
+          spans[b] is some(other)
+            and station_times.includes(incidents[a], trains, station, other.first)
+            and station_times.includes(incidents[b], trains, station, other.first)
         }
+      }
+    }
+  }
+
+  prove every _, spans in times {
+    every a in 0..incidents.size {
+      every b in 0..incidents.size {
+        if includes_start(spans, is_endless, a, b) {
+          share_a_station(incidents[a], incidents[b], trains)
+            and share_a_station(incidents[b], incidents[a], trains)
+        }
+      }
+    }
+  }
+
+  prove every a in 0..incidents.size {
+    every b in 0..incidents.size {
+      if share_a_station(incidents[a], incidents[b], trains) {
+        any _, spans in times {
+          includes_start(spans, is_endless, a, b) or includes_start(spans, is_endless, b, a)
+        }
+      }
+    }
+  }
+
+  for _, spans in times {
+    invariant every a in 0..incidents.size {
+      every b in 0..incidents.size {
+        links.has(a, b)
+          == ((old links).has(a, b) or any station, done in times {
+            not _rest.has(station) and includes_start(done, is_endless, a, b)
+          })
+      }
+    }
+
+    link_spans(edit links, spans, is_endless)
+  }
+}
+
+// At one station, a's time includes the start of b's. Two times share a moment just if one of them
+// includes the other's start.
+spec fn includes_start(spans: [Span?], is_endless: [Bool], a: Size, b: Size) -> Bool {
+  a < spans.size
+    and b < spans.size
+    and a < is_endless.size
+    and spans[a] is some(one)
+    and spans[b] is some(other)
+    and one.includes(other.first, is_endless[a])
+}
+
+fn link_spans(edit links: Links, spans: [Span?], is_endless: [Bool]) {
+  claim links.count == old links.count
+  claim every a: Size {
+    every b: Size {
+      links.has(a, b) == ((old links).has(a, b) or includes_start(spans, is_endless, a, b))
+    }
+  }
+
+  for row in 0..spans.size {
+    invariant every a: Size {
+      every b: Size {
+        links.has(a, b)
+          == ((old links).has(a, b) or (a < row and includes_start(spans, is_endless, a, b)))
+      }
+    }
+
+    one = spans[row] else continue
+    spec before = links
+    for column in 0..spans.size {
+      invariant every a: Size {
+        every b: Size {
+          links.has(a, b)
+            == (before.has(a, b)
+              or (a == row and b < column and includes_start(spans, is_endless, a, b)))
+        }
+      }
+
+      if spans[column] is some(other) and one.includes(other.first, is_endless[row]) {
+        links.add(row, column)
       }
     }
   }
@@ -91,6 +271,43 @@ pub spec fn are_real(links: Links, incidents: [Incident], trains: [Train]) -> Bo
   every a in 0..incidents.size {
     every b in 0..incidents.size {
       if links.has(a, b) { overlap(incidents[a], incidents[b], trains) }
+    }
+  }
+}
+
+// Each of the earlier incidents is still in its place, and blocks all that it did.
+pub spec fn have_only_grown(now: [Incident], was: [Incident]) -> Bool {
+  was.size <= now.size and every at in 0..was.size { now[at].covers(was[at]) }
+}
+
+pub proof fn growing_ends_no_overlap(now: [Incident], was: [Incident], trains: [Train]) {
+  require have_only_grown(now, was)
+
+  claim every a in 0..was.size {
+    every b in 0..was.size {
+      if overlap(was[a], was[b], trains) { overlap(now[a], now[b], trains) }
+    }
+  }
+
+  prove every at in 0..was.size {
+    if was[at].is_endless() { now[at].is_endless() }
+  }
+
+  prove every at in 0..was.size {
+    every train in trains {
+      every leg: Size {
+        if was[at].catches(train, leg) { now[at].catches(train, leg) }
+      }
+    }
+  }
+
+  prove every at in 0..was.size {
+    every station: Text {
+      every moment: Moment {
+        if station_times.includes(was[at], trains, station, moment) {
+          station_times.includes(now[at], trains, station, moment)
+        }
+      }
     }
   }
 }

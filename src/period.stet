@@ -12,6 +12,10 @@ pub Period is store.Row {
 
 pub fn Period.ends_after(self, time: Moment) -> Bool { @until is not some(end) or time < end }
 
+pub spec fn Period.includes(self, moment: Moment) -> Bool {
+  @since <= moment and (@until is not some(end) or moment < end)
+}
+
 // A train that's due on the section between those times runs into the blockage.
 pub fn Period.catches(self, enters: Moment, leaves: Moment) -> Bool {
   @since <= leaves and @ends_after(enters)

@@ -9,6 +9,7 @@ import ./authority { Authority, Control }
 import ./board { Board }
 import ./incident { Incident }
 import ./network { Editor, Section, Station }
+import ./overlaps
 import ./timetable { Train, TrainId }
 
 pub type State {
@@ -42,6 +43,7 @@ pub fn State.find_incident(self, id: Str) -> Size? {
 pub fn State.add_incident(edit self, incident: Incident) {
   claim identical(@open_incidents(), (old self).open_incidents() + [incident])
   claim @hands_nothing_back(old self)
+  claim if (old self).is_valid() { @splits_nothing(old self) }
 
   @set_incidents(@incidents() + [incident])
 }
@@ -68,6 +70,9 @@ pub fn State.replace_incident(edit self, at: Size, revised: Incident) {
 
   // Nor does any other, if this one blocks all that it did.
   claim if revised.covers(was[at]) { @hands_nothing_back(old self) }
+  claim if (old self).is_valid() and revised.covers(was[at]) and not revised.blocks.is_empty() {
+    @splits_nothing(old self)
+  }
 
   var incidents = @incidents()
   if revised.blocks.is_empty() { _ = incidents.remove(at) } else { incidents[at] = revised }
@@ -77,8 +82,16 @@ pub fn State.replace_incident(edit self, at: Size, revised: Incident) {
 // Saves these as the open incidents, and works out which are combined.
 fn State.set_incidents(edit self, incidents: [Incident]) {
   claim identical(@open_incidents(), incidents) and @board_is_current()
+  spec has_only_grown = (old self).board_is_current()
+    and overlaps.have_only_grown(incidents, (old self).open_incidents())
+  claim if has_only_grown { @splits_nothing(old self) }
 
   @boards.put(board_key, Frozen.of(Board(incidents, @trains.all().values())))
+  proof if has_only_grown
+      and (old self).boards.row(board_key) is some(was)
+      and @boards.row(board_key) is some(now) {
+    board.growing_splits_nothing(now, was, @loaded_trains())
+  }
 }
 
 // Call this after changing the trains, since they decide which incidents overlap.
@@ -106,10 +119,11 @@ pub fn State.authority(self, stop: StopId) -> Authority? {
     found.incident is none and @stations.row(stop.2)?.local_editor == found.editor
   }
 
-  // However "affects" is defined, nothing is granted over a train that avoids the blocked track.
+  // However "affects" is defined, nothing is granted over a train that avoids the track while it's
+  // blocked.
   claim if result is some(found) and found.incident is not none {
     @train_at(stop) is some(train) and any at, incident in @open_incidents() {
-      @speaks_for(found, at) and any leg in train.legs { incident.blocks.has(leg.section) }
+      @speaks_for(found, at) and incident.is_in_the_way_of(train)
     }
   }
 

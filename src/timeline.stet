@@ -26,8 +26,14 @@ spec fn start_and_end_in_order(blockers: [Blocker]) -> Bool {
 pub fn Timeline.new(blockers: [Blocker]) -> Timeline {
   claim result.blockers == blockers
 
+  by_start = blockers.sorted_by(blocker => blocker.period.since)
   var widest = List<Blocker>()
-  for blocker in blockers.sorted_by(blocker => blocker.period.since) {
+  for done, blocker in by_start {
+    invariant start_and_end_in_order(widest)
+    invariant every wide in widest {
+      every at, next in by_start { at < done or wide.period.since <= next.period.since }
+    }
+
     if widest.last() is not some(last) or not last.period.covers(blocker.period) {
       widest.push(blocker)
     }

@@ -62,6 +62,15 @@ spec fn State.hands_nothing_back(self, before: State) -> Bool {
   }
 }
 
+// Incidents that were combined before still are.
+spec fn State.splits_nothing(self, before: State) -> Bool {
+  if before.boards.row(board_key) is some(was) {
+    @boards.row(board_key) is some(now) and now.splits_nothing(was)
+  } else {
+    true
+  }
+}
+
 spec fn State.speaks_for(self, authority: Authority, at: Int) -> Bool {
   @boards.row(board_key) is some(board) and authority.speaks_for(board, at)
 }
