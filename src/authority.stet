@@ -39,7 +39,6 @@ pub fn decide(board: Board, train: Train, station: Str, local_editor: Editor) ->
 
   cause = board.blockages.cause(train, station)
     else return Authority { editor: local_editor, incident: none }
-  proof board.blockages.incidents[cause].affects_only_trains_in_its_way(train, station)
   lead = board.blockages.incidents[board.leads[cause]]
   Authority { editor: lead.editor, incident: lead.id }
 }

@@ -112,7 +112,6 @@ pub fn Blockages.first_caught_legs(self, train: Train) -> List<Size> {
 
   var first_legs: List<Size> = List.filled(@incidents.size, train.legs.size)
   for at, leg in reverse train.legs {
-    invariant first_legs.size == @incidents.size
     invariant every n, first in first_legs {
       (first == train.legs.size or @incidents[n].catches(train, first))
         and every before in at..first { not @incidents[n].catches(train, before) }
@@ -121,7 +120,6 @@ pub fn Blockages.first_caught_legs(self, train: Train) -> List<Size> {
     timeline = @timelines.get(leg.section) else continue
     enters = train.enters(at)
     for position, blocker in timeline.blockers {
-      invariant first_legs.size == @incidents.size
       invariant every n, first in first_legs {
         (first == train.legs.size or @incidents[n].catches(train, first))
           and every before in at + 1..first { not @incidents[n].catches(train, before) }

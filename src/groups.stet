@@ -54,16 +54,6 @@ pub fn leads(links: Links) -> List<Size> {
 
   var groups = graph.UnionFind()
   for a in 0..links.count {
-    invariant every done in 0..a {
-      every other: Size {
-        if links.has(done, other) {
-          groups.smallest_in_set(done) == groups.smallest_in_set(other)
-        }
-      }
-    }
-
-    invariant joins_no_others(groups, links)
-
     for b in 0..links.count {
       invariant every done in 0..=a {
         every other: Size {

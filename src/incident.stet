@@ -52,6 +52,7 @@ pub spec fn Incident.is_in_the_way_of(self, train: Train) -> Bool {
 pub proof fn Incident.affects_only_trains_in_its_way(self, train: Train, station: Str) {
   claim if @affects(train, station) { @is_in_the_way_of(train) }
 
+  // They meet when the train enters or the blockage starts, whichever is later.
   prove every at, leg in train.legs {
     if @catches(train, at) and @blocks.get(leg.section) is some(period) {
       period.includes(max(period.since, min(train.enters(at), leg.arrives)))

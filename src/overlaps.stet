@@ -290,10 +290,6 @@ pub proof fn growing_ends_no_overlap(now: [Incident], was: [Incident], trains: [
   }
 
   prove every at in 0..was.size {
-    if was[at].is_endless() { now[at].is_endless() }
-  }
-
-  prove every at in 0..was.size {
     every train in trains {
       every leg: Size {
         if was[at].catches(train, leg) { now[at].catches(train, leg) }

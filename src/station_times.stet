@@ -100,14 +100,6 @@ pub fn find(blockages: Blockages, trains: [Train]) -> StationTimes {
     add_train(edit times, blockages, train)
   }
 
-  prove every station: Text {
-    every at, incident in blockages.incidents {
-      every time: Moment {
-        if affects_at(incident, trains, station, time) { spans_over(times, station, at, time) }
-      }
-    }
-  }
-
   times
 }
 

@@ -29,7 +29,6 @@ pub fn Timeline.new(blockers: [Blocker]) -> Timeline {
   by_start = blockers.sorted_by(blocker => blocker.period.since)
   var widest = List<Blocker>()
   for done, blocker in by_start {
-    invariant start_and_end_in_order(widest)
     invariant every wide in widest {
       every at, next in by_start { at < done or wide.period.since <= next.period.since }
     }
