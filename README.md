@@ -3,7 +3,8 @@
 An HTTP service that says who may write each train's announcement at each station. Normally that's
 the station's local editor. When a controller opens an incident and marks its blocked track, the
 incident's editor takes over the trains that run into the blockage, at their stops beyond it.
-Incidents that overlap are combined under the oldest one's editor, and split again as track reopens.
+A blockage can have an expected end, and trains that are due after it stay with local staff. Incidents
+that overlap in place and time are combined under the oldest one's editor, and split again as track reopens.
 Whenever control moves, the announcements that have lost their authority are taken down and listed.
 [NOTES.md](NOTES.md) has the choices that the brief left open.
 
@@ -37,7 +38,18 @@ call PUT /trains/2027-03-01/3029/announcements/UT '{"text": "Op tijd, spoor 19"}
 call POST /incidents '{"title": "Seinstoring", "editor": "ina", "sections": ["ASD-BKL"],
                        "since": "2027-03-01T09:00:00+01:00"}'
 call GET /trains/2027-03-01/3029
+
+# These works should be over before train 3029 enters BKL-UT at 09:43, so they don't affect it.
+WORKS=$(call POST /incidents '{"title": "Werkzaamheden", "editor": "root", "sections": ["BKL-UT"],
+    "since": "2027-03-01T06:00:00+01:00", "until": "2027-03-01T09:30:00+01:00"}' |
+  sed 's/^{"incident":{"id":"\([^"]*\)".*/\1/')
+
+# They overrun. Extending them catches the train, which combines them with Ina's incident.
+call PUT /incidents/$WORKS/until '{"until": "2027-03-01T11:00:00+01:00"}'
 ```
+
+Nothing reopens or changes hands when an end passes. The blockage shows `overdue` as true, until a
+controller extends it or reopens the track. A blockage with no end shows neither `until` nor `overdue`.
 
 If an admin leaves or their password is stolen, restart the server with a new `ADMIN_NAME` and
 `ADMIN_PASSWORD`. An admin can remove or reset the admins who were added before them, and no other.
@@ -62,9 +74,10 @@ stop's responsible editor. A `?` marks what can be left out.
 | `PUT /network` | controller | replaces all stations, local editors and sections |
 | `PUT /timetable/:date` | controller | replaces that day's trains |
 | `PUT /stations/:code/editor`, `/incidents/:id/editor` | controller | `editor` |
-| `POST /incidents` | controller | `title`, `editor`, `sections`, `since?` (now) |
-| `POST /incidents/:id/sections` | controller | `sections`, `since?`; blocks more track |
-| `PUT /incidents/:id/sections/:section` | controller | `since`; moves that blockage's start, earlier or later |
+| `POST /incidents` | controller | `title`, `editor`, `sections`, `since?` (now), `until?` (no end) |
+| `POST /incidents/:id/sections` | controller | `sections`, `since?`, `until?`; blocks more track, or the same for longer |
+| `PUT /incidents/:id/sections/:section` | controller | `since`, `until?` (no end); sets that blockage's whole period |
+| `PUT /incidents/:id/until` | controller | `until`; sets the end of all its own blockages, earlier or later |
 | `DELETE /incidents/:id/sections/:section` | controller | reopens a section |
 | `DELETE /incidents/:id` | controller | clears the incident |
 | `POST /staff` | admin | `name`, `password`, `role` |
@@ -93,11 +106,13 @@ An error has an `error` code, a `message` and often a `field`. To retry a write 
 **Proved of a stop's editor,** in any state that those changes can save:
 - Every stop of a loaded train has one. Each incident that affects the stop leads to that same
   editor, and if none does, it's the station's local editor.
-- An incident's editor gets a stop only if the train uses a section blocked by that incident, or by
-  one that's combined with it.
+- An incident's editor gets a stop only if the train is timetabled on a section while it's blocked by
+  that incident, or by one that's combined with it.
 - No stop is under local control while any open incident affects it. Clearing, reopening or spreading
   one incident releases no stop that another affects.
-- Opening an incident, or marking more of its track, hands no stop back to local staff.
+- Opening an incident, marking more of its track, moving an end later or removing one hands no stop back
+  to local staff, and splits no combined incidents. That leaves out a request that also postpones a
+  start, or cuts another blockage short.
 
 **Proved of writing an announcement:**
 - A rewrite is never refused for room, and changes no other announcement.
@@ -106,7 +121,9 @@ An error has an `error` code, a `message` and often a `field`. To retry a write 
 **Where the proofs stop:**
 - They don't say that a valid request is accepted, that it changes the incident and the sections that
   it names, that what's saved is what was asked for, or that a reply shows what's saved. Those are
-  only tested.
+  only tested, as is `overdue`.
+- The claims share two small functions with the code, which are only tested: when a train enters a
+  section, and whether an incident has a blockage with no end.
 - They take the toolchain's word for its store and its sign-in.
 - They start from an empty store. Nothing checks the combined incidents or the track again when the
   server reads its data, so an upgrade that rewrites saved rows has to keep them right itself. One
@@ -125,9 +142,10 @@ An error has an `error` code, a `message` and often a `field`. To retry a write 
 
 **Tested:**
 - The whole server against a slow model, on generated histories. Over two service days, they open,
-  spread, postpone, reassign and clear incidents, reroute, retime and cancel trains, reload the network,
-  change local editors, write and withdraw announcements, and cut the power. After each step, every
-  field of every incident, day, train, station and lapse is compared.
+  spread, postpone, reassign and clear incidents, set, move and remove ends, reroute, retime and cancel
+  trains, reload the network, change local editors, write and withdraw announcements, and cut the power.
+  After each step, every field of every incident, day, train, station and lapse is compared.
+- Who leads each incident and each stop against that model, on 2,000 drawn days with many periods.
 - Which new announcements get room, and that all that should expire do, at and around each limit.
   The model leaves this out, since its histories never fill the room.
 - That each rule which is checked on every change refuses a change that breaks it.
@@ -135,7 +153,7 @@ An error has an `error` code, a `message` and often a `field`. To retry a write 
   that the rank worked out for a new admin is above everyone's. The toolchain compares the ranks.
 - Races, crashes and disk faults; each role's routes; and refusals of bad input.
 - The built program at all its limits at once, where the heaviest change takes about a second.
-  That includes taking down all 24,000 announcements.
-- That data which was saved before service days were checked, and before admins were ranked, opens with
-  the same replies and can still be changed.
+  That includes taking down all 24,000 announcements, and 200 different periods on each section.
+- That data which was saved before service days were checked, before admins were ranked, and before
+  blockages had ends, opens with the same replies and can still be changed.
 - That several staff at once can read the busiest station's list that the limits allow.
