@@ -22,6 +22,12 @@ pub fn Period.catches(self, enters: Moment, leaves: Moment) -> Bool {
 }
 
 pub fn Period.overlaps(self, other: Period) -> Bool {
+  claim result == any moment: Moment { @includes(moment) and other.includes(moment) }
+
+  // If they share a moment, they share the later start.
+  spec start = max(@since, other.since)
+  prove (@includes(start) and other.includes(start))
+    == (@ends_after(other.since) and other.ends_after(@since))
   @ends_after(other.since) and other.ends_after(@since)
 }
 
