@@ -1,7 +1,13 @@
 # Notes
 
 ## Open questions
-None.
+- What should an onward request do at a later stop that has another editor? The ticket puts the text at
+  every later stop, but rule 1 forbids that. For now the request is accepted and skips those stops, which
+  `stations` leaves out. So stations with different editors can still say different things. The other
+  choice is to refuse it whole, which would shut out most local editors.
+- May an onward request expire its own announcements? Written one by one, those for a train that was due
+  over six hours ago could expire each other, but rule 15 has a reader see them all. For now they all
+  stay, which can take a kind up to 100 past its limit.
 
 ## Rules that must always hold
 1. Each train's announcement at each station has exactly one responsible editor, and nobody else
@@ -25,6 +31,8 @@ None.
 12. Making room never takes down an announcement for a train that is still to run, is running, or was
     due at its terminus within the last six hours. Each one taken down is listed once.
 13. While no blockage has an end, every reply is as it was before they could, on older data too.
+14. An onward request that's refused changes nothing, and expires nothing.
+15. A reader sees all of an onward request's announcements or none of them, also after a crash.
 
 ## Other rules
 - Incidents overlap when they block the same section and each of those blockages starts before the other
@@ -47,6 +55,11 @@ None.
 - An announcement that its editor rewrites or withdraws isn't a lapse.
 - A train has no announcement where it only passes through. If it stops at a station twice it has
   one there, which is affected if either stop is.
+- An onward request is refused as a write at its named station would be. It writes at the train's first
+  stop there, and at each later stop that the caller is responsible for, even beyond another editor's.
+  `stations` lists each once, in the order of the route from that stop, and they share one `written_at`.
+- Each of those is an ordinary announcement, local or incident as its own stop is. What it replaces isn't
+  a lapse, however old. A stop that the timetable adds later, or that becomes the caller's, gets nothing.
 - A section is blocked in both directions. To block one track, load each track as its own section.
 - The clock alone never moves control, and reopens nothing. A blockage with a future start takes its
   trains at once. Even after its end, a caught train stays with the incident and a later one stays local,
@@ -87,4 +100,6 @@ None.
   reach its terminus more than six hours ago, even if an incident still holds it. Nothing else expires any.
 - That write is accepted if fewer than 10,000 remain, or if fewer than 12,000 remain and fewer than 100
   of them are the writer's. Otherwise it gets 409 `too_many`, and nothing changes or expires.
-- Rewriting or withdrawing is never refused for room. A controller's change can take down all 24,000.
+- An onward request gets 409 `too_many` just if one of its stops would, were they written one by one. It
+  expires what those writes would, except at its own stops. So a kind can reach 12,100.
+- Rewriting or withdrawing is never refused for room. A controller's change can take down all 24,200.
