@@ -104,7 +104,7 @@ fn write(
   database.write(request, caller, (state, tx) => {
     written_under = own_authority(state, tx, stop)
     new = Announcement { text: draft.text, written_under, written_at: tx.now }
-    room.publish(edit state, edit tx, stop, new)
+    room.publish(edit state, edit tx, Map.of_pairs([(stop, new)]))
     http.json_of(200, AnnouncementView { text: draft.text, written_at: tx.now })
   })
 }

@@ -10,43 +10,64 @@ import ./state { State }
 const max_per_kind = 12_000
 const editors_share = 100
 
-// Saves the announcement, or fails if there's no room for it. Failing the change undoes any expiry.
-pub fn publish(edit state: State, edit tx: Tx, stop: StopId, new: Announcement) {
-  // A rewrite is never refused, and touches no other announcement.
-  claim if (old state).announcements.row(stop) is not none {
-    succeeds and state.announcements.differs_only_at((old state).announcements, stop)
+// What one request writes: one editor's announcements for one train, in the order of its route.
+pub type Batch = Map<StopId, Announcement>
+
+// Saves them all, or fails if one would find no room, were they written one by one. Failing the
+// change undoes any expiry.
+pub fn publish(edit state: State, edit tx: Tx, batch: Batch) {
+  // Rewrites are never refused, and touch no other announcement.
+  claim if every stop, _ in batch { (old state).announcements.row(stop) is not none } {
+    succeeds and every other: StopId {
+      batch.has(other)
+        or identical(state.announcements.row(other), (old state).announcements.row(other))
+    }
   }
 
   // Nor does any write, unless its train was due at its terminus over six hours ago.
   claim every other: StopId {
-    if other != stop and (old state).is_due_from(other, (old tx).now - 6h) {
+    if not batch.has(other) and (old state).is_due_from(other, (old tx).now - 6h) {
       identical(state.announcements.row(other), (old state).announcements.row(other))
     }
   }
 
-  kind = new.written_under.control()
-  if not state.announcements.has(stop) and state.is_crowded(kind) {
-    expire(edit state, edit tx, kind)
-    if not has_room(state, new.written_under) {
-      fail error.conflict("too many announcements are in force", code: "too_many")
-    }
-  }
-
-  state.announcements.put(stop, new)
+  for kind in Control.all { make_room(edit state, edit tx, kind, batch) }
+  for stop, new in batch { state.announcements.put(stop, new) }
 }
 
-fn has_room(state: State, writer: Authority) -> Bool {
+// Of the batch's new announcements of a kind, the last would find the least room. So this judges
+// just that one, and goes through the table once however long the route is.
+fn make_room(edit state: State, edit tx: Tx, kind: Control, batch: Batch) {
+  var added = batch.keys().filter(stop => {
+    batch[stop].written_under.control() == kind and not state.announcements.has(stop)
+  })
+
+  last = added.pop() else return
+  if not state.is_crowded(kind, added.size) { return }
+  expire(edit state, edit tx, kind, batch)
+
+  // Written one by one, those for a train that's long gone would have expired too.
+  ahead = added.count(stop => not state.is_long_past(stop, tx.now))
+  if not has_room(state, batch[last].written_under, ahead) {
+    fail error.conflict("too many announcements are in force", code: "too_many")
+  }
+}
+
+// The writer adds `ahead` others first.
+fn has_room(state: State, writer: Authority, ahead: Size) -> Bool {
   kind = writer.control()
   own = state.announcements.count_by(it => it.author, (kind.name, writer.editor.id))
-  not state.is_crowded(kind) or (state.count_in_force(kind) < max_per_kind and own < editors_share)
+  not state.is_crowded(kind, ahead)
+    or (state.count_in_force(kind) + ahead < max_per_kind and own + ahead < editors_share)
 }
 
-fn expire(edit state: State, edit tx: Tx, kind: Control) {
+fn expire(edit state: State, edit tx: Tx, kind: Control, batch: Batch) {
   for stop in state.announcements.all_with_key(it => it.control, kind.name).keys() {
     if not state.is_long_past(stop, tx.now) { continue }
     announcement = state.announcements.get(stop) else panic("an index has only the table's rows")
-    lapse = Lapse { stop, announcement, reason: :expired, passed_to: none, lapsed_at: tx.now }
     state.announcements.remove(stop)
+    if batch.has(stop) { continue }  // Its editor is rewriting it, which isn't a lapse.
+    lapse = Lapse { stop, announcement, reason: :expired, passed_to: none, lapsed_at: tx.now }
     state.lapses.insert(tx.new_id(), lapse)
   }
 }

@@ -153,8 +153,10 @@ pub fn State.count_in_force(self, kind: Control) -> Int {
   @announcements.count_by(it => it.control, kind.name)
 }
 
-// A new announcement of this kind has to make room first.
-pub fn State.is_crowded(self, kind: Control) -> Bool { @count_in_force(kind) >= 10_000 }
+// A new announcement of this kind has to make room first, if `ahead` others are added before it.
+pub fn State.is_crowded(self, kind: Control, ahead: Int) -> Bool {
+  @count_in_force(kind) + ahead >= 10_000
+}
 
 // The stop's announcement may expire to make room.
 pub fn State.is_long_past(self, stop: StopId, now: Moment) -> Bool {
@@ -258,17 +260,20 @@ spec fn differ_in_at_most_one(was: [Incident], now: [Incident]) -> Bool {
 }
 
 // The stops whose announcements the change has removed to make room. It can only do that by adding
-// one of a kind that was crowded, and only to those of that kind whose trains are long gone.
+// one of a kind that was crowded, counting the others that it adds, and only to those of that kind
+// whose trains are long gone.
 fn expired_by_change(before: State, after: State, time: Moment) -> Set<StopId> {
-  var added = Set<Control>(), removed = Map<StopId, Control>()
+  var added = Map<Control, Int>(), removed = Map<StopId, Control>()
   _ = after.announcements.all_changes(before.announcements, (stop, was, now) => {
-    if was is none and now is some(new) { added.add(new.written_under.control()) }
+    if was is none and now is some(new) { added.increment(new.written_under.control()) }
     if was is some(gone) and now is none { removed[stop] = gone.written_under.control() }
     true
   })
 
   removed.retain((stop, kind) => {
-    added.has(kind) and before.is_crowded(kind) and before.is_long_past(stop, time)
+    added.get(kind) is some(count)
+      and before.is_crowded(kind, count - 1)
+      and before.is_long_past(stop, time)
   })
 
   Set.of(removed.keys())
