@@ -19,6 +19,7 @@ pub fn add_routes(edit router: http.Router<Text>) {
   router.with(http.Options { cpu: 10s }, group => {
     group.read("GET /stations/:station/trains/:date", show_station)
     group.write("PUT /trains/:date/:number/announcements/:station", write)
+    group.write("PUT /trains/:date/:number/announcements/:station/onward", write_onward)
   })
 
   router.write("DELETE /trains/:date/:number/announcements/:station", withdraw)
@@ -106,6 +107,42 @@ fn write(
     new = Announcement { text: draft.text, written_under, written_at: tx.now }
     room.publish(edit state, edit tx, Map.of_pairs([(stop, new)]))
     http.json_of(200, AnnouncementView { text: draft.text, written_at: tx.now })
+  })
+}
+
+// The announcements for this stop and the train's later ones. It leaves out those that have another
+// editor, since nobody else may write there.
+fn batch_onward(state: State, tx: Tx, from: StopId, text: Message) -> room.Batch {
+  _ = own_authority(state, tx, from)
+  (date, number, first) = from
+  train = state.trains.get((date, number)) else panic("a stop that has an editor has a train")
+  var batch = room.Batch()
+  for station in train.stations_onward(first) {
+    stop: StopId = (date, number, station)
+    written_under = state.authority(stop) else panic("a loaded train's stop has an editor")
+    if written_under.editor.id != tx.user_id { continue }
+    batch[stop] = Announcement { text, written_under, written_at: tx.now }
+  }
+
+  batch
+}
+
+data OnwardView is Json { text: Text, written_at: Moment, stations: List<Text> }
+
+fn write_onward(
+  caller: SignedIn<Text>,
+  request: Request,
+  date: Date,
+  number: Str,
+  station: Str,
+  draft: Draft,
+) -> Response {
+  from: StopId = (date, number, station)
+  database.write(request, caller, (state, tx) => {
+    batch = batch_onward(state, tx, from, draft.text)
+    room.publish(edit state, edit tx, batch)
+    stations = batch.map((stop, _) => stop.2)
+    http.json_of(200, OnwardView { text: draft.text, written_at: tx.now, stations })
   })
 }
 

@@ -3,7 +3,7 @@ import json
 import tasks
 import time
 import server/scenarios { Reply, kill, move_clock, start, wait }
-import ./scenes { Crew, announce, timetable_json, with_server }
+import ./scenes { Crew, announce, column, timetable_json, with_server }
 import ./timetable { Leg, Train }
 
 with scenarios
@@ -80,11 +80,6 @@ fn Crew.set_period(self, path: Str, section: Str, since: Moment?, until: Moment?
 
 fn Crew.set_end(self, path: Str, until: Moment?) -> Reply {
   @cor.put("{path}/until", json.encode(Body { until }))
-}
-
-// Joins one field of each item in a list.
-fn column(reply: Reply, list: Str, field: Str) -> Text {
-  List.filled_by(reply.int_at("{list}.size"), n => reply.text_at("{list}.{n}.{field}")).join(" ")
 }
 
 fn Crew.trains(self, path: Str) -> Text { column(@cor.get(path), "trains", "number") }

@@ -111,6 +111,7 @@ fn set_up_shift(name: Str) -> Customer {
     expect announce(editor, number, station, "By {name}") == 200
   }
 
+  _ = editor.put(announcement_path("100", "AMR") + "/onward", `{"text":"Onward"}`)
   _ = editor.delete(announcement_path("100", "AMR"))
 
   body = json.object().put("title", name).put("editor", name).put("sections", ["ASD-BKL"]).finish()

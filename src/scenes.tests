@@ -1,6 +1,6 @@
 // Helpers for the tests that run the real server on a simulated network, disk and clock.
 import json
-import server/scenarios { TestClient, anonymous, as_user }
+import server/scenarios { Reply, TestClient, anonymous, as_user }
 import ./main
 import ./samples
 import ./timetable { Legs, Train }
@@ -115,4 +115,9 @@ pub fn announcement_path(number: Str, station: Str) -> Text {
 // Returns the reply's status.
 pub fn announce(client: TestClient, number: Str, station: Str, text: Str) -> Int {
   client.put(announcement_path(number, station), json.object().put("text", text).finish()).status()
+}
+
+// Joins one field of each item in a list.
+pub fn column(reply: Reply, list: Str, field: Str) -> Text {
+  List.filled_by(reply.int_at("{list}.size"), n => reply.text_at("{list}.{n}.{field}")).join(" ")
 }

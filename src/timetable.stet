@@ -60,6 +60,16 @@ pub fn Train.stations_from(self, first: Size) -> Set<Text> {
   stations
 }
 
+// The stations where the train stops, in order, from its first stop at this one.
+pub fn Train.stations_onward(self, station: Str) -> Set<Text> {
+  var stations = Set<Text>()
+  for stop in @stops() {
+    if stop.station == station or not stations.is_empty() { stations.add(stop.station) }
+  }
+
+  stations
+}
+
 // Each leg runs over a section that joins the station before it to the one where it ends.
 pub spec fn Train.follows(self, sections: store.Table<Text, Section>) -> Bool {
   every at, leg in @legs {

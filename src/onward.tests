@@ -1,0 +1,198 @@
+// Scenes in which an editor announces a train from one station onward.
+import json
+import server/scenarios { Reply, TestClient, anonymous, move_clock }
+import ./model { ShownStop }
+import ./samples { at_hour }
+import ./scenes { Crew, announce, announcement_path, column, timetable_json, with_server }
+import ./timetable { Leg, Train }
+
+with scenarios
+
+fn to_arnhem(departs: Moment) -> Train {
+  legs: List<Leg> = [
+    Leg { section: "ASD-BKL", to: "BKL", arrives: departs + 20m, stops: false },
+    Leg { section: "BKL-UT", to: "UT", arrives: departs + 30m },
+    Leg { section: "ED-UT", to: "ED", arrives: departs + 55m },
+    Leg { section: "AH-ED", to: "AH", arrives: departs + 65m },
+  ]
+
+  Train { origin: "ASD", departs, legs }
+}
+
+// It's 08:00 on the line ASD - BKL - UT - ED - AH, and Lotte has every station.
+fn load_line(other_trains: List<(Text, Train)> = []) -> Crew {
+  move_clock(at_hour(8) - Clock.now())
+  crew = scenes.load_network()
+  var editors = Map<Text, Text>(), sections = Map<Text, (Text, Text)>()
+  for code in "ASD BKL UT ED AH".words() { editors[code] = "lotte" }
+  for (from, to) in [("ASD", "BKL"), ("BKL", "UT"), ("ED", "UT"), ("AH", "ED")] {
+    sections["{from}-{to}"] = (from, to)
+  }
+
+  expect crew.cor.put("/network", scenes.network_json_of(editors, sections)).status() == 200
+  crew.load(other_trains)
+  crew
+}
+
+fn Crew.load(self, other_trains: List<(Text, Train)>) {
+  trains: List<(Text, Train)> = [("1", to_arnhem(at_hour(9))), ("2", to_arnhem(at_hour(10)))]
+  expect @cor.put("/timetable/2027-03-01", timetable_json(trains + other_trains)).status() == 200
+}
+
+fn Crew.block_breukelen(self, editor: Str = "ina") -> Reply {
+  body = json.object()
+    .put("title", "Storing")
+    .put("editor", editor)
+    .put("sections", ["BKL-UT"])
+    .put("since", at_hour(9))
+    .put("until", at_hour(11))
+  @cor.post("/incidents", body.finish())
+}
+
+fn onward(client: TestClient, number: Str, station: Str, text: Str) -> Reply {
+  client.put(
+    announcement_path(number, station) + "/onward",
+    json.object().put("text", text).finish(),
+  )
+}
+
+fn stations(reply: Reply) -> Text {
+  expect reply.status() == 200
+  List.filled_by(reply.int_at("stations.size"), n => reply.text_at("stations.{n}")).join(" ")
+}
+
+// The train's announcement at each of its stops, as in "-, Op tijd, Op tijd".
+fn Crew.texts(self, number: Str) -> Text {
+  stops = json.try_decode<List<ShownStop>>(@ute.get("/trains/2027-03-01/{number}").json_at("stops"))
+    else panic("the reply has another shape")
+  stops.map(stop => stop.announcement?.text else "-").join(", ")
+}
+
+// One field of every lapse so far.
+fn Crew.lapses(self, field: Str) -> Text { column(@ute.get("/lapses"), "lapses", field) }
+
+test "one request announces a train at a stop and all its later ones" {
+  with_server(() => {
+    crew = load_line()
+    _ = crew.block_breukelen()
+    reply = onward(crew.ina, "1", "UT", "Rijdt niet")
+    expect stations(reply) == "UT ED AH" and reply.text_at("text") == "Rijdt niet"
+    expect crew.texts("1") == "-, Rijdt niet, Rijdt niet, Rijdt niet"
+    expect crew.texts("2") == "-, -, -, -"
+    shown = crew.ute.get("/trains/2027-03-01/1")
+    for at in 1..=3 {
+      expect shown.text_at("stops.{at}.announcement.written_at") == reply.text_at("written_at")
+    }
+  })
+}
+
+test "each is then rewritten, withdrawn or lapses by itself" {
+  with_server(() => {
+    crew = load_line()
+    id = crew.block_breukelen().text_at("incident.id")
+    expect stations(onward(crew.ina, "1", "UT", "Rijdt niet")) == "UT ED AH"
+    expect stations(onward(crew.ina, "1", "ED", "Bus vanaf Ede")) == "ED AH"
+    expect crew.texts("1") == "-, Rijdt niet, Bus vanaf Ede, Bus vanaf Ede"
+    expect crew.lapses("reason") == ""
+
+    expect crew.ina.delete(announcement_path("1", "ED")).status() == 204
+    expect crew.texts("1") == "-, Rijdt niet, -, Bus vanaf Ede"
+    expect crew.cor.delete("/incidents/{id}").int_at("lapsed.count") == 2
+    expect crew.lapses("station") == "AH UT" and crew.lapses("text") == "Bus vanaf Ede Rijdt niet"
+    expect crew.lapses("reason") == "handed_back handed_back"
+  })
+}
+
+test "a local editor announces onward, until an incident takes over" {
+  with_server(() => {
+    crew = load_line()
+    expect stations(onward(crew.lotte, "1", "ASD", "Op tijd")) == "ASD UT ED AH"
+    expect stations(onward(crew.lotte, "2", "AH", "Op tijd")) == "AH"
+    expect crew.block_breukelen().int_at("lapsed.count") == 4
+    expect crew.lapses("reason") == "taken_over taken_over taken_over taken_over"
+    expect crew.texts("1") == "Op tijd, -, -, -"
+  })
+}
+
+test "a station where the train stops twice counts from the first, and is listed once" {
+  with_server(() => {
+    lotte = load_line([
+      ("3", samples.train(9, "ASD BKL UT BKL ASD")),
+      ("4", samples.train(9, "ASD (BKL) UT BKL ASD")),
+    ]).lotte
+
+    expect stations(onward(lotte, "3", "BKL", "Op tijd")) == "BKL UT ASD"
+    expect stations(onward(lotte, "3", "UT", "Op tijd")) == "UT BKL ASD"
+    expect stations(onward(lotte, "3", "ASD", "Op tijd")) == "ASD BKL UT"
+    expect stations(onward(lotte, "4", "BKL", "Op tijd")) == "BKL ASD"
+  })
+}
+
+test "it's refused just as a write at its station is" {
+  with_server(() => {
+    crew = load_line()
+    _ = crew.block_breukelen()
+    refusals: List<(TestClient, Text, Text, Text, Int)> = [
+      (crew.ina, "1", "BKL", "Rijdt niet", 404),
+      (crew.ina, "9", "UT", "Rijdt niet", 404),
+      (crew.ina, "1", "X".repeat(4_000), "Rijdt niet", 404),
+      (crew.ina, "1", "UT", " ", 400),
+      (crew.ina, "1", "UT", "a".repeat(1_001), 400),
+      (crew.lotte, "9", "UT", "", 400),
+      (crew.lotte, "1", "UT", "Op tijd", 403),
+      (crew.root, "1", "UT", "Op tijd", 403),
+      (crew.ina, "1", "ASD", "Rijdt niet", 403),  // although the later stops are hers
+      (anonymous(), "1", "UT", "Op tijd", 401),
+    ]
+
+    for (client, number, station, text, status) in refusals {
+      reply = onward(client, number, station, text)
+      single =
+        client.put(announcement_path(number, station), json.object().put("text", text).finish())
+      expect reply.status() == status and reply.body == single.body
+      if status == 400 { expect reply.text_at("field") == "text" }
+      if status == 403 { expect reply.text_at("error") == "not_responsible" }
+    }
+
+    expect crew.texts("1") == "-, -, -, -"
+  })
+}
+
+test "it leaves an incident editor's later stops alone" {
+  with_server(() => {
+    crew = load_line()
+    _ = crew.block_breukelen()
+    expect announce(crew.ina, "1", "ED", "Rijdt niet") == 200
+    expect stations(onward(crew.lotte, "1", "ASD", "Op tijd")) == "ASD"
+    expect crew.texts("1") == "Op tijd, -, Rijdt niet, -" and crew.lapses("reason") == ""
+  })
+}
+
+test "it skips another local editor's station, and goes on beyond it" {
+  with_server(() => {
+    crew = load_line()
+    expect crew.cor.put("/stations/UT/editor", `{"editor":"ute"}`).status() == 200
+    expect stations(onward(crew.ute, "1", "UT", "Spoor 19")) == "UT"
+    expect stations(onward(crew.lotte, "1", "ASD", "Op tijd")) == "ASD ED AH"
+    expect crew.texts("1") == "Op tijd, Spoor 19, Op tijd, Op tijd"
+  })
+}
+
+test "an editor who has both jobs writes each stop under its own control" {
+  with_server(() => {
+    crew = load_line()
+    id = crew.block_breukelen("lotte").text_at("incident.id")
+    expect stations(onward(crew.lotte, "1", "ASD", "Vertraagd")) == "ASD UT ED AH"
+    expect crew.cor.delete("/incidents/{id}").int_at("lapsed.count") == 3
+    expect crew.texts("1") == "Vertraagd, -, -, -"
+  })
+}
+
+test "a stop that's added later gets nothing" {
+  with_server(() => {
+    crew = load_line([("3", samples.train(9, "ASD (BKL) UT"))])
+    expect stations(onward(crew.lotte, "3", "ASD", "Op tijd")) == "ASD UT"
+    crew.load([("3", samples.train(9, "ASD BKL UT ED"))])
+    expect crew.texts("3") == "Op tijd, -, Op tijd, -"
+  })
+}
