@@ -1,5 +1,6 @@
 // Scenes in which an editor announces a train from one station onward.
 import json
+import tasks
 import server/scenarios { Reply, TestClient, anonymous, move_clock }
 import ./model { ShownStop }
 import ./samples { at_hour }
@@ -194,5 +195,131 @@ test "a stop that's added later gets nothing" {
     expect stations(onward(crew.lotte, "3", "ASD", "Op tijd")) == "ASD UT"
     crew.load([("3", samples.train(9, "ASD BKL UT ED"))])
     expect crew.texts("3") == "Op tijd, -, Op tijd, -"
+  })
+}
+
+// Trains that leave at that time, numbered from `first`.
+fn fleet(first: Int, count: Size, departs: Moment) -> List<(Text, Train)> {
+  List.filled_by(count, n => ("{first + n}", to_arnhem(departs)))
+}
+
+// These are due at their terminus at 01:00, which is seven hours ago.
+fn gone_trains() -> List<(Text, Train)> { fleet(10, 2, at_hour(1) - 65m) }
+
+fn announce_all(client: TestClient, trains: [(Text, Train)], station: Str) {
+  for (number, _) in trains {
+    expect onward(client, number, station, "Vol").status() == 200
+  }
+}
+
+fn Crew.count_in_force(self) -> Int {
+  ["ASD", "UT", "ED", "AH"].sum(station => {
+    @ute.get("/stations/{station}/trains/2027-03-01").body.count(`"announcement":`)
+  })
+}
+
+test "it's refused whole if one stop finds no room, but never if it only rewrites" {
+  set_time_limit(5m)
+  with_server(() => {
+    others = fleet(100, 3_333, at_hour(9))
+    crew = load_line(others)
+    _ = crew.block_breukelen()
+    announce_all(crew.ina, others[..1], "ED")
+    announce_all(crew.ina, others[1..], "UT")
+    expect crew.count_in_force() == 9_998
+
+    refused = onward(crew.ina, "1", "UT", "Rijdt niet")
+    expect refused.status() == 409 and refused.text_at("error") == "too_many"
+    expect crew.texts("1") == "-, -, -, -"
+
+    expect crew.ina.delete(announcement_path("100", "ED")).status() == 204
+    expect stations(onward(crew.ina, "1", "UT", "Rijdt niet")) == "UT ED AH"
+    expect crew.count_in_force() == 10_000
+    expect stations(onward(crew.ina, "1", "UT", "Bus")) == "UT ED AH"
+    expect crew.texts("1") == "-, Bus, Bus, Bus"
+  })
+}
+
+// Lotte has 9,994 announcements for trains that are still to run.
+fn load_nearly_full_line() -> Crew {
+  others = fleet(100, 2_499, at_hour(9))
+  crew = load_line(others + gone_trains())
+  announce_all(crew.lotte, others[..1], "ED")
+  announce_all(crew.lotte, others[1..], "ASD")
+  crew
+}
+
+test "it makes room when one of its later stops needs it" {
+  set_time_limit(5m)
+  with_server(() => {
+    crew = load_nearly_full_line()
+    expect stations(onward(crew.lotte, "10", "ASD", "Oud")) == "ASD UT ED AH"
+    expect stations(onward(crew.lotte, "11", "AH", "Oud")) == "AH"
+    expect crew.count_in_force() == 9_999
+
+    expect stations(onward(crew.lotte, "1", "UT", "Op tijd")) == "UT ED AH"
+    expect crew.lapses("number") == "10 10 10 10 11" and crew.lapses("station") == "AH ASD ED UT AH"
+    expect crew.lapses("reason") == "expired expired expired expired expired"
+    expect crew.count_in_force() == 9_997
+  })
+}
+
+test "if the room that it makes isn't enough, nothing expires and nothing is rewritten" {
+  set_time_limit(5m)
+  with_server(() => {
+    crew = load_nearly_full_line()
+    expect stations(onward(crew.lotte, "2", "UT", "Op tijd")) == "UT ED AH"
+    expect announce(crew.lotte, "1", "ASD", "Op tijd") == 200
+    expect announce(crew.lotte, "10", "AH", "Oud") == 200
+
+    expect onward(crew.lotte, "1", "ASD", "Vertraagd").status() == 409
+    expect crew.texts("1") == "Op tijd, -, -, -" and crew.texts("10") == "-, -, -, Oud"
+    expect crew.lapses("reason") == "" and crew.count_in_force() == 9_999
+  })
+}
+
+test "a reader sees all of one request's announcements or none, however they race" {
+  with_server(() => {
+    crew = load_line()
+    (first, second, seen) = simulate(
+      only: [],
+      () => tasks.all(
+        () => onward(crew.lotte, "1", "UT", "A"),
+        () => onward(crew.lotte, "1", "UT", "B"),
+        () => List.filled_by(3, _ => crew.texts("1")),
+      ),
+    )
+
+    expect stations(first) == "UT ED AH" and stations(second) == "UT ED AH"
+    expect seen.all(texts => texts is "-, -, -, -" | "-, A, A, A" | "-, B, B, B")
+    expect crew.texts("1") is "-, A, A, A" | "-, B, B, B"
+  })
+}
+
+test "a request that races a takeover leaves nothing at the stops that are taken" {
+  with_server(() => {
+    crew = load_line()
+    (written, opened) = simulate(
+      only: [],
+      () => tasks.all(
+        () => onward(crew.lotte, "1", "ASD", "Op tijd"),
+        () => crew.block_breukelen(),
+      ),
+    )
+
+    expect (stations(written), opened.int_at("lapsed.count")) is ("ASD UT ED AH", 3) | ("ASD", 0)
+    expect crew.texts("1") == "Op tijd, -, -, -"
+  })
+}
+
+test "whatever fails, a request's announcements are all saved or none are" {
+  set_time_limit(5m)
+  with_server(() => {
+    crew = load_line()
+    expect announce(crew.lotte, "1", "ED", "Oud") == 200
+    reply = simulate(() => onward(crew.lotte, "1", "UT", "Bus"))
+    saved = crew.texts("1")
+    expect saved is "-, -, Oud, -" | "-, Bus, Bus, Bus"
+    if reply.end is :status(200) { expect saved == "-, Bus, Bus, Bus" }
   })
 }
