@@ -93,6 +93,7 @@ type Action =
   | retime(Choice, Hours)
   | cancel_day(Day)
   | announce_train(Choice)
+  | announce_onward(Choice, Choice)
   | withdraw(Choice, Choice)
   | lose_power
 
@@ -225,6 +226,11 @@ fn History.act(edit self, action: Action) {
     :announce_train(choice) => {
       run = pick(@model.runs, choice) else return
       for (station, _) in run.stops() { @announce(run, station) }
+    }
+    :announce_onward(choice, stop_choice) => {
+      run = pick(@model.runs, choice) else return
+      (station, _) = pick(run.stops(), stop_choice) else return
+      @announce_onward(run, station)
     }
     :withdraw(choice, stop_choice) => {
       run = pick(@model.runs, choice) else return
@@ -387,19 +393,31 @@ fn History.editor_and_rival(self, run: Run, station: Text) -> (TestClient, TestC
   (editor, staff[@step % staff.size])
 }
 
-fn History.announce(edit self, run: Run, station: Text) {
-  path = "/trains/{run.date}/{run.number}/announcements/{station}"
+fn History.announce(edit self, run: Run, station: Text) { _ = @write(run, station, "", [station]) }
+
+fn History.announce_onward(edit self, run: Run, station: Text) {
+  reached = @model.onward(run, station)
+  expect field<List<Text>>(@write(run, station, "/onward", reached), "stations") == reached
+}
+
+// The stop's editor sends a text, which the model puts at the stations that it should reach.
+fn History.write(edit self, run: Run, station: Text, suffix: Str, reached: [Text]) -> Reply {
+  path = "/trains/{run.date}/{run.number}/announcements/{station}{suffix}"
   (editor, rival) = @editor_and_rival(run, station)
   text = "{run.number} {station} {@step}"
   reply = editor.put(path, json.object().put("text", text).finish())
   expect reply.status() == 200 and reply.text_at("text") == text
   expect rival.put(path, `{"text":"No"}`).status() == 403
-  @model.written[(run.date, run.number, station)] = Written {
-    text,
-    author: editor.name,
-    for_incident: @model.lead(run, station) is not none,
-    at: @during_step(field<Moment>(reply, "written_at")),
+  for code in reached {
+    @model.written[(run.date, run.number, code)] = Written {
+      text,
+      author: editor.name,
+      for_incident: @model.lead(run, code) is not none,
+      at: @during_step(field<Moment>(reply, "written_at")),
+    }
   }
+
+  reply
 }
 
 fn History.withdraw(edit self, run: Run, station: Text) {
@@ -512,13 +530,17 @@ fn random_action_with_ends(edit rng: Rng) -> Action {
 // Generated histories are short, so they seldom have many incidents open among many announcements.
 test "the server agrees with the model over a long history" with scenarios {
   set_time_limit(5m)
-  seed = each(0..12)
-  has_ends = seed >= 8
+  seed = each(0..15)
+  (has_ends, goes_onward) = (seed >= 8, seed >= 12)
   var rng = random.new(seed)
   with_server(() => {
     var history = History()
     for _ in 0..200 {
       history.act(:announce_train(u8(rng.below(256))))
+      if goes_onward {
+        history.take_step(:announce_onward(u8(rng.below(256)), u8(rng.below(256))))
+      }
+
       action = if has_ends {
         random_action_with_ends(edit rng)
       } else {

@@ -130,6 +130,17 @@ pub fn Model.editor(self, run: Run, station: Text) -> Text {
   @lead(run, station)?.editor else @network.local_editors[station]
 }
 
+// Where a request from that station onward writes, if its editor sends it.
+pub fn Model.onward(self, run: Run, station: Text) -> List<Text> {
+  var route = run.stops().map(stop => stop.0), reached = List<Text>()
+  while route[0] != station { _ = route.remove(0) }
+  for later in route {
+    if @editor(run, later) == @editor(run, station) { reached.push_unique(later) }
+  }
+
+  reached
+}
+
 pub fn ModelNetwork.carries(self, train: Train) -> Bool {
   var here: Text = train.origin
   for leg in train.legs {
