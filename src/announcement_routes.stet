@@ -113,11 +113,37 @@ fn write(
 // The announcements for this stop and the train's later ones. It leaves out those that have another
 // editor, since nobody else may write there.
 fn batch_onward(state: State, tx: Tx, from: StopId, text: Message) -> room.Batch {
+  claim succeeds == (state.authority(from)?.editor.id == tx.user_id)
+
+  // It has every one of the caller's stops from there on, and no other stop.
+  claim if succeeds {
+    every stop: StopId {
+      result.has(stop)
+        == (state.is_onward(from, stop) and state.authority(stop)?.editor.id == tx.user_id)
+    }
+  }
+
+  claim if succeeds {
+    every stop, new in result {
+      new.text == text and new.written_at == tx.now and state.authority(stop) == new.written_under
+    }
+  }
+
   _ = own_authority(state, tx, from)
   (date, number, first) = from
   train = state.trains.get((date, number)) else panic("a stop that has an editor has a train")
   var batch = room.Batch()
-  for station in train.stations_onward(first) {
+  stations = train.stations_onward(first)
+  for station in stations {
+    invariant every stop: StopId {
+      batch.has(stop)
+        == (stop.0 == date
+          and stop.1 == number
+          and stations.has(stop.2)
+          and not _rest.has(stop.2)
+          and state.authority(stop)?.editor.id == tx.user_id)
+    }
+
     stop: StopId = (date, number, station)
     written_under = state.authority(stop) else panic("a loaded train's stop has an editor")
     if written_under.editor.id != tx.user_id { continue }

@@ -16,6 +16,11 @@ pub type Batch = Map<StopId, Announcement>
 // Saves them all, or fails if one would find no room, were they written one by one. Failing the
 // change undoes any expiry.
 pub fn publish(edit state: State, edit tx: Tx, batch: Batch) {
+  // Making room for one of them never costs another its place.
+  claim if succeeds {
+    every stop, new in batch { identical(state.announcements.row(stop), some(new)) }
+  }
+
   // Rewrites are never refused, and touch no other announcement.
   claim if every stop, _ in batch { (old state).announcements.row(stop) is not none } {
     succeeds and every other: StopId {

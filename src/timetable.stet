@@ -60,14 +60,22 @@ pub fn Train.stations_from(self, first: Size) -> Set<Text> {
   stations
 }
 
+// The train stops at `first`, and then or afterwards at `later`.
+pub spec fn Train.stops_in_order(self, first: Str, later: Str) -> Bool {
+  (@origin == first and @stops_at(later)) or any at, leg in @legs {
+    leg.stops
+      and leg.to == first
+      and any next in at..@legs.size { @legs[next].stops and @legs[next].to == later }
+  }
+}
+
 // The stations where the train stops, in order, from its first stop at this one.
 pub fn Train.stations_onward(self, station: Str) -> Set<Text> {
-  var stations = Set<Text>()
-  for stop in @stops() {
-    if stop.station == station or not stations.is_empty() { stations.add(stop.station) }
-  }
+  claim every later: Text { result.has(later) == @stops_in_order(station, later) }
 
-  stations
+  if @origin == station { return Set<Text>.of([station]).union(@stations_from(0)) }
+  first = @legs.find_where(leg => leg.stops and leg.to == station) else return Set()
+  @stations_from(first)
 }
 
 // Each leg runs over a section that joins the station before it to the one where it ends.

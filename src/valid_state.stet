@@ -47,6 +47,13 @@ pub spec fn State.is_due_from(self, stop: StopId, time: Moment) -> Bool {
   @train_at(stop) is some(train) and train.legs.last() is some(last) and time <= last.arrives
 }
 
+// The same train makes that stop, at `from` or after it.
+pub spec fn State.is_onward(self, from: StopId, stop: StopId) -> Bool {
+  (stop.0, stop.1) == (from.0, from.1)
+    and @train_at(from) is some(train)
+    and train.stops_in_order(from.2, stop.2)
+}
+
 spec fn State.is_affected(self, stop: StopId, incident: Incident) -> Bool {
   @train_at(stop) is some(train) and incident.affects(train, stop.2)
 }
