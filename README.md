@@ -39,6 +39,9 @@ call POST /incidents '{"title": "Seinstoring", "editor": "ina", "sections": ["AS
                        "since": "2027-03-01T09:00:00+01:00"}'
 call GET /trains/2027-03-01/3029
 
+# This announces the train from Amsterdam onward. Utrecht is Ina's now, so `stations` has only ASD.
+call PUT /trains/2027-03-01/3029/announcements/ASD/onward '{"text": "Rijdt niet"}'
+
 # These works should be over before train 3029 enters BKL-UT at 09:43, so they don't affect it.
 WORKS=$(call POST /incidents '{"title": "Werkzaamheden", "editor": "root", "sections": ["BKL-UT"],
     "since": "2027-03-01T06:00:00+01:00", "until": "2027-03-01T09:30:00+01:00"}' |
@@ -50,6 +53,9 @@ call PUT /incidents/$WORKS/until '{"until": "2027-03-01T11:00:00+01:00"}'
 
 Nothing reopens or changes hands when an end passes. The blockage shows `overdue` as true, until a
 controller extends it or reopens the track. A blockage with no end shows neither `until` nor `overdue`.
+
+An onward request writes its text at the named station and at the train's later stops, all at once or
+not at all. It skips any stop that has another editor, so read `stations` to see where it was written.
 
 If an admin leaves or their password is stolen, restart the server with a new `ADMIN_NAME` and
 `ADMIN_PASSWORD`. An admin can remove or reset the admins who were added before them, and no other.
@@ -71,6 +77,7 @@ stop's responsible editor. A `?` marks what can be left out.
 | `GET /trains/:date/:number`, `/stations/:station/trains/:date` | all staff | each stop's editor and announcement |
 | `GET /lapses` | all staff | query: `station?`, `order?` (`oldest` or `newest`), `after?` (a lapse's id), `limit?` |
 | `PUT`, `DELETE /trains/:date/:number/announcements/:station` | its editor | `text` |
+| `PUT /trains/:date/:number/announcements/:station/onward` | its editor | `text`; writes there and at their later stops, and gives `text`, `written_at`, `stations` |
 | `PUT /network` | controller | replaces all stations, local editors and sections |
 | `PUT /timetable/:date` | controller | replaces that day's trains |
 | `PUT /stations/:code/editor`, `/incidents/:id/editor` | controller | `editor` |
@@ -117,6 +124,10 @@ An error has an `error` code, a `message` and often a `field`. To retry a write 
 **Proved of writing an announcement:**
 - A rewrite is never refused for room, and changes no other announcement.
 - Making room takes down an announcement only if its train was due at its terminus over six hours ago.
+- An onward request is only for the named stop's editor. It picks every stop of theirs from the train's
+  first one at that station on, and no other. Each gets the same text and time, under its own authority.
+- Unless they're refused for room, all the announcements that a request picks are put in its one change.
+  The order of `stations`, and which requests get room, are only tested.
 
 **Where the proofs stop:**
 - They don't say that a valid request is accepted, that it changes the incident and the sections that
@@ -133,7 +144,8 @@ An error has an `error` code, a `message` and often a `field`. To retry a write 
 **Checked on every change,** which isn't saved otherwise:
 - Only the responsible editor writes or withdraws an announcement.
 - An announcement expires only for a new one of its kind, when 10,000 are in force and its train was
-  due over six hours ago. Each one that expires is listed once.
+  due over six hours ago. The request's other new ones count toward the 10,000. Each one that expires is
+  listed once.
 - Every current announcement has its authority, and each one that loses it is listed once.
 - A new lapse has the announcement that was taken down, and the right reason, successor and time.
 - Only controllers change the network, the timetable and the incidents.
@@ -143,17 +155,22 @@ An error has an `error` code, a `message` and often a `field`. To retry a write 
 **Tested:**
 - The whole server against a slow model, on generated histories. Over two service days, they open,
   spread, postpone, reassign and clear incidents, set, move and remove ends, reroute, retime and cancel
-  trains, reload the network, change local editors, write and withdraw announcements, and cut the power.
-  After each step, every field of every incident, day, train, station and lapse is compared.
+  trains, reload the network, change local editors, write announcements singly and onward, withdraw them,
+  and cut the power. After each step, every field of every incident, day, train, station and lapse is
+  compared.
 - Who leads each incident and each stop against that model, on 2,000 drawn days with many periods.
 - Which new announcements get room, and that all that should expire do, at and around each limit.
-  The model leaves this out, since its histories never fill the room.
+  The model leaves this out, since its histories never fill the room. A small model that writes stops
+  one by one checks the room for onward requests.
+- That a refused onward request changes and expires nothing, and that a reader sees all of one's
+  announcements or none, through races and crashes.
 - That each rule which is checked on every change refuses a change that breaks it.
 - Which admin can shut out which, on generated histories of restarts, resets and removals. It's proved
   that the rank worked out for a new admin is above everyone's. The toolchain compares the ranks.
 - Races, crashes and disk faults; each role's routes; and refusals of bad input.
 - The built program at all its limits at once, where the heaviest change takes about a second.
-  That includes taking down all 24,000 announcements, and 200 different periods on each section.
+  That includes taking down 24,000 announcements, 200 different periods on each section, and an onward
+  request of 101 stops that expires 20,000.
 - That data which was saved before service days were checked, before admins were ranked, and before
   blockages had ends, opens with the same replies and can still be changed.
 - That several staff at once can read the busiest station's list that the limits allow.
