@@ -102,39 +102,38 @@ An error has an `error` code, a `message` and often a `field`. To retry a write 
 ## How sure it is
 
 **Proved of every change,** including those of routes that are added later:
-- The saved incidents are combined just as the saved trains require. Those that overlap have the same
-  lead, which is the oldest of their group, and none are combined unless a chain of overlaps links them.
+- Incidents are combined if they overlap, directly or through a chain of others, and never otherwise.
+  The oldest of each group leads it. NOTES.md says what counts as an overlap.
 - A change opens, revises or clears at most one incident, and leaves the others as they were, in order.
 - Every section joins loaded stations, every train follows loaded sections, and every blocked section
   is in the network.
-- Every train that it loads or alters departs on its service day. That day's hours are only tested.
+- A train that's loaded or altered departs on its service day. That day's hours are only tested.
 - No lapse is ever altered or removed.
 
 **Proved of a stop's editor,** in any state that those changes can save:
-- Every stop of a loaded train has one. Each incident that affects the stop leads to that same
-  editor, and if none does, it's the station's local editor.
+- Every stop of a loaded train has exactly one. All the incidents that affect a stop have the same lead,
+  whose editor gets it. If none affects it, the station's local editor does.
 - An incident's editor gets a stop only if the train is timetabled on a section while it's blocked by
   that incident, or by one that's combined with it.
 - No stop is under local control while any open incident affects it. Clearing, reopening or spreading
-  one incident releases no stop that another affects.
-- Opening an incident, marking more of its track, moving an end later or removing one hands no stop back
-  to local staff, and splits no combined incidents. That leaves out a request that also postpones a
-  start, or cuts another blockage short.
+  one incident never hands local staff a stop that another affects.
+- A request that only blocks more track, or blocks it for longer, hands no stop back to local staff and
+  splits no combined incidents. One that also postpones a start, or cuts a blockage short, can do both.
 
 **Proved of writing an announcement:**
-- A rewrite is never refused for room, and changes no other announcement.
+- There's limited room for announcements, but a request that only rewrites existing ones is never
+  refused for room, and changes no others. An onward request that also adds one can be refused whole.
 - Making room takes down an announcement only if its train was due at its terminus over six hours ago.
-- An onward request is only for the named stop's editor. It picks every stop of theirs from the train's
-  first one at that station on, and no other. Each gets the same text and time, under its own authority.
-- Unless they're refused for room, all the announcements that a request picks are put in its one change.
-  The order of `stations`, and which requests get room, are only tested.
+- Only the named stop's editor can announce onward. The request picks all of that editor's stops, from
+  the train's first stop at that station on, and no others. It gives them one text and time.
+  That it then saves them all at once, and lists them in order in `stations`, is only tested.
 
 **Where the proofs stop:**
 - They don't say that a valid request is accepted, that it changes the incident and the sections that
   it names, that what's saved is what was asked for, or that a reply shows what's saved. Those are
   only tested, as is `overdue`.
-- The claims share two small functions with the code, which are only tested: when a train enters a
-  section, and whether an incident has a blockage with no end.
+- They rely on three small functions that are only tested: when a train enters a section, whether a
+  section joins two given stations, and whether an incident has a blockage with no end.
 - They take the toolchain's word for its store and its sign-in.
 - They start from an empty store. Nothing checks the combined incidents or the track again when the
   server reads its data, so an upgrade that rewrites saved rows has to keep them right itself. One
