@@ -4,7 +4,7 @@ import tasks
 import server/scenarios { Reply, TestClient, anonymous, move_clock }
 import ./model { ShownStop }
 import ./samples { at_hour }
-import ./scenes { Crew, announce, announcement_path, column, timetable_json, with_server }
+import ./scenes { Crew, announce, announcement_path, column, onward, timetable_json, with_server }
 import ./timetable { Leg, Train }
 
 with scenarios
@@ -48,13 +48,6 @@ fn Crew.block_breukelen(self, editor: Str = "ina") -> Reply {
     .put("since", at_hour(9))
     .put("until", at_hour(11))
   @cor.post("/incidents", body.finish())
-}
-
-fn onward(client: TestClient, number: Str, station: Str, text: Str) -> Reply {
-  client.put(
-    announcement_path(number, station) + "/onward",
-    json.object().put("text", text).finish(),
-  )
 }
 
 fn stations(reply: Reply) -> Text {

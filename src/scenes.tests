@@ -117,6 +117,13 @@ pub fn announce(client: TestClient, number: Str, station: Str, text: Str) -> Int
   client.put(announcement_path(number, station), json.object().put("text", text).finish()).status()
 }
 
+pub fn onward(client: TestClient, number: Str, station: Str, text: Str) -> Reply {
+  client.put(
+    announcement_path(number, station) + "/onward",
+    json.object().put("text", text).finish(),
+  )
+}
+
 // Joins one field of each item in a list.
 pub fn column(reply: Reply, list: Str, field: Str) -> Text {
   List.filled_by(reply.int_at("{list}.size"), n => reply.text_at("{list}.{n}.{field}")).join(" ")
