@@ -92,6 +92,7 @@ type Action =
   | reroute(Choice, Choice, Hops)
   | retime(Choice, Hours)
   | cancel_day(Day)
+  | reload_with_tag(Day?, Choice, Choice)
   | announce_train(Choice)
   | announce_onward(Choice, Choice)
   | withdraw(Choice, Choice)
@@ -101,13 +102,19 @@ type Actions = List<Action> where it.size <= 16
 
 data LapseId is Json { id: Text }
 
+// A version of a day's timetable, or of the network if `day` is none, and the model at the time.
+data Version { day: Day?, body: Text, tag: Text, model: Model }
+
+fn path_of(day: Day?) -> Text { day.map(found => "/timetable/{found.date}") else "/network" }
+
 // `lapses` has all that there should have been so far, and `lapse_ids` has the ids that the replies
-// gave them. `began` is when this step did.
+// gave them. `versions` is oldest first. `began` is when this step did.
 data History {
   crew: Crew,
   model: Model,
   lapses: List<ShownLapse> = [],
   lapse_ids: List<LapseId> = [],
+  versions: List<Version> = [],
   step: Int = 0,
   began: Moment = Moment.epoch(),
 }
@@ -207,11 +214,11 @@ fn History.act(edit self, action: Action) {
       @model.network.local_editors[station] = person.name
       @settle(cor.put("/stations/{station}/editor", appointment(person)))
     }
-    :reload_network(works) => @reload_network(@model.network.after(works) else return)
+    :reload_network(works) => @reload_network(cor, @model.network.after(works) else return)
     :run_all_trains_but(day, choice) => {
       var runs = sample_runs(day)
       _ = runs.remove(Int(choice) % runs.size)
-      @load_day(day.date, runs)
+      @load_day(cor, day.date, runs)
     }
     :reroute(choice, origin_choice, hops) => {
       run = pick(@model.runs, choice) else return
@@ -222,7 +229,8 @@ fn History.act(edit self, action: Action) {
       run = pick(@model.runs, choice) else return
       @replace_train(run, samples.delay(run.train, 1h * hours))
     }
-    :cancel_day(day) => @load_day(day.date, [])
+    :cancel_day(day) => @load_day(cor, day.date, [])
+    :reload_with_tag(day, seen, sent) => @reload_with_tag(day, seen, sent)
     :announce_train(choice) => {
       run = pick(@model.runs, choice) else return
       for (station, _) in run.stops() { @announce(run, station) }
@@ -334,8 +342,8 @@ fn History.revise(edit self, choice: Choice, change: fn(edit ModelIncident, Str)
 
 fn ModelNetwork.json(self) -> Text { scenes.network_json_of(@local_editors, @sections) }
 
-fn History.reload_network(edit self, new: ModelNetwork) {
-  reply = @crew.cor.put("/network", new.json())
+fn History.reload_network(edit self, sender: TestClient, new: ModelNetwork) {
+  reply = sender.put("/network", new.json())
   if @model.accepts(new) {
     @model.network = new
     @settle(reply)
@@ -346,8 +354,8 @@ fn History.reload_network(edit self, new: ModelNetwork) {
 
 fn day_json(runs: [Run]) -> Text { timetable_json(runs.map(run => (run.number, run.train))) }
 
-fn History.load_day(edit self, date: Str, runs: List<Run>) {
-  reply = @crew.cor.put("/timetable/{date}", day_json(runs))
+fn History.load_day(edit self, sender: TestClient, date: Str, runs: List<Run>) {
+  reply = sender.put("/timetable/{date}", day_json(runs))
   if runs.all(run => run.is_on_its_day() and @model.network.carries(run.train)) {
     @model.runs = @model.runs.filter(run => run.date != date) + runs
     @settle(reply)
@@ -358,7 +366,22 @@ fn History.load_day(edit self, date: Str, runs: List<Run>) {
 
 fn History.replace_train(edit self, run: Run, train: Train) {
   others = @model.runs.filter(other => other.date == run.date and other.number != run.number)
-  @load_day(run.date, others + [Run { ..run, train }])
+  @load_day(@crew.cor, run.date, others + [Run { ..run, train }])
+}
+
+// A controller who has seen one of the last few versions sends any version, with the tag they saw.
+fn History.reload_with_tag(edit self, day: Day?, seen_choice: Choice, sent_choice: Choice) {
+  newest_first = @versions.filter(version => version.day == day).reversed()
+  seen = pick(newest_first.first_items(3), seen_choice) else panic("each step reads it")
+  sent = pick(newest_first, sent_choice) else panic("each step reads it")
+  sender = @crew.root.with_header("if-match", seen.tag)
+  if seen.tag != newest_first[0].tag {
+    expect sender.put(path_of(day), sent.body).status() == 412
+  } else if day?.date is some(date) {
+    @load_day(sender, date, sent.model.runs.filter(run => run.date == date))
+  } else {
+    @reload_network(sender, sent.model.network)
+  }
 }
 
 // Ends a controller's change, whose reply has to list just the announcements that it took down.
@@ -432,7 +455,7 @@ fn field<T: Json + Owned>(reply: Reply, path: Str) -> T {
   json.decode<T>(reply.json_at(path)) catch _ { panic("the reply has another shape") }
 }
 
-fn History.compare(self) {
+fn History.compare(edit self) {
   reader = @crew.lotte
   expect field<List<ShownIncident>>(reader.get("/incidents"), "incidents")
     == @model.incidents.map(incident => @model.summary(incident))
@@ -444,15 +467,28 @@ fn History.compare(self) {
   listed = reader.get("/lapses?limit=1000")
   expect field<List<ShownLapse>>(listed, "lapses") == @lapses
   expect field<List<LapseId>>(listed, "lapses") == @lapse_ids
-  expect reader.get("/network").body == @model.network.json()
+  @compare_version(none, @model.network.json())
   expect field<List<ShownDay>>(reader.get("/timetable"), "days") == @model.days()
-  for day in Day.all { @compare_day(day.date) }
+  for day in Day.all { @compare_day(day) }
 }
 
-fn History.compare_day(self, date: Str) {
-  reader = @crew.lotte
+// A tag stays while its body does, and otherwise changes to one that nothing has had before.
+fn History.compare_version(edit self, day: Day?, body: Text) {
+  reply = @crew.lotte.get(path_of(day))
+  expect reply.body == body
+  tag = reply.header("etag")
+  if @versions.last_where(version => version.day == day) is some(last) and last.body == body {
+    expect tag == last.tag
+  } else {
+    expect @versions.all(version => version.tag != tag)
+    @versions.push(Version { day, body, tag, model: @model })
+  }
+}
+
+fn History.compare_day(edit self, day: Day) {
+  (reader, date) = (@crew.lotte, day.date)
   runs = @model.runs.filter(run => run.date == date).sorted_by(run => run.number[..])
-  expect reader.get("/timetable/{date}").body == day_json(runs)
+  @compare_version(day, day_json(runs))
 
   var all_stops = List<ShownStop>()
   for run in runs {
@@ -527,11 +563,19 @@ fn random_action_with_ends(edit rng: Rng) -> Action {
   }
 }
 
+fn random_reload(edit rng: Rng) -> Action {
+  (a, b, day) = (u8(rng.below(256)), u8(rng.below(256)), any_of(edit rng, Day.all))
+  match rng.below(2) {
+    0 => :reload_with_tag(none, a, b)
+    else => :reload_with_tag(day, a, b)
+  }
+}
+
 // Generated histories are short, so they seldom have many incidents open among many announcements.
 test "the server agrees with the model over a long history" with scenarios {
   set_time_limit(5m)
-  seed = each(0..15)
-  (has_ends, goes_onward) = (seed >= 8, seed >= 12)
+  seed = each(0..17)
+  (has_ends, goes_onward, reloads_often) = (seed >= 8, seed >= 12, seed >= 15)
   var rng = random.new(seed)
   with_server(() => {
     var history = History()
@@ -540,6 +584,8 @@ test "the server agrees with the model over a long history" with scenarios {
       if goes_onward {
         history.take_step(:announce_onward(u8(rng.below(256)), u8(rng.below(256))))
       }
+
+      if reloads_often { history.take_step(random_reload(edit rng)) }
 
       action = if has_ends {
         random_action_with_ends(edit rng)
