@@ -8,6 +8,8 @@
 - May an onward request expire its own announcements? Written one by one, those for a train that was due
   over six hours ago could expire each other, but rule 15 has a reader see them all. For now they all
   stay, which can take a kind up to 100 past its limit.
+- Should `If-Match: *` be accepted? HTTP lets it match any tag, but it could then overwrite a change that
+  its sender hasn't seen, which rule 16 forbids. For now it gets 412. To overwrite, leave the header out.
 
 ## Rules that must always hold
 1. Each train's announcement at each station has exactly one responsible editor, and nobody else
@@ -31,8 +33,11 @@
 12. Making room never takes down an announcement for a train that is still to run, is running, or was
     due at its terminus within the last six hours. Each one taken down is listed once.
 13. While no blockage has an end, every reply is as it was before they could, on older data too.
+    The exception is what later rules ask for: tags and 412.
 14. An onward request that's refused changes nothing, and expires nothing.
 15. A reader sees all of an onward request's announcements or none of them, also after a crash.
+16. A request with `If-Match` never overwrites a change that its sender hasn't seen. Only the network and
+    each day have tags, so other routes ignore the header.
 
 ## Other rules
 - Incidents overlap when they block the same section and each of those blockages starts before the other
@@ -79,6 +84,10 @@
 - Combined incidents split into the ones that were opened. One incident stays whole, however far
   apart its sections are.
 - A network is refused (409 `in_use`) if it drops or moves track that a train uses or an incident blocks.
+- A tag changes just when what its route shows does, so an unchanged reload keeps it. A tag never comes
+  back, even if the change is reverted, and no two days share one.
+- `If-Match` may list several tags, and one has to be the current one, in its quotes and not weak. The 412
+  comes after 401, 403 and the refusal of a body that can't be read, and before any other 400 or 409.
 - A train's legs have to follow the track, never go back in time, and end with a stop.
 - Codes and train numbers are 1 to 32 letters, digits or hyphens, and their case matters.
 - Nobody signs up. Admins come only from `ADMIN_NAME`, and set people's passwords, so an admin could

@@ -57,6 +57,20 @@ controller extends it or reopens the track. A blockage with no end shows neither
 An onward request writes its text at the named station and at the train's later stops, all at once or
 not at all. It skips any stop that has another editor, so read `stations` to see where it was written.
 
+To change one train safely, read its day, edit that train, and send the whole day back with the `ETag`
+that came with it as `If-Match`:
+
+```sh
+DAY=127.0.0.1:8080/timetable/2027-03-01
+TAG=$(curl -s $DAY -H "Authorization: Bearer $TOKEN" -o tmp/day.json -w '%header{etag}')
+sed 's/T08:51/T08:53/' tmp/day.json |
+  curl -s -X PUT $DAY -H "Authorization: Bearer $TOKEN" -H "If-Match: $TAG" --json @-
+```
+
+If someone has changed that day meanwhile, the reply is 412 `stale` and nothing is saved. Read it again,
+and make your edit in the new copy. The network works the same way. Without `If-Match`, a `PUT`
+overwrites whatever is there.
+
 If an admin leaves or their password is stolen, restart the server with a new `ADMIN_NAME` and
 `ADMIN_PASSWORD`. An admin can remove or reset the admins who were added before them, and no other.
 
@@ -71,15 +85,16 @@ stop's responsible editor. A `?` marks what can be left out.
 | `GET /healthz` | anyone | |
 | `POST /logout` | all staff | |
 | `POST /password` | all staff | `old_password`, `password` |
-| `GET /staff`, `/network`, `/timetable/:date`, `/incidents` | all staff | |
+| `GET /staff`, `/incidents` | all staff | |
+| `GET /network`, `/timetable/:date` | all staff | gives an `ETag`, even when empty |
 | `GET /timetable` | all staff | each `date` that has `trains`, and how many |
 | `GET /incidents/:id` | all staff | its lead, and the trains and stations that it affects |
 | `GET /trains/:date/:number`, `/stations/:station/trains/:date` | all staff | each stop's editor and announcement |
 | `GET /lapses` | all staff | query: `station?`, `order?` (`oldest` or `newest`), `after?` (a lapse's id), `limit?` |
 | `PUT`, `DELETE /trains/:date/:number/announcements/:station` | its editor | `text` |
 | `PUT /trains/:date/:number/announcements/:station/onward` | its editor | `text`; writes there and at their later stops, and gives `text`, `written_at`, `stations` |
-| `PUT /network` | controller | replaces all stations, local editors and sections |
-| `PUT /timetable/:date` | controller | replaces that day's trains |
+| `PUT /network` | controller | `If-Match?`; replaces all stations, local editors and sections |
+| `PUT /timetable/:date` | controller | `If-Match?`; replaces that day's trains |
 | `PUT /stations/:code/editor`, `/incidents/:id/editor` | controller | `editor` |
 | `POST /incidents` | controller | `title`, `editor`, `sections`, `since?` (now), `until?` (no end) |
 | `POST /incidents/:id/sections` | controller | `sections`, `since?`, `until?`; blocks more track, or the same for longer |

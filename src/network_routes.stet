@@ -10,6 +10,7 @@ import ./lapses
 import ./network { Code, Name, Section, Station }
 import ./refusals
 import ./state { database, State }
+import ./tags
 
 pub fn add_routes(edit router: http.Router<Text>) {
   router.with(http.Options { max_body: 2 << 20 }, group => group.write("PUT /network", load))
@@ -25,6 +26,7 @@ data Network is Json { stations: StationEntries, sections: SectionEntries }
 
 fn load(by: Controller, request: Request, new: Network) -> Response {
   database.write(request, by.caller, (state, tx) => {
+    tags.check_if_match(request, state.tag(:network))
     before = copy state
     replace_stations(edit state, tx, new.stations)
     replace_sections(edit state, new.sections)
@@ -78,8 +80,8 @@ fn check_nothing_in_use_is_lost(before: State, new_sections: store.Table<Text, S
   }
 }
 
-fn show(_: SignedIn<Text>, request: Request) -> Network {
-  database.read(request, state => {
+fn show(_: SignedIn<Text>, request: Request) -> Response {
+  (shown, tag) = database.read(request, state => {
     stations = state.stations.all().to_list().map(((code, station)) => {
       StationEntry { code, name: station.name, editor: station.local_editor.name }
     })
@@ -88,8 +90,10 @@ fn show(_: SignedIn<Text>, request: Request) -> Network {
       .to_list()
       .map(((code, section)) => { SectionEntry { code, from: section.from, to: section.to } })
 
-    Network { stations, sections }
+    (Network { stations, sections }, state.tag(:network))
   })
+
+  tags.respond(shown, tag)
 }
 
 data Appointment is Json { editor: Text }

@@ -10,12 +10,16 @@ import ./board { Board }
 import ./incident { Incident }
 import ./network { Editor, Section, Station }
 import ./overlaps
+import ./tags { Document }
 import ./timetable { Train, TrainId }
 
 pub type State {
   pub stations: store.Table<Text, Station> = store.Table(),
   pub sections: store.Table<Text, Section> = store.Table(),
   pub trains: store.Table<TrainId, Train> = store.Table(),
+
+  // The tag that each document got when it last changed, by its key.
+  revisions: store.Table<Text, Text> = store.Table(),
 
   // This has one row. As a plain field, every announcement's change would have to compare it whole.
   boards: store.Table<Text, Frozen<Board>> = store.Table(),
@@ -28,6 +32,11 @@ pub type State {
 pub State is store.Tables
 
 pub const database = saved_state.Database<State>.new()
+
+// One that's never been loaded, or not since tags were first saved, has its key as its tag.
+pub fn State.tag(self, document: Document) -> Text {
+  @revisions.get(document.key()) else document.key()
+}
 
 const board_key = "current"
 
@@ -172,9 +181,16 @@ pub fn State.editors(self) -> List<Editor> {
 pub State is saved_state.Stored {
   keeps_members = true
 
+  // A tag never comes back, so even a change that was later reverted makes a copy stale.
+  fn add_to_change(before: State, edit after: State, edit tx: Tx) {
+    for document in changed_documents(before, after) {
+      after.revisions.put(document.key(), tx.new_id())
+    }
+  }
+
   fn rules(before: State, after: State, edit tx: Tx) {
     // A new table won't compile until it's listed here.
-    State { stations, sections, trains, boards, announcements, lapses } = after
+    State { stations, sections, trains, revisions: _, boards, announcements, lapses } = after
 
     // The plan is all that decides who is responsible for a stop.
     same_plan = stations.all_changes(before.stations, (_, _, _) => false)
@@ -245,6 +261,19 @@ pub State is saved_state.Stored {
       proved require differ_in_at_most_one(before.open_incidents(), after.open_incidents())
     }
   }
+}
+
+fn changed_documents(before: State, after: State) -> Set<Document> {
+  var changed = Set<Document>()
+  same_network = after.stations.all_changes(before.stations, (_, _, _) => false)
+    and after.sections.all_changes(before.sections, (_, _, _) => false)
+  if not same_network { changed.add(:network) }
+  _ = after.trains.all_changes(before.trains, ((date, _), _, _) => {
+    changed.add(:day(date))
+    true
+  })
+
+  changed
 }
 
 // One incident at most has been opened, revised or cleared. The rest are as they were, in order.

@@ -1,12 +1,19 @@
 // Scenes in which controllers read the network or a day, and send it back with its tag.
-import server/scenarios
+import json
+import tasks
+import server/scenarios { Reply, TestClient, anonymous, kill, start }
 import ./arnhem_line { count_announced, day_json }
 import ./samples { at_hour }
-import ./scenes { onward, with_server }
+import ./scenes { announce, onward, with_server }
 
 with scenarios
 
 const monday = "/timetable/2027-03-01"
+
+// The same client, who now sends the tag of what they read.
+fn having_read(client: TestClient, shown: Reply) -> TestClient {
+  client.with_header("if-match", shown.header("etag"))
+}
 
 test "a copy that's sent with a wrong tag undoes no other controller's change" {
   path = each(monday, "/network")
@@ -21,5 +28,114 @@ test "a copy that's sent with a wrong tag undoes no other controller's change" {
 
     expect crew.root.with_header("if-match", `"stale"`).put(path, stale).status() == 412
     expect count_announced(crew.lotte, "3") == 5
+  })
+}
+
+test "a day's tag changes with its trains and nothing else, and a retry gets its first reply" {
+  with_server(() => {
+    crew = arnhem_line.load()
+    (first, second) = (crew.cor.get(monday), crew.root.get(monday))
+    expect first.header("etag") == second.header("etag")
+    longer = day_json([("1", at_hour(9)), ("2", at_hour(15)), ("3", at_hour(11))])
+    expect having_read(crew.cor, first).put(monday, longer).status() == 200
+    expect onward(crew.lotte, "3", "ASD", "Op tijd").status() == 200
+    refused = having_read(crew.root, second).put(monday, second.body)
+    expect refused.status() == 412 and refused.text_at("error") == "stale"
+    expect count_announced(crew.lotte, "3") == 5
+
+    again = crew.root.get(monday)
+    expect again.header("etag") != second.header("etag")
+    expect announce(crew.lotte, "1", "ASD", "Op tijd") == 200
+    works = json.object()
+      .put("title", "Works")
+      .put("editor", "ina")
+      .put("sections", ["BKL-UT"])
+      .put("since", at_hour(20))
+      .put("until", at_hour(21))
+    expect crew.cor.post("/incidents", works.finish()).status() == 201
+    expect crew.cor.put("/timetable/2027-03-02", day_json([("1", at_hour(33))])).status() == 200
+    kill()
+    start([])
+
+    sender = having_read(crew.root, again).with_header("idempotency-key", "undo")
+    accepted = sender.put(monday, second.body)
+    expect accepted.int_at("lapsed.count") == 5 and accepted.body.count("stop_removed") == 5
+    repeated = sender.put(monday, second.body)
+    expect repeated.status() == 200 and repeated.body == accepted.body
+  })
+}
+
+test "a new local editor makes a copy of the network stale, unless it's sent with no tag" {
+  with_server(() => {
+    crew = arnhem_line.load()
+    _ = scenes.hire(crew.root, "wim")
+    seen = crew.cor.get("/network")
+    expect crew.root.put("/stations/UT/editor", `{"editor":"wim"}`).status() == 200
+    expect having_read(crew.cor, seen).put("/network", seen.body).status() == 412
+    expect having_read(crew.lotte, seen).put("/network", seen.body).status() == 403
+    expect having_read(anonymous(), seen).put("/network", seen.body).status() == 401
+    expect crew.cor.get("/network").text_at("stations.4.editor") == "wim"
+
+    empty = `{"stations":[],"sections":[]}`
+    expect having_read(crew.cor, seen).put("/network", empty).status() == 412
+    expect having_read(crew.cor, crew.cor.get("/network")).put("/network", empty).status() == 409
+
+    expect crew.cor.put("/network", seen.body).status() == 200
+    expect crew.cor.get("/network").text_at("stations.4.editor") == "lotte"
+  })
+}
+
+test "If-Match has to list the exact tag, which even an empty network has" {
+  with_server(() => {
+    root = scenes.log_in("root")
+    seen = root.get("/network")
+    tag = seen.header("etag")
+    wrong: List<Text> = [" ", "*", "W/{tag}", tag.replace(`"`, "")]
+    for header in wrong {
+      expect root.with_header("if-match", header).put("/network", seen.body).status() == 412
+    }
+
+    expect root.with_header("if-match", `"old", ` + tag).put("/network", seen.body).status() == 200
+    expect root.with_header("if-none-match", tag).put("/network", seen.body).status() == 200
+    expect root.with_header("if-none-match", tag).get("/network").body == seen.body
+  })
+}
+
+test "of two controllers who send one tag at once, just one is accepted" {
+  with_server(() => {
+    crew = arnhem_line.load()
+    friday = "/timetable/2027-03-05"
+    empty = crew.cor.get(friday)
+    (cors, roots) = (day_json([("5", at_hour(105))]), day_json([("6", at_hour(106))]))
+    (first, second, meanwhile) = simulate(
+      only: [],
+      () => tasks.all(
+        () => having_read(crew.cor, empty).put(friday, cors).status(),
+        () => having_read(crew.root, empty).put(friday, roots).status(),
+        () => crew.lotte.get(friday),
+      ),
+    )
+
+    expect (first, second) is (200, 412) | (412, 200)
+    saved = crew.cor.get(friday)
+    expect saved.body == if first == 200 { cors } else { roots }
+
+    // A reader never gets one version's trains with the other's tag.
+    expect (meanwhile.body == saved.body) == (meanwhile.header("etag") == saved.header("etag"))
+  })
+}
+
+test "whatever fails, a day and its tag are saved together" {
+  set_time_limit(5m)
+  with_server(() => {
+    crew = arnhem_line.load()
+    seen = crew.cor.get(monday)
+    sender = having_read(crew.cor, seen).with_header("idempotency-key", "cancel")
+    _ = simulate(() => sender.put(monday, day_json([])))
+
+    saved = crew.cor.get(monday)
+    expect (saved.body == seen.body) == (saved.header("etag") == seen.header("etag"))
+    expect sender.put(monday, day_json([])).status() == 200
+    expect crew.cor.get(monday).body == day_json([])
   })
 }

@@ -9,6 +9,7 @@ import ./lapses
 import ./network { Code }
 import ./refusals
 import ./state { database, State }
+import ./tags
 import ./timetable { Legs, Train, TrainId }
 
 // Every change to an incident reads all the loaded legs, while other writers wait.
@@ -31,6 +32,7 @@ data Day is Json { trains: TrainEntries }
 
 fn load(by: Controller, request: Request, date: Date, day: Day) -> Response {
   database.write(request, by.caller, (state, tx) => {
+    tags.check_if_match(request, state.tag(:day(date)))
     spec was = state.trains
     _ = state.trains.remove_range(:under(date))
     for at, TrainEntry { number, origin, departs, legs } in day.trains {
@@ -94,14 +96,16 @@ fn check_stops_per_station(state: State, date: Date) {
   )
 }
 
-fn show(_: SignedIn<Text>, request: Request, date: Date) -> Day {
-  database.read(request, state => {
+fn show(_: SignedIn<Text>, request: Request, date: Date) -> Response {
+  (day, tag) = database.read(request, state => {
     trains = state.trains.all().under(date).to_list().map((((_, number), train)) => {
       TrainEntry { number, origin: train.origin, departs: train.departs, legs: train.legs }
     })
 
-    Day { trains }
+    (Day { trains }, state.tag(:day(date)))
   })
+
+  tags.respond(day, tag)
 }
 
 data DaySummary { date: Date, trains: Int }
