@@ -3,7 +3,8 @@ import json
 import tasks
 import time
 import server/scenarios { Reply, kill, move_clock, start, wait }
-import ./scenes { Crew, announce, column, timetable_json, with_server }
+import ./arnhem_line { count_announced }
+import ./scenes { Crew, announce, column, onward, timetable_json, with_server }
 import ./timetable { Leg, Train }
 
 with scenarios
@@ -279,5 +280,22 @@ test "an end that races a spread is set before it or after it, on every blockage
       1,
       "09:00-13:00 11:00-13:00",
     ) | (2, "09:00-12:00 11:00-12:00")
+  })
+}
+
+// Ina's works block BKL-UT, and Lotte has announced the 15:00 train. Returns their path too.
+fn plan_works(since: Moment, until: Moment?) -> (Crew, Text) {
+  crew = arnhem_line.load()
+  path = crew.open("ina", "BKL-UT", since, until)
+  expect onward(crew.lotte, "2", "ASD", "Op tijd").status() == 200
+  (crew, path)
+}
+
+test "two nights of works don't block the day between" {
+  with_server(() => {
+    (crew, path) = plan_works(at("01:00"), at("05:00"))
+    reply = crew.mark(path, ["BKL-UT"], at("01:00", tuesday), at("05:00", tuesday))
+    expect count_announced(crew.lotte, "2") == 5
+    expect refuses(reply, "sections[0]") and reply.contains("open another incident")
   })
 }
