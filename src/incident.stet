@@ -60,6 +60,10 @@ pub proof fn Incident.affects_only_trains_in_its_way(self, train: Train, station
   }
 }
 
+pub spec fn Incident.blocks_at(self, section: Str, moment: Moment) -> Bool {
+  @blocks.get(section) is some(period) and period.includes(moment)
+}
+
 // It blocks the section for all of that period, if not for longer.
 pub spec fn Incident.blocks_during(self, section: Str, period: Period) -> Bool {
   @blocks.get(section) is some(blocked) and blocked.covers(period)

@@ -104,6 +104,20 @@ fn spread(by: Controller, request: Request, id: Str, more: Spread) -> Response {
     state.open_incidents().get(at) is some(was) and revised.covers(was)
   }
 
+  // With `since`, it blocks just what it did before and what the request asks for.
+  claim before State.replace_incident(state, at, revised) {
+    if more.since is some(start) and state.open_incidents().get(at) is some(was) {
+      every section: Text {
+        every moment: Moment {
+          is_asked_for = more.sections.any(named => named == section)
+            and start <= moment
+            and (more.until is not some(end) or moment < end)
+          revised.blocks_at(section, moment) == (was.blocks_at(section, moment) or is_asked_for)
+        }
+      }
+    }
+  }
+
   revise(by, request, id, (incident, state, tx) => {
     block(edit incident, state, more.sections, checked_period(more.since else tx.now, more.until))
   })
