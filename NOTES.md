@@ -33,11 +33,13 @@
 12. Making room never takes down an announcement for a train that is still to run, is running, or was
     due at its terminus within the last six hours. Each one taken down is listed once.
 13. While no blockage has an end, every reply is as it was before they could, on older data too.
-    The exception is what later rules ask for: tags and 412.
+    The exception is what later rules ask for: tags, 412 and the refusal of a gap.
 14. An onward request that's refused changes nothing, and expires nothing.
 15. A reader sees all of an onward request's announcements or none of them, also after a crash.
 16. A request with `If-Match` never overwrites a change that its sender hasn't seen. Only the network and
     each day have tags, so other routes ignore the header.
+17. Marking track with `since` blocks a section at no moment outside the request's period and its old
+    blockage.
 
 ## Other rules
 - Incidents overlap when they block the same section and each of those blockages starts before the other
@@ -72,8 +74,10 @@
 - A blockage with an end shows `until`, and `overdue`, which is true from that moment on. One with no end
   shows neither.
 - Marking a section that the incident already blocks keeps the earlier of its start and the
-  request's (`since`, or now), and the later end, so it blocks any gap between the two periods too. If
-  either has no end, it then has none.
+  request's (`since`, or now), and the later end. If either has no end, it then has none.
+- With `since`, that gets 400 with the field `sections[N]`, for the first section where one of the two
+  periods ends before the other starts. Without it, an overdue blockage is extended from its old start.
+  The route's other refusals come first.
 - A `PUT` on a section sets its whole period, so one without `until` removes its end. A `PUT` on an
   incident's `until` sets the end of all its own blockages, and of none that it's combined with.
 - `until` may be in the past, but must be later than the request's start, or for a whole incident, than

@@ -54,6 +54,9 @@ call PUT /incidents/$WORKS/until '{"until": "2027-03-01T11:00:00+01:00"}'
 Nothing reopens or changes hands when an end passes. The blockage shows `overdue` as true, until a
 controller extends it or reopens the track. A blockage with no end shows neither `until` nor `overdue`.
 
+An incident has one period for each section. Marking the section again joins the two periods, and gets
+400 if it has a `since` and they leave a gap. So open an incident for each night of works.
+
 An onward request writes its text at the named station and at the train's later stops, all at once or
 not at all. It skips any stop that has another editor, so read `stations` to see where it was written.
 

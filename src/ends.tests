@@ -114,6 +114,8 @@ test "marking a section again keeps the earlier start and the later end" {
     expect crew.cor.get(path).json_at("trains")
       == `[{"date":"2027-03-01","number":"1","stations":["UT"]}]`
 
+    expect crew.mark(path, ["ASD-BKL", "BKL-UT"], at("11:00"), at("11:30")).status() == 400
+    expect crew.mark(path, ["ASD-BKL"], at("09:05"), at("11:00")).status() == 200
     expect crew.mark(path, ["ASD-BKL", "BKL-UT"], at("11:00"), at("11:30")).status() == 200
     expect crew.periods(path) == "09:00-11:30 11:00-11:30" and crew.trains(path) == "1 2 3"
 
@@ -297,5 +299,23 @@ test "two nights of works don't block the day between" {
     reply = crew.mark(path, ["BKL-UT"], at("01:00", tuesday), at("05:00", tuesday))
     expect count_announced(crew.lotte, "2") == 5
     expect refuses(reply, "sections[0]") and reply.contains("open another incident")
+  })
+}
+
+test "periods that leave a gap are refused whole, and those that touch are joined" {
+  with_server(() => {
+    (crew, path) = plan_works(at("09:00"), at("10:00"))
+    tomorrow = crew.mark(path, ["UT-ED", "BKL-UT"], at("09:00", tuesday), at("10:00", tuesday))
+    expect refuses(tomorrow, "sections[1]")
+    expect refuses(crew.mark(path, ["BKL-UT"], at("10:00:01"), none), "sections[0]")
+    expect refuses(crew.mark(path, ["BKL-UT"], at("08:00"), at("08:59:59")), "sections[0]")
+    expect refuses(crew.mark(path, ["BKL-UT", "BKL-UT"], at("11:00"), none), "sections[0]")
+    expect refuses(crew.mark(path, ["BKL-UT", "XX"], at("11:00"), none), "sections[1]")
+    expect crew.periods(path) == "09:00-10:00"
+
+    expect crew.mark(path, ["BKL-UT"], at("10:00"), at("11:00")).status() == 200
+    expect crew.mark(path, ["BKL-UT"], at("08:00"), at("09:00")).status() == 200
+    expect crew.periods(path) == "08:00-11:00"
+      and crew.cor.get("/lapses").int_at("lapses.size") == 0
   })
 }

@@ -285,7 +285,8 @@ fn History.spread(edit self, choice: Choice, track: Track, block: ModelBlock) {
   body =
     json.object().put("sections", [track.code]).put("since", block.since).put("until", block.until)
   reply = @crew.cor.post("/incidents/{was.id}/sections", body.finish())
-  is_valid = @model.network.sections.has(track.code) and block.is_valid()
+  is_valid =
+    @model.network.sections.has(track.code) and block.is_valid() and was.can_mark(track.code, block)
   @revise_if(is_valid, choice, reply, incident => incident.mark(track.code, block))
 }
 

@@ -83,6 +83,15 @@ fn block(edit incident: Incident, state: State, sections: Sections, period: Peri
     every section in sections { incident.blocks_during(section, period) }
   }
 
+  claim if succeeds {
+    every section: Text {
+      blocked = (old incident).blocks.get(section)
+      is_named = sections.any(named => named == section)
+      incident.blocks.get(section)
+        == if is_named { some(period.joined_with(blocked else period)) } else { blocked }
+    }
+  }
+
   for at, section in sections {
     refusals.check(state.sections.has(section), "sections[{at}]", "isn't a section")
     incident.blocks[section] = period.joined_with(incident.blocks.get(section) else period)
@@ -119,8 +128,25 @@ fn spread(by: Controller, request: Request, id: Str, more: Spread) -> Response {
   }
 
   revise(by, request, id, (incident, state, tx) => {
-    block(edit incident, state, more.sections, checked_period(more.since else tx.now, more.until))
+    (was, period) = (copy incident, checked_period(more.since else tx.now, more.until))
+    block(edit incident, state, more.sections, period)  // Its refusals come first.
+    if more.since is not none { check_no_gap(was, more.sections, period) }
   })
+}
+
+// An incident has one period for each section, so joining two would block the time between them.
+fn check_no_gap(incident: Incident, sections: Sections, period: Period) {
+  claim fails == any section in sections {
+    incident.blocks.get(section) is some(blocked) and blocked.leaves_gap_with(period)
+  }
+
+  for at, section in sections {
+    refusals.check(
+      incident.blocks.get(section) is not some(blocked) or not blocked.leaves_gap_with(period),
+      "sections[{at}]",
+      "is blocked for a period that this one doesn't touch, so open another incident",
+    )
+  }
 }
 
 data NewPeriod is Json { since: Moment, until: Moment? }

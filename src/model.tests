@@ -45,6 +45,12 @@ fn ModelBlock.end(self) -> Moment { @until else end_of_time }
 
 pub fn ModelBlock.is_valid(self) -> Bool { @end() > @since }
 
+// The period touches or overlaps any that the incident already has for that section.
+pub fn ModelIncident.can_mark(self, section: Str, asked: ModelBlock) -> Bool {
+  block = @blocks.get(section) else return true
+  max(block.since, asked.since) <= min(block.end(), asked.end())
+}
+
 pub fn ModelIncident.mark(edit self, section: Str, asked: ModelBlock) {
   edit block = @blocks.get_or_insert(section, asked)
   if asked.since < block.since { block.since = asked.since }

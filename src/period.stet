@@ -36,6 +36,11 @@ pub fn Period.covers(self, other: Period) -> Bool {
   @since <= other.since and (@until is not some(end) or not other.ends_after(end))
 }
 
+// One ends before the other starts. Periods that only touch leave no gap.
+pub fn Period.leaves_gap_with(self, other: Period) -> Bool {
+  (@until is some(end) and end < other.since) or (other.until is some(end) and end < @since)
+}
+
 // The shortest period that covers both.
 pub fn Period.joined_with(self, other: Period) -> Period {
   claim result.covers(self) and result.covers(other)
