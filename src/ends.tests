@@ -319,3 +319,20 @@ test "periods that leave a gap are refused whole, and those that touch are joine
       and crew.cor.get("/lapses").int_at("lapses.size") == 0
   })
 }
+
+test "extending tomorrow's works doesn't start them now" {
+  with_server(() => {
+    (crew, path) = plan_works(at("01:00", tuesday), at("05:00", tuesday))
+    reply = crew.mark(path, ["BKL-UT"], none, at("06:00", tuesday))
+    expect count_announced(crew.lotte, "2") == 5
+    expect refuses(reply, "since")
+
+    extended = crew.mark(path, ["BKL-UT"], at("01:00", tuesday), at("06:00", tuesday))
+    expect extended.int_at("lapsed.count") == 0 and crew.periods(path) == "01:00-06:00"
+
+    // With neither field, the track has failed.
+    failed = crew.mark(path, ["BKL-UT"], none, none)
+    expect column(failed, "lapsed.lapses", "station") == "AH ED UT"
+    expect crew.periods(path) == "08:00-"
+  })
+}
