@@ -127,6 +127,15 @@ fn spread(by: Controller, request: Request, id: Str, more: Spread) -> Response {
     }
   }
 
+  // With only `until`, it moves no blockage's start.
+  claim before State.replace_incident(state, at, revised) {
+    if more.since is none
+        and more.until is not none
+        and state.open_incidents().get(at) is some(was) {
+      every section, period in was.blocks { revised.blocks.get(section)?.since == period.since }
+    }
+  }
+
   revise(by, request, id, (incident, state, tx) => {
     (was, period) = (copy incident, checked_period(more.since else tx.now, more.until))
     block(edit incident, state, more.sections, period)  // Its refusals come first.
