@@ -33,7 +33,7 @@
 12. Making room never takes down an announcement for a train that is still to run, is running, or was
     due at its terminus within the last six hours. Each one taken down is listed once.
 13. While no blockage has an end, every reply is as it was before they could, on older data too.
-    The exception is what later rules ask for: tags, 412 and the refusal of a gap.
+    The exception is what later rules ask for: tags, 412, and the 400s for a gap and a missing `since`.
 14. An onward request that's refused changes nothing, and expires nothing.
 15. A reader sees all of an onward request's announcements or none of them, also after a crash.
 16. A request with `If-Match` never overwrites a change that its sender hasn't seen. Only the network and
@@ -77,7 +77,8 @@
   request's (`since`, or now), and the later end. If either has no end, it then has none.
 - With `since`, that gets 400 with the field `sections[N]`, for the first section where one of the two
   periods ends before the other starts. Without it, an overdue blockage is extended from its old start.
-  The route's other refusals come first.
+- With `until` and no `since`, it gets 400 with the field `since`, if the incident's blockage of a named
+  section starts later than now. The route's other refusals come before this one and the one for a gap.
 - A `PUT` on a section sets its whole period, so one without `until` removes its end. A `PUT` on an
   incident's `until` sets the end of all its own blockages, and of none that it's combined with.
 - `until` may be in the past, but must be later than the request's start, or for a whole incident, than

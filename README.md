@@ -57,6 +57,10 @@ controller extends it or reopens the track. A blockage with no end shows neither
 An incident has one period for each section. Marking the section again joins the two periods, and gets
 400 if it has a `since` and they leave a gap. So open an incident for each night of works.
 
+Leaving out `since` means now. So to mark a blockage that hasn't begun with a later `until`, you need
+`since` too, or the reply is 400. Send its planned start to keep that, or the present time if the track has
+just failed. Marking it with neither blocks it from now, with no end.
+
 An onward request writes its text at the named station and at the train's later stops, all at once or
 not at all. It skips any stop that has another editor, so read `stations` to see where it was written.
 

@@ -21,9 +21,12 @@ pub fn day_json(departures: [(Text, Moment)]) -> Text {
   timetable_json(departures.map(((number, departs)) => (number, train(departs))))
 }
 
+// The clock only moves by whole milliseconds, so a plain difference would leave it just short.
+pub fn set_clock(time: Moment) { move_clock(Duration.from_ms(time.ms() - Clock.now().ms())) }
+
 // It's 08:00 on 2027-03-01, and Lotte has every station. Trains 1 and 2 leave at 09:00 and 15:00.
 pub fn load() -> Crew {
-  move_clock(at_hour(8) - Clock.now())
+  set_clock(at_hour(8))
   crew = scenes.load_network()
   var editors = Map<Text, Text>(), sections = Map<Text, (Text, Text)>()
   for at, from in stations {

@@ -1,5 +1,6 @@
 // Scenes in which blockages have an end.
 import json
+import sim
 import tasks
 import time
 import server/scenarios { Reply, kill, move_clock, start, wait }
@@ -334,5 +335,35 @@ test "extending tomorrow's works doesn't start them now" {
     failed = crew.mark(path, ["BKL-UT"], none, none)
     expect column(failed, "lapsed.lapses", "station") == "AH ED UT"
     expect crew.periods(path) == "08:00-"
+  })
+}
+
+test "an end alone extends works that have begun, even if they're overdue" {
+  sim.set_max_delay(0ms)  // so that a request can arrive at the very moment when they begin
+  clock = each("08:59:59", "09:00", "10:15")
+  with_server(() => {
+    (crew, path) = plan_works(at("09:00"), at("10:00"))
+    arnhem_line.set_clock(at(clock))
+    reply = crew.mark(path, ["BKL-UT"], none, at("16:00"))
+    if clock == "08:59:59" {
+      expect refuses(reply, "since") and crew.periods(path) == "09:00-10:00"
+    } else {
+      expect column(reply, "lapsed.lapses", "station") == "AH ED UT"
+      expect reply.body.count("taken_over") == 3 and crew.periods(path) == "09:00-16:00"
+    }
+  })
+}
+
+test "an end alone is refused last, and only for the incident's own blockage of a named section" {
+  with_server(() => {
+    (crew, path) = plan_works(at("09:00"), at("10:00"))
+    _ = crew.open("ivo", "UT-ED", at("09:00"), at("10:00"))
+    expect refuses(crew.mark(path, ["UT-ED", "BKL-UT"], none, at("11:00")), "since")
+    expect refuses(crew.mark(path, ["BKL-UT", "XX"], none, at("11:00")), "sections[1]")
+    expect refuses(crew.mark(path, ["BKL-UT"], none, at("07:00")), "until")
+    expect crew.periods(path) == "09:00-10:00"
+
+    expect crew.mark(path, ["UT-ED"], none, at("11:00")).status() == 200
+    expect crew.periods(path) == "09:00-10:00 08:00-11:00"
   })
 }

@@ -81,6 +81,7 @@ type Works =
 type Action =
   | open(Person, Track, Onset, Ending?)
   | spread(Choice, Track, Onset, Ending?)
+  | spread_from_now(Choice, Track, Ending?)
   | set_period(Choice, Choice, Onset, Ending?)
   | set_end(Choice, Ending)
   | reopen(Choice, Choice)
@@ -193,6 +194,7 @@ fn History.act(edit self, action: Action) {
   match action {
     :open(person, track, onset, ending) => @open(person, track, block_of(onset, ending))
     :spread(choice, track, onset, ending) => @spread(choice, track, block_of(onset, ending))
+    :spread_from_now(choice, track, ending) => @spread_from_now(choice, track, ending)
     :set_period(choice, section_choice, onset, ending) =>
       @set_period(choice, section_choice, block_of(onset, ending))
     :set_end(choice, ending) => @set_end(choice, samples.at_hour(ending.hour))
@@ -287,6 +289,23 @@ fn History.spread(edit self, choice: Choice, track: Track, block: ModelBlock) {
   reply = @crew.cor.post("/incidents/{was.id}/sections", body.finish())
   is_valid =
     @model.network.sections.has(track.code) and block.is_valid() and was.can_mark(track.code, block)
+  @revise_if(is_valid, choice, reply, incident => incident.mark(track.code, block))
+}
+
+fn History.spread_from_now(edit self, choice: Choice, track: Track, ending: Ending?) {
+  was = pick(@model.incidents, choice) else return
+  var block = ModelBlock { since: @began, until: ending.map(end => samples.at_hour(end.hour)) }
+  body = json.object().put("sections", [track.code]).put("until", block.until)
+  reply = @crew.cor.post("/incidents/{was.id}/sections", body.finish())
+  is_planned = was.blocks.get(track.code) is some(marked) and marked.since > @began
+  is_unclear = is_planned and ending is not none
+  is_valid = @model.network.sections.has(track.code) and block.is_valid() and not is_unclear
+  if is_valid and (is_planned or not was.blocks.has(track.code)) {
+    for shown in field<ShownIncident>(reply, "incident").blocks {
+      if shown.section == track.code { block.since = @during_step(shown.since) }
+    }
+  }
+
   @revise_if(is_valid, choice, reply, incident => incident.mark(track.code, block))
 }
 
@@ -564,10 +583,13 @@ fn random_action_with_ends(edit rng: Rng) -> Action {
   }
 }
 
-fn random_reload(edit rng: Rng) -> Action {
+// These are the requests that could do harm unnoticed, and are often refused.
+fn random_risky_action(edit rng: Rng) -> Action {
   (a, b, day) = (u8(rng.below(256)), u8(rng.below(256)), any_of(edit rng, Day.all))
-  match rng.below(2) {
-    0 => :reload_with_tag(none, a, b)
+  (track, ending) = (any_of(edit rng, Track.all), any_of(edit rng, Ending.all))
+  match rng.below(4) {
+    0..=1 => :spread_from_now(a, track, if rng.chance(0.8) { some(ending) } else { none })
+    2 => :reload_with_tag(none, a, b)
     else => :reload_with_tag(day, a, b)
   }
 }
@@ -576,7 +598,7 @@ fn random_reload(edit rng: Rng) -> Action {
 test "the server agrees with the model over a long history" with scenarios {
   set_time_limit(5m)
   seed = each(0..17)
-  (has_ends, goes_onward, reloads_often) = (seed >= 8, seed >= 12, seed >= 15)
+  (has_ends, goes_onward, takes_risks) = (seed >= 8, seed >= 12, seed >= 15)
   var rng = random.new(seed)
   with_server(() => {
     var history = History()
@@ -586,7 +608,7 @@ test "the server agrees with the model over a long history" with scenarios {
         history.take_step(:announce_onward(u8(rng.below(256)), u8(rng.below(256))))
       }
 
-      if reloads_often { history.take_step(random_reload(edit rng)) }
+      if takes_risks { history.take_step(random_risky_action(edit rng)) }
 
       action = if has_ends {
         random_action_with_ends(edit rng)

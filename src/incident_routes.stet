@@ -139,7 +139,11 @@ fn spread(by: Controller, request: Request, id: Str, more: Spread) -> Response {
   revise(by, request, id, (incident, state, tx) => {
     (was, period) = (copy incident, checked_period(more.since else tx.now, more.until))
     block(edit incident, state, more.sections, period)  // Its refusals come first.
-    if more.since is not none { check_no_gap(was, more.sections, period) }
+    if more.since is not none {
+      check_no_gap(was, more.sections, period)
+    } else if more.until is not none {
+      check_all_have_begun(was, more.sections, tx.now)
+    }
   })
 }
 
@@ -155,6 +159,20 @@ fn check_no_gap(incident: Incident, sections: Sections, period: Period) {
       "sections[{at}]",
       "is blocked for a period that this one doesn't touch, so open another incident",
     )
+  }
+}
+
+// For a blockage that hasn't begun, an end alone could mean that it will last longer, or that the
+// track has just failed.
+fn check_all_have_begun(incident: Incident, sections: Sections, now: Moment) {
+  claim fails == any section in sections {
+    incident.blocks.get(section) is some(blocked) and now < blocked.since
+  }
+
+  for section in sections {
+    if incident.blocks.get(section) is some(blocked) and now < blocked.since {
+      fail refusals.invalid("since", "is needed with until, for a blockage that hasn't begun")
+    }
   }
 }
 
