@@ -2,6 +2,7 @@
 import json
 import tasks
 import server/scenarios { Reply, TestClient, anonymous, move_clock }
+import ./arnhem_line
 import ./model { ShownStop }
 import ./samples { at_hour }
 import ./scenes { Crew, announce, announcement_path, column, onward, timetable_json, with_server }
@@ -40,13 +41,13 @@ fn Crew.load(self, other_trains: List<(Text, Train)>) {
   expect @cor.put("/timetable/2027-03-01", timetable_json(trains + other_trains)).status() == 200
 }
 
-fn Crew.block_breukelen(self, editor: Str = "ina") -> Reply {
+fn Crew.block_breukelen(self, editor: Str = "ina", until: Int = 11) -> Reply {
   body = json.object()
     .put("title", "Storing")
     .put("editor", editor)
     .put("sections", ["BKL-UT"])
     .put("since", at_hour(9))
-    .put("until", at_hour(11))
+    .put("until", at_hour(until))
   @cor.post("/incidents", body.finish())
 }
 
@@ -169,6 +170,27 @@ test "it skips another local editor's station, and goes on beyond it" {
     expect stations(onward(crew.ute, "1", "UT", "Spoor 19")) == "UT"
     expect stations(onward(crew.lotte, "1", "ASD", "Op tijd")) == "ASD ED AH"
     expect crew.texts("1") == "Op tijd, Spoor 19, Op tijd, Op tijd"
+  })
+}
+
+test "the reply names each station that it skipped, and its editor" {
+  with_server(() => {
+    crew = arnhem_line.load()
+    wim = scenes.hire(crew.root, "wim")
+    expect crew.cor.put("/stations/ED/editor", `{"editor":"wim"}`).status() == 200
+    expect announce(wim, "1", "ED", "Op tijd") == 200
+    reply = onward(crew.lotte, "1", "ASD", "Rijdt niet")
+    expect stations(reply) == "ASD BKL UT AH"
+    expect reply.json_at("skipped") == `[{"station":"ED","editor":"wim"}]`
+    expect crew.texts("1") == "Rijdt niet, Rijdt niet, Rijdt niet, Op tijd, Rijdt niet"
+    expect onward(crew.lotte, "1", "AH", "Rijdt niet").json_at("skipped") == "[]"
+
+    _ = crew.block_breukelen(until: 10)
+    lottes = onward(crew.lotte, "1", "ASD", "Rijdt niet")
+    expect stations(lottes) == "ASD BKL" and column(lottes, "skipped", "station") == "UT ED AH"
+    expect column(lottes, "skipped", "editor") == "ina ina ina"
+    inas = onward(crew.ina, "1", "UT", "Rijdt niet")
+    expect stations(inas) == "UT ED AH" and inas.json_at("skipped") == "[]"
   })
 }
 
