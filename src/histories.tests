@@ -8,7 +8,7 @@ import ./board { Board }
 import ./incident { Incident }
 import ./model {
   Model, ModelBlock, ModelIncident, ModelNetwork, Run, ShownDay, ShownDetails, ShownIncident,
-  ShownLapse, ShownStop, Written,
+  ShownLapse, ShownSkip, ShownStop, Written,
 }
 import ./period { Period }
 import ./samples
@@ -439,8 +439,10 @@ fn History.editor_and_rival(self, run: Run, station: Text) -> (TestClient, TestC
 fn History.announce(edit self, run: Run, station: Text) { _ = @write(run, station, "", [station]) }
 
 fn History.announce_onward(edit self, run: Run, station: Text) {
-  reached = @model.onward(run, station)
-  expect field<List<Text>>(@write(run, station, "/onward", reached), "stations") == reached
+  (reached, skipped) = @model.onward(run, station)
+  reply = @write(run, station, "/onward", reached)
+  expect field<List<Text>>(reply, "stations") == reached
+  expect field<List<ShownSkip>>(reply, "skipped") == skipped
 }
 
 // The stop's editor sends a text, which the model puts at the stations that it should reach.

@@ -136,15 +136,22 @@ pub fn Model.editor(self, run: Run, station: Text) -> Text {
   @lead(run, station)?.editor else @network.local_editors[station]
 }
 
-// Where a request from that station onward writes, if its editor sends it.
-pub fn Model.onward(self, run: Run, station: Text) -> List<Text> {
-  var route = run.stops().map(stop => stop.0), reached = List<Text>()
+pub data ShownSkip is Json { station: Text, editor: Text }
+
+// Where a request from that station onward writes, if its editor sends it, and what it skips.
+pub fn Model.onward(self, run: Run, station: Text) -> (List<Text>, List<ShownSkip>) {
+  var route = run.stops().map(stop => stop.0), reached = List<Text>(), skipped = List<ShownSkip>()
   while route[0] != station { _ = route.remove(0) }
   for later in route {
-    if @editor(run, later) == @editor(run, station) { reached.push_unique(later) }
+    editor = @editor(run, later)
+    if editor == @editor(run, station) {
+      reached.push_unique(later)
+    } else {
+      skipped.push_unique(ShownSkip { station: later, editor })
+    }
   }
 
-  reached
+  (reached, skipped)
 }
 
 pub fn ModelNetwork.carries(self, train: Train) -> Bool {
