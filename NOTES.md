@@ -1,13 +1,6 @@
 # Notes
 
 ## Open questions
-- What should an onward request do at a later stop that has another editor? The ticket puts the text at
-  every later stop, but rule 1 forbids that. For now the request is accepted and skips those stops, which
-  `stations` leaves out. So stations with different editors can still say different things. The other
-  choice is to refuse it whole, which would shut out most local editors.
-- May an onward request expire its own announcements? Written one by one, those for a train that was due
-  over six hours ago could expire each other, but rule 15 has a reader see them all. For now they all
-  stay, which can take a kind up to 100 past its limit.
 - Should `If-Match: *` be accepted? HTTP lets it match any tag, but it could then overwrite a change that
   its sender hasn't seen, which rule 16 forbids. For now it gets 412. To overwrite, leave the header out.
 
@@ -33,7 +26,7 @@
 12. Making room never takes down an announcement for a train that is still to run, is running, or was
     due at its terminus within the last six hours. Each one taken down is listed once.
 13. While no blockage has an end, every reply is as it was before they could, on older data too.
-    The exception is what later rules ask for: tags, 412, and the 400s for a gap and a missing `since`.
+    The exceptions are tags, 412, `skipped`, and the 400s for a gap and a missing `since`.
 14. An onward request that's refused changes nothing, and expires nothing.
 15. A reader sees all of an onward request's announcements or none of them, also after a crash.
 16. A request with `If-Match` never overwrites a change that its sender hasn't seen. Only the network and
@@ -65,6 +58,7 @@
 - An onward request is refused as a write at its named station would be. It writes at the train's first
   stop there, and at each later stop that the caller is responsible for, even beyond another editor's.
   `stations` lists each once, in the order of the route from that stop, and they share one `written_at`.
+  `skipped` lists the rest in the same way, each with its editor, and is there even when it's empty.
 - Each of those is an ordinary announcement, local or incident as its own stop is. What it replaces isn't
   a lapse, however old. A stop that the timetable adds later, or that becomes the caller's, gets nothing.
 - A section is blocked in both directions. To block one track, load each track as its own section.
@@ -115,5 +109,5 @@
 - That write is accepted if fewer than 10,000 remain, or if fewer than 12,000 remain and fewer than 100
   of them are the writer's. Otherwise it gets 409 `too_many`, and nothing changes or expires.
 - An onward request gets 409 `too_many` just if one of its stops would, were they written one by one. It
-  expires what those writes would, except at its own stops. So a kind can reach 12,100.
+  expires what those writes would, but never its own announcements. So a kind can reach 12,100.
 - Rewriting or withdrawing is never refused for room. A controller's change can take down all 24,200.

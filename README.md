@@ -39,7 +39,7 @@ call POST /incidents '{"title": "Seinstoring", "editor": "ina", "sections": ["AS
                        "since": "2027-03-01T09:00:00+01:00"}'
 call GET /trains/2027-03-01/3029
 
-# This announces the train from Amsterdam onward. Utrecht is Ina's now, so `stations` has only ASD.
+# This announces the train from Amsterdam onward. Utrecht is Ina's now, so it's listed in `skipped`.
 call PUT /trains/2027-03-01/3029/announcements/ASD/onward '{"text": "Rijdt niet"}'
 
 # These works should be over before train 3029 enters BKL-UT at 09:43, so they don't affect it.
@@ -62,7 +62,8 @@ Leaving out `since` means now. So to mark a blockage that hasn't begun with a la
 just failed. Marking it with neither blocks it from now, with no end.
 
 An onward request writes its text at the named station and at the train's later stops, all at once or
-not at all. It skips any stop that has another editor, so read `stations` to see where it was written.
+not at all. It skips any stop that has another editor. `stations` says where it was written, and `skipped`
+says whom to ring about the rest, as in `[{"station": "UT", "editor": "ina"}]`.
 
 To change one train safely, read its day, edit that train, and send the whole day back with the `ETag`
 that came with it as `If-Match`:
@@ -99,7 +100,7 @@ stop's responsible editor. A `?` marks what can be left out.
 | `GET /trains/:date/:number`, `/stations/:station/trains/:date` | all staff | each stop's editor and announcement |
 | `GET /lapses` | all staff | query: `station?`, `order?` (`oldest` or `newest`), `after?` (a lapse's id), `limit?` |
 | `PUT`, `DELETE /trains/:date/:number/announcements/:station` | its editor | `text` |
-| `PUT /trains/:date/:number/announcements/:station/onward` | its editor | `text`; writes there and at their later stops, and gives `text`, `written_at`, `stations` |
+| `PUT /trains/:date/:number/announcements/:station/onward` | its editor | `text`; writes there and at their later stops, and gives `text`, `written_at`, `stations`, `skipped` |
 | `PUT /network` | controller | `If-Match?`; replaces all stations, local editors and sections |
 | `PUT /timetable/:date` | controller | `If-Match?`; replaces that day's trains |
 | `PUT /stations/:code/editor`, `/incidents/:id/editor` | controller | `editor` |
@@ -148,7 +149,8 @@ An error has an `error` code, a `message` and often a `field`. To retry a write 
 - Making room takes down an announcement only if its train was due at its terminus over six hours ago.
 - Only the named stop's editor can announce onward. The request picks all of that editor's stops, from
   the train's first stop at that station on, and no others. It gives them one text and time.
-  That it then saves them all at once, and lists them in order in `stations`, is only tested.
+  That it then saves them all at once, and lists them in order in `stations` and the rest in `skipped`,
+  is only tested.
 
 **Where the proofs stop:**
 - They don't say that a valid request is accepted, that it changes the incident and the sections that

@@ -153,7 +153,29 @@ fn batch_onward(state: State, tx: Tx, from: StopId, text: Message) -> room.Batch
   batch
 }
 
-data OnwardView is Json { text: Text, written_at: Moment, stations: List<Text> }
+data Skip { station: Text, editor: Text }
+
+// The train's stations from this stop on that the batch leaves out, in the order of its route.
+fn skipped_by(batch: room.Batch, state: State, from: StopId) -> List<Skip> {
+  (date, number, first) = from
+  train = state.trains.get((date, number)) else panic("a stop that has an editor has a train")
+  var skipped = List<Skip>()
+  for station in train.stations_onward(first) {
+    stop: StopId = (date, number, station)
+    if batch.has(stop) { continue }
+    authority = state.authority(stop) else panic("a loaded train's stop has an editor")
+    skipped.push(Skip { station, editor: authority.editor.name })
+  }
+
+  skipped
+}
+
+data OnwardView is Json {
+  text: Text,
+  written_at: Moment,
+  stations: List<Text>,
+  skipped: List<Skip>,
+}
 
 fn write_onward(
   caller: SignedIn<Text>,
@@ -168,7 +190,8 @@ fn write_onward(
     batch = batch_onward(state, tx, from, draft.text)
     room.publish(edit state, edit tx, batch)
     stations = batch.map((stop, _) => stop.2)
-    http.json_of(200, OnwardView { text: draft.text, written_at: tx.now, stations })
+    skipped = skipped_by(batch, state, from)
+    http.json_of(200, OnwardView { text: draft.text, written_at: tx.now, stations, skipped })
   })
 }
 

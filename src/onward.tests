@@ -194,6 +194,24 @@ test "the reply names each station that it skipped, and its editor" {
   })
 }
 
+test "a station is skipped once, and only if the train stops there from the named stop on" {
+  with_server(() => {
+    crew = load_line([("3", samples.train(9, "ASD BKL UT ED UT BKL"))])
+    for station in ["BKL", "UT"] {
+      expect crew.cor.put("/stations/{station}/editor", `{"editor":"ute"}`).status() == 200
+    }
+
+    for (number, from, skipped) in [
+      ("3", "ASD", "BKL UT"),
+      ("3", "ED", "UT BKL"),
+      ("1", "ASD", "UT"),
+      ("1", "ED", ""),
+    ] {
+      expect column(onward(crew.lotte, number, from, "Op tijd"), "skipped", "station") == skipped
+    }
+  })
+}
+
 test "an editor who has both jobs writes each stop under its own control" {
   with_server(() => {
     crew = load_line()
