@@ -1,5 +1,6 @@
 import server/scenarios
-import ./samples { delay }
+import ./arnhem_line { day_json }
+import ./samples { at_hour, delay }
 import ./scenes { Crew, load_railway, network_json, timetable_json, with_server }
 
 with scenarios
@@ -68,6 +69,26 @@ test "a service day's trains depart from 22:00 the day before, and before 06:00 
     }
 
     expect cor.get("/timetable/2027-03-02").body == widest
+  })
+}
+
+test "a night train is loaded under one day at most" {
+  with_server(() => {
+    cor = arnhem_line.load().cor
+    (monday, tuesday, night) = ("/timetable/2027-03-01", "/timetable/2027-03-02", at_hour(23) + 30m)
+    expect cor.put(monday, day_json([("9", night)])).status() == 200
+
+    double =
+      day_json([("1", at_hour(33)), ("9", night)]).replace("{night}", "2027-03-02T00:30:00+01:00")
+    reply = cor.put(tuesday, double)
+    expect reply.status() == 400 and reply.text_at("field") == "trains[1].number"
+    expect cor.get(tuesday).body == day_json([])
+
+    expect cor.put(tuesday, day_json([("1", at_hour(33)), ("10", night)])).status() == 200
+    expect cor.put(tuesday, day_json([("1", at_hour(33)), ("9", night + 24h)])).status() == 200
+    expect cor.put(monday, day_json([("9", night)])).status() == 200
+    expect cor.put(monday, day_json([])).status() == 200
+    expect cor.put(tuesday, double).status() == 200
   })
 }
 
