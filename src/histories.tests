@@ -56,6 +56,12 @@ fn block_of(onset: Onset, ending: Ending?) -> ModelBlock {
   }
 }
 
+// The first and last hours at which a train may leave under either day.
+table Night | hour: Int {
+  evening   | 22
+  morning   | 29
+}
+
 type Person = ina | ivo | ute
 
 // This picks one of the incidents, trains, stations or sections that there are at the time.
@@ -92,6 +98,7 @@ type Action =
   | run_all_trains_but(Day, Choice)
   | reroute(Choice, Choice, Hops)
   | retime(Choice, Hours)
+  | run_night_train(Day, Night)
   | cancel_day(Day)
   | reload_with_tag(Day?, Choice, Choice)
   | announce_train(Choice)
@@ -230,6 +237,10 @@ fn History.act(edit self, action: Action) {
     :retime(choice, hours) => {
       run = pick(@model.runs, choice) else return
       @replace_train(run, samples.delay(run.train, 1h * hours))
+    }
+    :run_night_train(day, night) => {
+      train = samples.train(night.hour, "ASD BKL UT")
+      @replace_train(Run { date: day.date, number: "9", train }, train)
     }
     :cancel_day(day) => @load_day(cor, day.date, [])
     :reload_with_tag(day, seen, sent) => @reload_with_tag(day, seen, sent)
@@ -376,7 +387,8 @@ fn day_json(runs: [Run]) -> Text { timetable_json(runs.map(run => (run.number, r
 
 fn History.load_day(edit self, sender: TestClient, date: Str, runs: List<Run>) {
   reply = sender.put("/timetable/{date}", day_json(runs))
-  if runs.all(run => run.is_on_its_day() and @model.network.carries(run.train)) {
+  if runs.all(run => run.is_on_its_day() and @model.network.carries(run.train))
+      and not runs.any(run => @model.has_double_of(run)) {
     @model.runs = @model.runs.filter(run => run.date != date) + runs
     @settle(reply)
   } else {
@@ -589,9 +601,10 @@ fn random_action_with_ends(edit rng: Rng) -> Action {
 fn random_risky_action(edit rng: Rng) -> Action {
   (a, b, day) = (u8(rng.below(256)), u8(rng.below(256)), any_of(edit rng, Day.all))
   (track, ending) = (any_of(edit rng, Track.all), any_of(edit rng, Ending.all))
-  match rng.below(4) {
+  match rng.below(6) {
     0..=1 => :spread_from_now(a, track, if rng.chance(0.8) { some(ending) } else { none })
-    2 => :reload_with_tag(none, a, b)
+    2..=3 => :run_night_train(day, any_of(edit rng, Night.all))
+    4 => :reload_with_tag(none, a, b)
     else => :reload_with_tag(day, a, b)
   }
 }

@@ -165,6 +165,14 @@ pub fn ModelNetwork.carries(self, train: Train) -> Bool {
   true
 }
 
+pub fn Model.has_double_of(self, run: Run) -> Bool {
+  @runs.any(other => {
+    other.date != run.date
+      and other.number == run.number
+      and other.train.departs == run.train.departs
+  })
+}
+
 // Each section that a train uses or an incident blocks still joins the same two stations.
 pub fn Model.accepts(self, new: ModelNetwork) -> Bool {
   used = @runs.flat_map(run => run.train.legs.map(leg => "{leg.section}"))

@@ -110,6 +110,17 @@ pub fn State.recombine_incidents(edit self) {
   @set_incidents(@incidents())
 }
 
+// Another day has a train with that number and departure. Only neighbouring service days overlap.
+// Old data may have a train that's off its service day, which mustn't obstruct the right day.
+pub fn State.is_under_another_day(self, id: TrainId, departs: Moment) -> Bool {
+  (date, number) = id
+  [-1, 1].any(days => {
+    other = date.plus_days(days) else return false
+    @trains.read((other, number), twin => twin.departs == departs and twin.departs_on(other))
+      == true
+  })
+}
+
 // Returns none if no loaded train makes that stop.
 pub fn State.authority(self, stop: StopId) -> Authority? {
   // Every stop has an editor.
@@ -206,6 +217,13 @@ pub State is saved_state.Stored {
     )
     kept_service_days = tx.keeps_rule("a train departs on its service day", on_their_days)
     proved require kept_service_days
+
+    // Doubles that were saved before this rule stay too.
+    adds_no_double = trains.all_changes(
+      before.trains,
+      (id, _, now) => now is not some(train) or not after.is_under_another_day(id, train.departs),
+    )
+    tx.guard_rule("a train is loaded under one day", adds_no_double)
 
     // An editor can't appoint anyone, and package.stet lets them remove nobody but themselves. So
     // their changes skip the search, as long as they're still a member.

@@ -76,6 +76,17 @@ test "a new or retimed train departs on its service day" {
   expect broken == "a train departs on its service day"
 }
 
+test "a train can't be loaded under two days" {
+  hour = each(22, 29)
+  broken = broken_rule("cor", :controller, (state, _) => {
+    for day in [monday, monday.with_day(2)] {
+      state.trains.put((day, "9"), samples.train(hour, "RTD GD"))
+    }
+  })
+
+  expect broken == "a train is loaded under one day"
+}
+
 test "every editor is a member of staff" {
   station = Station { name: "Utrecht", local_editor: editor("nobody") }
   expect broken_rule("cor", :controller, (state, _) => state.stations.put("UT", station))
