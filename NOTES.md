@@ -3,6 +3,9 @@
 ## Open questions
 - Should `If-Match: *` be accepted? HTTP lets it match any tag, but it could then overwrite a change that
   its sender hasn't seen, which rule 16 forbids. For now it gets 412. To overwrite, leave the header out.
+- Should a train that old data has under a wrong day count as a double? Monday morning's train may have
+  been saved under Tuesday. Counting it would refuse Monday's right timetable, which rule 10 forbids. For
+  now it doesn't count, so that train is under both days until a controller reloads Tuesday.
 
 ## Rules that must always hold
 1. Each train's announcement at each station has exactly one responsible editor, and nobody else
@@ -26,13 +29,15 @@
 12. Making room never takes down an announcement for a train that is still to run, is running, or was
     due at its terminus within the last six hours. Each one taken down is listed once.
 13. While no blockage has an end, every reply is as it was before they could, on older data too.
-    The exceptions are tags, 412, `skipped`, and the 400s for a gap and a missing `since`.
-14. An onward request that's refused changes nothing, and expires nothing.
+    The exceptions are tags, 412, `skipped`, and the 400s for a gap, a missing `since` and a double.
+14. A refused request changes nothing, and lapses or expires nothing.
 15. A reader sees all of an onward request's announcements or none of them, also after a crash.
 16. A request with `If-Match` never overwrites a change that its sender hasn't seen. Only the network and
     each day have tags, so other routes ignore the header.
 17. Marking track with `since` blocks a section at no moment outside the request's period and its old
     blockage.
+18. No change adds a double, which is a train with the number and departure of one under another day.
+    Doubles that were saved before this rule stay, and obstruct only a reload that keeps one.
 
 ## Other rules
 - Incidents overlap when they block the same section and each of those blockages starts before the other
@@ -88,6 +93,7 @@
 - `If-Match` may list several tags, and one has to be the current one, in its quotes and not weak. The 412
   comes after 401, 403 and the refusal of a body that can't be read, and before any other 400 or 409.
 - A train's legs have to follow the track, never go back in time, and end with a stop.
+- A timetable gets 400 with the field `trains[N].number` for its first double, after its other refusals.
 - Codes and train numbers are 1 to 32 letters, digits or hyphens, and their case matters.
 - Nobody signs up. Admins come only from `ADMIN_NAME`, and set people's passwords, so an admin could
   sign in as any of them. A staff name can't have an @.

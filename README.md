@@ -79,6 +79,10 @@ If someone has changed that day meanwhile, the reply is 412 `stale` and nothing 
 and make your edit in the new copy. The network works the same way. Without `If-Match`, a `PUT`
 overwrites whatever is there.
 
+A night train can be loaded under only one of the two days that allow its departure. A timetable gets 400
+if another day has a train with the same number and moment of departure. A copy with another departure
+time counts as another train, and is accepted. So to move a train to the other day, remove it first.
+
 If an admin leaves or their password is stolen, restart the server with a new `ADMIN_NAME` and
 `ADMIN_PASSWORD`. An admin can remove or reset the admins who were added before them, and no other.
 

@@ -61,6 +61,7 @@ fn load(by: Controller, request: Request, date: Date, day: Day) -> Response {
       )
     }
 
+    check_no_doubles(state, date, day.trains)
     state.recombine_incidents()
     lapses.take_down_and_respond(edit state, edit tx)
   })
@@ -94,6 +95,14 @@ fn check_stops_per_station(state: State, date: Date) {
     "trains",
     "can make at most {max_stops_per_station} stops at one station",
   )
+}
+
+fn check_no_doubles(state: State, date: Date, entries: [TrainEntry]) {
+  for at, entry in entries {
+    if state.is_under_another_day((date, entry.number), entry.departs) {
+      fail refusals.invalid("trains[{at}].number", "is under another day, with the same departure")
+    }
+  }
 }
 
 fn show(_: SignedIn<Text>, request: Request, date: Date) -> Response {

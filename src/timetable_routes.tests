@@ -92,6 +92,24 @@ test "a night train is loaded under one day at most" {
   })
 }
 
+test "the first double is refused, under the earlier day too, unless anything else is wrong" {
+  with_server(() => {
+    cor = arnhem_line.load().cor
+    (monday, first, last) = ("/timetable/2027-03-01", at_hour(22), at_hour(30) - 1ms)
+    expect cor.put("/timetable/2027-03-02", day_json([("8", first), ("9", last)])).status() == 200
+    for (day, field) in [
+      (day_json([("9", last), ("8", first)]), "trains[0].number"),
+      (day_json([("9", first), ("8", first)]), "trains[1].number"),
+      (day_json([("9", last), ("7", at_hour(30))]), "trains[1].departs"),
+    ] {
+      reply = cor.put(monday, day)
+      expect reply.status() == 400 and reply.text_at("field") == field
+    }
+
+    expect cor.put(monday, day_json([("8", first + 1ms), ("9", last - 1ms)])).status() == 200
+  })
+}
+
 test "all staff can list the days that have trains, earliest first" {
   with_server(() => {
     Crew { cor, lotte, .. } = scenes.load_network()

@@ -62,8 +62,14 @@ pub fn hire(admin: web.Client, name: Str) -> web.Client {
   log_in(name)
 }
 
-pub fn status_of(api: web.Client, method: Literal, path: Url, body: Str) -> Int {
-  request = web.Request { method, body: :bytes("application/json", body) }
+pub fn status_of(
+  api: web.Client,
+  method: Literal,
+  path: Url,
+  body: Str,
+  headers: [(Str, Str)] = [],
+) -> Int {
+  request = web.Request { method, headers, body: :bytes("application/json", body) }
   :response(reply) = api.send(path, request) else panic("there was no reply")
   reply.status
 }

@@ -31,6 +31,13 @@ fn main() {
   id = timed(api, "list incidents", "GET", "/incidents").at("incidents").item(0).at("id").text()
   _ = timed(api, "clear the incident", "DELETE", "/incidents/{id}")
   _ = timed(api, "load Wednesday", "PUT", "/timetable/2027-03-03", wednesday)
+  _ = timed(
+    api,
+    "load Tuesday's train under Monday",
+    "PUT",
+    "/timetable/2027-03-01",
+    wednesday.replace("03-03", "03-01"),
+  )
   _ = timed(api, "empty Tuesday", "PUT", "/timetable/2027-03-02", `{"trains":[]}`)
   for (by, whom) in [("root", "peer"), ("peer", "root")] {
     check(reset_status(by, whom) == 403, "the saved admins aren't equals")
