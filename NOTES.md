@@ -115,5 +115,6 @@
 - That write is accepted if fewer than 10,000 remain, or if fewer than 12,000 remain and fewer than 100
   of them are the writer's. Otherwise it gets 409 `too_many`, and nothing changes or expires.
 - An onward request gets 409 `too_many` just if one of its stops would, were they written one by one. It
-  expires what those writes would, but never its own announcements. So a kind can reach 12,100.
-- Rewriting or withdrawing is never refused for room. A controller's change can take down all 24,200.
+  expires what those writes would, but never its own announcements. So local ones can reach 12,100.
+  Incident ones can reach 12,099, since an incident gets at most 100 of a train's stations.
+- Rewriting or withdrawing is never refused for room. A controller's change can take down all 24,199.

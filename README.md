@@ -196,8 +196,8 @@ An error has an `error` code, a `message` and often a `field`. To retry a write 
   that the rank worked out for a new admin is above everyone's. The toolchain compares the ranks.
 - Races, crashes and disk faults; each role's routes; and refusals of bad input.
 - The built program at all its limits at once, where the heaviest change takes about a second.
-  That includes taking down 24,000 announcements, 200 different periods on each section, and an onward
-  request of 101 stops that expires 20,000.
+  That includes taking down 24,199 announcements, which is the most that can be in force, 200 different
+  periods on each section, and an onward request of 101 stops that expires 20,000.
 - That data which was saved before service days were checked, before admins were ranked, and before
   blockages had ends, opens with the same replies and can still be changed.
 - That several staff at once can read the busiest station's list that the limits allow.

@@ -1,5 +1,9 @@
-// Checks that one change can take down all 24,000 announcements, when their lapses are as large as
-// can be, and the same change saves the largest timetable and the most incidents, with ends.
+// Checks that one change can take down the most announcements that can be in force, with the
+// longest texts, while it saves the largest timetable and the most incidents, with ends.
+//
+// A kind has room while it has 11,999, and an onward request for a train that's long gone then adds
+// all its stops. That's 101 local ones, but only 100 for an incident, which only gets stations at
+// the end of a leg. The next such request would expire those.
 import exec
 import json
 import tasks
@@ -10,6 +14,14 @@ import ./driver { array, check, hire, log_in, start, status_of, timed }
 const editor_count = 21
 const train_count = 12_000
 const legs_per_train = 22  // This makes a timetable just under 32 MiB.
+const most_in_force = (11_999 + 101) + (11_999 + 100)
+
+// The last line is longer, for two more trains that are as long as can be, and long gone.
+const last_line = editor_count - 1
+const max_legs = 100
+
+// The server has the real clock. The other trains only arrive in 2127, so theirs don't expire.
+const day = "2020-03-01"
 
 // Codes and names are as long as they can be.
 fn code(n: Int) -> Text { n.zero_pad(32) }
@@ -18,13 +30,13 @@ fn name(editor: Int) -> Text { editor.zero_pad(64) }
 // Section n joins station n to the next. The last 500 have no trains, and are for the other
 // incidents.
 const stations_per_line = legs_per_train + 1
-const first_spare = editor_count * stations_per_line
+const first_spare = last_line * stations_per_line + max_legs + 1
 
 fn on_line(line: Int, n: Int) -> Text { code(line * stations_per_line + n) }
 
 fn network() -> Text {
   stations = array(first_spare + 501, n => {
-    editor = name(n / stations_per_line % editor_count)
+    editor = name(min(n / stations_per_line, last_line))
     json.object().put("code", code(n)).put("name", code(n)).put("editor", editor).finish()
   })
 
@@ -40,23 +52,25 @@ fn open_incident(root: web.Client, editor: Int, sections: List<Text>) {
     .put("title", "t".repeat(200))
     .put("editor", name(editor))
     .put("sections", sections)
-    .put("since", "2127-03-01T12:00:00Z")
+    .put("since", "{day}T12:00:00Z")
     .put("until", "9999-12-31T00:00:00Z")
   _ = root.post("/incidents", :bytes("application/json", body.finish()))
 }
 
-// The first editor has 10,000 trains, and the others have 100 each.
+// The first editor has 10,000 trains, and the others have 100 each. The last has the long two too.
 fn line_of(train: Int) -> Int {
-  if train < 10_000 { 0 } else { 1 + (train - 10_000) / 100 }
+  if train < 10_000 { 0 } else { min(1 + (train - 10_000) / 100, last_line) }
 }
 
 // Every other train runs before noon, so a `shift` of 1 gives each stop the other kind of control.
-fn timetable(day: Str, shift: Int) -> Text {
-  trains = array(train_count, train => {
+fn timetable(count: Size, shift: Int) -> Text {
+  trains = array(count, train => {
     (line, at) = (line_of(train), "{day}T{11 + (train + shift) % 2}:00:00Z")
-    legs = array(legs_per_train, n => {
+    is_long_gone = train >= train_count
+    legs = array(if is_long_gone { max_legs } else { legs_per_train }, n => {
       (section, to) = (on_line(line, n), on_line(line, n + 1))
-      json.object().put("section", section).put("to", to).put("arrives", at).finish()
+      arrives: Str = if n == 0 or is_long_gone { at } else { "2127-03-01T00:00:00Z" }
+      json.object().put("section", section).put("to", to).put("arrives", arrives).finish()
     })
 
     "\{\"number\":\"{code(train)}\",\"origin\":\"{on_line(line, 0)}\","
@@ -66,14 +80,29 @@ fn timetable(day: Str, shift: Int) -> Text {
   `{"trains":` + trains + "}"
 }
 
+fn path_of(train: Int, stop: Int) -> Url {
+  "/trains/{day}/{code(train)}/announcements/{on_line(line_of(train), stop)}"
+}
+
+fn write(editor: web.Client, path: Url) -> Int {
+  status_of(editor, "PUT", path, json.object().put("text", "a".repeat(1_000)).finish())
+}
+
 // Announces the trains from `first` up to `end`, at two of their stations.
-fn announce(editors: [web.Client], day: Str, first: Size, end: Size) {
-  body = json.object().put("text", "a".repeat(1_000)).finish()
+fn announce(editors: [web.Client], first: Size, end: Size) {
   _ = tasks.map_index(2 * (end - first), max_tasks: 50, n => {
     train = first + n / 2
-    path: Url = "/trains/{day}/{code(train)}/announcements/{on_line(line_of(train), 1 + n % 2)}"
-    check(status_of(editors[line_of(train)], "PUT", path, body) == 200, "one was refused")
+    check(write(editors[line_of(train)], path_of(train, 1 + n % 2)) == 200, "one was refused")
   })
+}
+
+// Takes a kind that has 12,000 as far past that as it can go. `first` is 0 for local announcements
+// and 1 for incident ones, which picks a train of that kind, and its first stop of that kind.
+fn overfill(editor: web.Client, first: Int) {
+  onward: Url = "{path_of(train_count + first, first)}/onward"
+  check(write(editor, onward) == 409, "a full kind took more")
+  _ = editor.request(path_of(train_count - 2 + first, 1), web.Request { method: "DELETE" })
+  check(write(editor, onward) == 200, "the longest train was refused")
 }
 
 fn main() {
@@ -86,11 +115,18 @@ fn main() {
     open_incident(root, 0, List.filled_by(500, n => code(first_spare + n)))
   }
 
-  day = "2127-03-01"
-  _ = timed(root, "load the trains", "PUT", "/timetable/{day}", timetable(day, shift: 0))
-  announce(editors, day, 0, 10_000)
-  announce(editors, day, 10_000, train_count)
-  swapped = timed(root, "lapse them all", "PUT", "/timetable/{day}", timetable(day, shift: 1))
-  check(swapped.at("lapsed").at("count").int() == 24_000, "some didn't lapse")
+  _ = timed(
+    root,
+    "load the trains",
+    "PUT",
+    "/timetable/{day}",
+    timetable(train_count + 2, shift: 0),
+  )
+  announce(editors, 0, 10_000)
+  announce(editors, 10_000, train_count)
+  for first in [0, 1] { overfill(editors[last_line], first) }
+  swapped =
+    timed(root, "lapse them all", "PUT", "/timetable/{day}", timetable(train_count, shift: 1))
+  check(swapped.at("lapsed").at("count").int() == most_in_force, "some didn't lapse")
   check(exec.stop(server, :term, 30s) is :exited(0), "the server didn't stop cleanly")
 }
