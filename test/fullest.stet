@@ -88,11 +88,12 @@ fn write(editor: web.Client, path: Url) -> Int {
   status_of(editor, "PUT", path, json.object().put("text", "a".repeat(1_000)).finish())
 }
 
-// Announces the trains from `first` up to `end`, at two of their stations.
+// Announces the trains from `first` up to `end`, at their last two stations.
 fn announce(editors: [web.Client], first: Size, end: Size) {
-  _ = tasks.map_index(2 * (end - first), max_tasks: 50, n => {
-    train = first + n / 2
-    check(write(editors[line_of(train)], path_of(train, 1 + n % 2)) == 200, "one was refused")
+  _ = tasks.map_index(end - first, max_tasks: 50, n => {
+    train = first + n
+    path: Url = "{path_of(train, legs_per_train - 1)}/onward"
+    check(write(editors[line_of(train)], path) == 200, "one was refused")
   })
 }
 
@@ -101,7 +102,10 @@ fn announce(editors: [web.Client], first: Size, end: Size) {
 fn overfill(editor: web.Client, first: Int) {
   onward: Url = "{path_of(train_count + first, first)}/onward"
   check(write(editor, onward) == 409, "a full kind took more")
-  _ = editor.request(path_of(train_count - 2 + first, 1), web.Request { method: "DELETE" })
+  _ = editor.request(path_of(train_count - 2 + first, legs_per_train), web.Request {
+    method: "DELETE",
+  })
+
   check(write(editor, onward) == 200, "the longest train was refused")
 }
 
