@@ -147,6 +147,11 @@ An error has an `error` code, a `message` and often a `field`. To retry a write 
 - A request that only blocks more track, or blocks it for longer, hands no stop back to local staff and
   splits no combined incidents. One that also postpones a start, or cuts a blockage short, can do both.
 
+**Proved of marking more track** (`POST /incidents/:id/sections`):
+- With `since`, the incident then blocks each section at just the moments that it did before, and those
+  that the request asks for.
+- With `until` and no `since`, none of its blockages gets another start.
+
 **Proved of writing an announcement:**
 - There's limited room for announcements, but a request that only rewrites existing ones is never
   refused for room, and changes no others. An onward request that also adds one can be refused whole.
@@ -175,6 +180,8 @@ An error has an `error` code, a `message` and often a `field`. To retry a write 
   listed once.
 - Every current announcement has its authority, and each one that loses it is listed once.
 - A new lapse has the announcement that was taken down, and the right reason, successor and time.
+- No new or altered train has the number and departure of one under another day. A train that old data
+  has off its service day doesn't count.
 - Only controllers change the network, the timetable and the incidents.
 - Every station's and incident's editor is a member of staff. The build refuses the library's two
   ways to remove a member that this check would miss.
@@ -182,9 +189,11 @@ An error has an `error` code, a `message` and often a `field`. To retry a write 
 **Tested:**
 - The whole server against a slow model, on generated histories. Over two service days, they open,
   spread, postpone, reassign and clear incidents, set, move and remove ends, reroute, retime and cancel
-  trains, reload the network, change local editors, write announcements singly and onward, withdraw them,
-  and cut the power. After each step, every field of every incident, day, train, station and lapse is
-  compared.
+  trains, load night trains under either day, reload the network, send copies with old and current tags,
+  change local editors, write announcements singly and onward, withdraw them, and cut the power. After each
+  step, every field of every incident, day, train, station and lapse is compared.
+- That a tag changes just when its body does and never comes back, on those histories, and that a stale
+  copy overwrites nothing, also in races and through crashes.
 - Who leads each incident and each stop against that model, on 2,000 drawn days with many periods.
 - Which new announcements get room, and that all that should expire do, at and around each limit.
   The model leaves this out, since its histories never fill the room. A small model that writes stops
@@ -198,6 +207,6 @@ An error has an `error` code, a `message` and often a `field`. To retry a write 
 - The built program at all its limits at once, where the heaviest change takes about a second.
   That includes taking down 24,199 announcements, which is the most that can be in force, 200 different
   periods on each section, and an onward request of 101 stops that expires 20,000.
-- That data which was saved before service days were checked, before admins were ranked, and before
-  blockages had ends, opens with the same replies and can still be changed.
+- That data which was saved before service days were checked, before admins were ranked, before
+  blockages had ends, and with a train under two days, opens with the same replies and can still be changed.
 - That several staff at once can read the busiest station's list that the limits allow.
