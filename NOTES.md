@@ -1,12 +1,5 @@
 # Notes
 
-## Open questions
-- Should `If-Match: *` be accepted? HTTP lets it match any tag, but it could then overwrite a change that
-  its sender hasn't seen, which rule 16 forbids. For now it gets 412. To overwrite, leave the header out.
-- Should a train that old data has under a wrong day count as a double? Monday morning's train may have
-  been saved under Tuesday. Counting it would refuse Monday's right timetable, which rule 10 forbids. For
-  now it doesn't count, so that train is under both days until a controller reloads Tuesday.
-
 ## Rules that must always hold
 1. Each train's announcement at each station has exactly one responsible editor, and nobody else
    can write or withdraw it. Making room is the only way that one editor's request ends another's.
@@ -28,16 +21,17 @@
 11. No admin can shut out an admin who was added after them.
 12. Making room never takes down an announcement for a train that is still to run, is running, or was
     due at its terminus within the last six hours. Each one taken down is listed once.
-13. While no blockage has an end, every reply is as it was before they could, on older data too.
-    The exceptions are tags, 412, `skipped`, and the 400s for a gap, a missing `since` and a double.
+13. Data that an older build saved still opens, with the same replies.
 14. A refused request changes nothing, and lapses or expires nothing.
 15. A reader sees all of an onward request's announcements or none of them, also after a crash.
 16. A request with `If-Match` never overwrites a change that its sender hasn't seen. Only the network and
-    each day have tags, so other routes ignore the header.
+    each day have tags, so other routes ignore the header. `If-Match: *` doesn't say what was seen, so it
+    gets 412.
 17. Marking track with `since` blocks a section at no moment outside the request's period and its old
     blockage.
 18. No change adds a double, which is a train with the number and departure of one under another day.
-    Doubles that were saved before this rule stay, and obstruct only a reload that keeps one.
+    Doubles that were saved before this rule stay, and obstruct only a reload that keeps one. A train that
+    old data has under a wrong day doesn't count as a double.
 
 ## Other rules
 - Incidents overlap when they block the same section and each of those blockages starts before the other
