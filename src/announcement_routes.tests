@@ -1,5 +1,5 @@
 import server/scenarios
-import ./scenes { announce, announcement_path, load_railway, open_incident, with_server }
+import ./scenes { announce, announcement_path, load_railway, with_server }
 
 with scenarios
 
@@ -33,7 +33,7 @@ test "there's an announcement only where a train stops" {
 test "at an affected station, the incident's editor has just the affected trains" {
   with_server(() => {
     crew = load_railway()
-    id = open_incident(crew, "ina", ["ASD-BKL"])
+    id = crew.open("ina", ["ASD-BKL"])
     reply = crew.ute.get("/stations/UT/trains/2027-03-01")
     expect reply.int_at("stops.size") == 4 and reply.text_at("stops.2.incident") == id
     for at, (number, editor) in [("400", "ute"), ("101", "ute"), ("100", "ina"), ("200", "ute")] {

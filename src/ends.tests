@@ -1,11 +1,10 @@
 // Scenes in which blockages have an end.
-import json
 import sim
 import tasks
 import time
 import server/scenarios { Reply, kill, move_clock, start, wait }
 import ./arnhem_line { count_announced }
-import ./scenes { Crew, announce, column, onward, timetable_json, with_server }
+import ./scenes { Crew, announce, column, onward, refuses, timetable_json, with_server }
 import ./timetable { Leg, Train }
 
 with scenarios
@@ -54,80 +53,32 @@ fn load_seven_trains() -> Crew {
   crew
 }
 
-data Body is json.Json {
-  title: Text? = none,
-  editor: Text? = none,
-  sections: List<Text>? = none,
-  since: Moment? = none,
-  until: Moment? = none,
-}
-
-fn Crew.try_to_open(self, editor: Text, section: Text, since: Moment?, until: Moment?) -> Reply {
-  body = Body { title: "Works", editor, sections: [section], since, until }
-  @cor.post("/incidents", json.encode(body))
-}
-
-// Returns the new incident's path.
-fn Crew.open(self, editor: Text, section: Text, since: Moment, until: Moment?) -> Text {
-  "/incidents/" + @try_to_open(editor, section, since, until).text_at("incident.id")
-}
-
-fn Crew.mark(self, path: Str, sections: List<Text>, since: Moment?, until: Moment?) -> Reply {
-  @cor.post("{path}/sections", json.encode(Body { sections, since, until }))
-}
-
-fn Crew.set_period(self, path: Str, section: Str, since: Moment?, until: Moment?) -> Reply {
-  @cor.put("{path}/sections/{section}", json.encode(Body { since, until }))
-}
-
-fn Crew.set_end(self, path: Str, until: Moment?) -> Reply {
-  @cor.put("{path}/until", json.encode(Body { until }))
-}
-
-fn Crew.trains(self, path: Str) -> Text { column(@cor.get(path), "trains", "number") }
-
-// Each incident's lead editor, oldest first.
-fn Crew.leads(self) -> Text { column(@cor.get("/incidents"), "incidents", "lead_editor") }
-
-// The incident's periods in the order of their sections, as in "09:00-11:30 11:00-".
-fn Crew.periods(self, path: Str) -> Text {
-  blocks = json.try_decode<List<Body>>(@cor.get(path).json_at("incident.blocks"))
-    else panic("the reply has another shape")
-  blocks.map(block => "{clock_of(block.since)}-{clock_of(block.until)}").join(" ")
-}
-
-fn clock_of(moment: Moment?) -> Text { time.format(moment else return "")[11..16] }
-
 // The train, the reason and the successor of a change's only lapse.
 fn lapse(reply: Reply) -> Text {
   expect reply.int_at("lapsed.count") == 1
   ["number", "reason", "passed_to"].map(field => reply.text_at("lapsed.lapses.0.{field}")).join(" ")
 }
 
-fn refuses(reply: Reply, field: Str) -> Bool {
-  reply.status() == 400 and reply.text_at("field") == field
-}
-
 test "marking a section again keeps the earlier start and the later end" {
   with_server(() => {
     crew = load_seven_trains()
-    path = crew.open("ina", "ASD-BKL", at("09:00"), at("09:05"))
-    expect crew.cor.get(path).json_at("trains")
+    id = crew.open("ina", ["ASD-BKL"], at("09:00"), at("09:05"))
+    expect crew.incident(id).json_at("trains")
       == `[{"date":"2027-03-01","number":"1","stations":["UT"]}]`
 
-    expect crew.mark(path, ["ASD-BKL", "BKL-UT"], at("11:00"), at("11:30")).status() == 400
-    expect crew.mark(path, ["ASD-BKL"], at("09:05"), at("11:00")).status() == 200
-    expect crew.mark(path, ["ASD-BKL", "BKL-UT"], at("11:00"), at("11:30")).status() == 200
-    expect crew.periods(path) == "09:00-11:30 11:00-11:30" and crew.trains(path) == "1 2 3"
+    expect crew.mark(id, ["ASD-BKL", "BKL-UT"], at("11:00"), at("11:30")).status() == 400
+    expect crew.mark(id, ["ASD-BKL"], at("09:05"), at("11:00")).status() == 200
+    expect crew.mark(id, ["ASD-BKL", "BKL-UT"], at("11:00"), at("11:30")).status() == 200
+    expect crew.periods(id) == "09:00-11:30 11:00-11:30" and crew.trains(id) == "1 2 3"
 
-    before = crew.cor.get(path).body
-    expect crew.mark(path, ["ASD-BKL"], at("09:10"), at("09:15")).status() == 200
-    expect crew.cor.get(path).body == before
+    before = crew.incident(id).body
+    expect crew.mark(id, ["ASD-BKL"], at("09:10"), at("09:15")).status() == 200
+    expect crew.incident(id).body == before
 
     // Once it has no end, a request that has one doesn't give it one.
     for until in [none, some(at("09:15"))] {
-      expect crew.mark(path, ["ASD-BKL"], at("09:10"), until).status() == 200
-      expect crew.periods(path) == "09:00- 11:00-11:30" and crew.trains(path) == "1 2 3 4"
+      expect crew.mark(id, ["ASD-BKL"], at("09:10"), until).status() == 200
+      expect crew.periods(id) == "09:00- 11:00-11:30" and crew.trains(id) == "1 2 3 4"
     }
   })
 }
@@ -135,18 +86,18 @@ test "marking a section again keeps the earlier start and the later end" {
 test "incidents combine and split as their times at a station meet and part" {
   with_server(() => {
     crew = load_seven_trains()
-    _ = crew.open("ina", "BKL-UT", at("09:00"), at("10:25"))
-    path = crew.open("ivo", "GD-UT", at("10:35"), at("11:00"))
-    expect crew.trains(path) == "7" and crew.leads() == "ina ivo"
+    _ = crew.open("ina", ["BKL-UT"], at("09:00"), at("10:25"))
+    id = crew.open("ivo", ["GD-UT"], at("10:35"), at("11:00"))
+    expect crew.trains(id) == "7" and crew.leads() == "ina ivo"
 
-    _ = crew.set_period(path, "GD-UT", at("09:45"), at("09:50"))
-    expect crew.trains(path) == "5" and crew.leads() == "ina ina"
+    _ = crew.set_period(id, "GD-UT", at("09:45"), at("09:50"))
+    expect crew.trains(id) == "5" and crew.leads() == "ina ina"
 
-    _ = crew.set_period(path, "GD-UT", at("10:05"), at("11:00"))
-    expect crew.trains(path) == "6 7" and crew.leads() == "ina ina"
+    _ = crew.set_period(id, "GD-UT", at("10:05"), at("11:00"))
+    expect crew.trains(id) == "6 7" and crew.leads() == "ina ina"
 
     expect announce(crew.ina, "7", "UT", "Rijdt niet") == 200
-    expect lapse(crew.set_period(path, "GD-UT", at("10:35"), at("11:00"))) == "7 editor_changed ivo"
+    expect lapse(crew.set_period(id, "GD-UT", at("10:35"), at("11:00"))) == "7 editor_changed ivo"
     expect crew.leads() == "ina ivo"
   })
 }
@@ -154,13 +105,13 @@ test "incidents combine and split as their times at a station meet and part" {
 test "an end has to be later than the request's start, and may be in the past" {
   with_server(() => {
     crew = load_seven_trains()
-    path = crew.open("ina", "ASD-BKL", at("06:00"), at("07:00"))
-    expect refuses(crew.mark(path, ["ASD-BKL"], at("10:00"), at("10:00")), "until")
-    expect refuses(crew.mark(path, ["ASD-BKL", "BKL-UT"], none, at("08:00")), "until")
-    expect refuses(crew.set_period(path, "ASD-BKL", at("10:00"), at("10:00")), "until")
-    expect refuses(crew.set_period(path, "ASD-BKL", none, at("10:00")), "since")
-    expect crew.set_period(path, "BKL-UT", at("10:00"), at("10:00")).status() == 404
-    expect crew.periods(path) == "06:00-07:00"
+    id = crew.open("ina", ["ASD-BKL"], at("06:00"), at("07:00"))
+    expect refuses(crew.mark(id, ["ASD-BKL"], at("10:00"), at("10:00")), "until")
+    expect refuses(crew.mark(id, ["ASD-BKL", "BKL-UT"], none, at("08:00")), "until")
+    expect refuses(crew.set_period(id, "ASD-BKL", at("10:00"), at("10:00")), "until")
+    expect refuses(crew.set_period(id, "ASD-BKL", none, at("10:00")), "since")
+    expect crew.set_period(id, "BKL-UT", at("10:00"), at("10:00")).status() == 404
+    expect crew.periods(id) == "06:00-07:00"
   })
 }
 
@@ -168,17 +119,17 @@ test "moving an end takes trains over and hands them back" {
   with_server(() => {
     crew = load_seven_trains()
     expect announce(crew.ute, "2", "UT", "Op tijd") == 200
-    path = crew.open("ina", "BKL-UT", at("09:00"), at("10:20"))
-    expect crew.trains(path) == "1" and crew.ute.get("/trains/{monday}/2").contains("Op tijd")
-    expect lapse(crew.set_period(path, "BKL-UT", at("09:00"), at("10:20:01"))) == "2 taken_over ina"
+    id = crew.open("ina", ["BKL-UT"], at("09:00"), at("10:20"))
+    expect crew.trains(id) == "1" and crew.ute.get("/trains/{monday}/2").contains("Op tijd")
+    expect lapse(crew.set_period(id, "BKL-UT", at("09:00"), at("10:20:01"))) == "2 taken_over ina"
 
-    expect crew.set_period(path, "BKL-UT", at("09:00"), none).json_at("incident.blocks")
+    expect crew.set_period(id, "BKL-UT", at("09:00"), none).json_at("incident.blocks")
       == `[{"section":"BKL-UT","since":"2027-03-01T09:00:00.000Z"}]`
-    expect crew.trains(path) == "1 2 3 4"
+    expect crew.trains(id) == "1 2 3 4"
 
     expect announce(crew.ina, "1", "UT", "Rijdt niet") == 200
     expect crew.ina.put("/trains/{tuesday}/4/announcements/UT", `{"text":"Bus"}`).status() == 200
-    expect lapse(crew.set_end(path, at("10:00"))) == "4 handed_back ute"
+    expect lapse(crew.set_end(id, at("10:00"))) == "4 handed_back ute"
   })
 }
 
@@ -186,37 +137,37 @@ test "an incident's end needs a controller, and a time after all of its starts" 
   with_server(() => {
     move_clock(-1h)
     crew = load_seven_trains()
-    expect refuses(crew.try_to_open("ina", "ASD-BKL", at("09:00"), at("09:00")), "until")
-    expect refuses(crew.try_to_open("ina", "ASD-BKL", none, at("07:00")), "until")
+    expect refuses(crew.try_to_open("ina", ["ASD-BKL"], at("09:00"), at("09:00")), "until")
+    expect refuses(crew.try_to_open("ina", ["ASD-BKL"], none, at("07:00")), "until")
     expect crew.leads() == ""
 
-    path = crew.open("ina", "ASD-BKL", at("09:00"), none)
-    _ = crew.mark(path, ["BKL-UT"], at("11:00"), none)
-    expect refuses(crew.set_end(path, at("11:00")), "until")
-    expect crew.periods(path) == "09:00- 11:00-" and crew.trains(path) == "1 2 3 4"
+    id = crew.open("ina", ["ASD-BKL"], at("09:00"), none)
+    _ = crew.mark(id, ["BKL-UT"], at("11:00"), none)
+    expect refuses(crew.set_end(id, at("11:00")), "until")
+    expect crew.periods(id) == "09:00- 11:00-" and crew.trains(id) == "1 2 3 4"
 
-    expect crew.set_end(path, at("12:00")).status() == 200
-    expect crew.ina.put("{path}/until", json.encode(Body { until: at("13:00") })).status() == 403
-    expect refuses(crew.set_end(path, none), "until")
-    expect refuses(crew.cor.put("{path}/until", `{"until":null}`), "until")
-    expect crew.set_end("/incidents/unknown", at("13:00")).status() == 404
-    expect crew.periods(path) == "09:00-12:00 11:00-12:00" and crew.trains(path) == "1 2 3"
+    expect crew.set_end(id, at("12:00")).status() == 200
+    expect crew.ina.put("/incidents/{id}/until", `{"until":"2027-03-01T13:00:00Z"}`).status() == 403
+    expect refuses(crew.set_end(id, none), "until")
+    expect refuses(crew.cor.put("/incidents/{id}/until", `{"until":null}`), "until")
+    expect crew.set_end("unknown", at("13:00")).status() == 404
+    expect crew.periods(id) == "09:00-12:00 11:00-12:00" and crew.trains(id) == "1 2 3"
   })
 }
 
 test "a later end combines incidents by a train or a section, and moves no other's end" {
   with_server(() => {
     crew = load_seven_trains()
-    works = crew.open("ivo", "BKL-UT", at("10:25"), at("12:00"))
-    fault = crew.open("ina", "BKL-UT", at("09:00"), at("10:20"))
+    works = crew.open("ivo", ["BKL-UT"], at("10:25"), at("12:00"))
+    fault = crew.open("ina", ["BKL-UT"], at("09:00"), at("10:20"))
     expect crew.trains(works) == "2 3" and crew.trains(fault) == "1" and crew.leads() == "ivo ina"
 
     expect announce(crew.ina, "1", "UT", "Rijdt niet") == 200
     expect lapse(crew.set_end(fault, at("10:25"))) == "1 editor_changed ivo"
     expect crew.trains(fault) == "1 2" and crew.periods(works) == "10:25-12:00"
 
-    first = crew.open("ute", "ASD-BKL", at("13:00"), at("14:00"))
-    second = crew.open("lotte", "ASD-BKL", at("14:00"), at("15:00"))
+    first = crew.open("ute", ["ASD-BKL"], at("13:00"), at("14:00"))
+    second = crew.open("lotte", ["ASD-BKL"], at("14:00"), at("15:00"))
     expect crew.trains(first) == "" and crew.trains(second) == ""
     expect crew.leads() == "ivo ivo ute lotte"
     _ = crew.set_end(first, at("14:00:01"))
@@ -227,8 +178,8 @@ test "a later end combines incidents by a train or a section, and moves no other
 test "a fault is combined with tomorrow's works until it has an end" {
   with_server(() => {
     crew = load_seven_trains()
-    works = crew.open("ivo", "BKL-UT", at("09:00", tuesday), at("10:00", tuesday))
-    fault = crew.open("ina", "GD-UT", at("09:00"), none)
+    works = crew.open("ivo", ["BKL-UT"], at("09:00", tuesday), at("10:00", tuesday))
+    fault = crew.open("ina", ["GD-UT"], at("09:00"), none)
     expect crew.trains(works) == "4" and crew.trains(fault) == "5 6 7" and crew.leads() == "ivo ivo"
 
     _ = crew.set_end(fault, at("12:00"))
@@ -240,11 +191,11 @@ test "a fault is combined with tomorrow's works until it has an end" {
 test "an end that passes shows as overdue, and moves no control" {
   with_server(() => {
     crew = load_seven_trains()
-    path = crew.open("ina", "BKL-UT", at("09:00"), at("10:00"))
+    id = crew.open("ina", ["BKL-UT"], at("09:00"), at("10:00"))
     expect announce(crew.ina, "1", "UT", "Rijdt niet") == 200
     for (clock, overdue) in [("09:59:59", "false"), ("10:00", "true"), ("10:15", "true")] {
       wait(at(clock) - Clock.now() + 1ms)  // A wait is rounded down to a millisecond.
-      expect crew.ute.get(path).json_at("incident.blocks.0.overdue") == overdue
+      expect crew.ute.get("/incidents/{id}").json_at("incident.blocks.0.overdue") == overdue
       expect crew.ute.get("/incidents").json_at("incidents.0.blocks.0.overdue") == overdue
     }
 
@@ -260,44 +211,44 @@ test "an end that passes shows as overdue, and moves no control" {
       expect crew.ute.get("/lapses").int_at("lapses.size") == 0
     }
 
-    expect crew.set_end(path, at("10:00")).json_at("incident.blocks.0.overdue") == "true"
-    expect crew.set_end(path, at("11:00")).json_at("incident.blocks.0.overdue") == "false"
-    expect crew.trains(path) == "1 2"
+    expect crew.set_end(id, at("10:00")).json_at("incident.blocks.0.overdue") == "true"
+    expect crew.set_end(id, at("11:00")).json_at("incident.blocks.0.overdue") == "false"
+    expect crew.trains(id) == "1 2"
   })
 }
 
 test "an end that races a spread is set before it or after it, on every blockage" {
   with_server(() => {
     crew = load_seven_trains()
-    path = crew.open("ina", "ASD-BKL", at("09:00"), none)
+    id = crew.open("ina", ["ASD-BKL"], at("09:00"), none)
     (ended, marked) = simulate(
       only: [],
       () => tasks.all(
-        () => crew.set_end(path, at("12:00")),
-        () => crew.mark(path, ["ASD-BKL", "BKL-UT"], at("11:00"), at("13:00")),
+        () => crew.set_end(id, at("12:00")),
+        () => crew.mark(id, ["ASD-BKL", "BKL-UT"], at("11:00"), at("13:00")),
       ),
     )
 
     expect ended.status() == 200 and marked.status() == 200
-    expect (ended.int_at("incident.blocks.size"), crew.periods(path)) is (
+    expect (ended.int_at("incident.blocks.size"), crew.periods(id)) is (
       1,
       "09:00-13:00 11:00-13:00",
     ) | (2, "09:00-12:00 11:00-12:00")
   })
 }
 
-// Ina's works block BKL-UT, and Lotte has announced the 15:00 train. Returns their path too.
+// Ina's works block BKL-UT, and Lotte has announced the 15:00 train. Returns their id too.
 fn plan_works(since: Moment, until: Moment?) -> (Crew, Text) {
   crew = arnhem_line.load()
-  path = crew.open("ina", "BKL-UT", since, until)
+  id = crew.open("ina", ["BKL-UT"], since, until)
   expect onward(crew.lotte, "2", "ASD", "Op tijd").status() == 200
-  (crew, path)
+  (crew, id)
 }
 
 test "two nights of works don't block the day between" {
   with_server(() => {
-    (crew, path) = plan_works(at("01:00"), at("05:00"))
-    reply = crew.mark(path, ["BKL-UT"], at("01:00", tuesday), at("05:00", tuesday))
+    (crew, id) = plan_works(at("01:00"), at("05:00"))
+    reply = crew.mark(id, ["BKL-UT"], at("01:00", tuesday), at("05:00", tuesday))
     expect count_announced(crew.lotte, "2") == 5
     expect refuses(reply, "sections[0]") and reply.contains("open another incident")
   })
@@ -305,36 +256,35 @@ test "two nights of works don't block the day between" {
 
 test "periods that leave a gap are refused whole, and those that touch are joined" {
   with_server(() => {
-    (crew, path) = plan_works(at("09:00"), at("10:00"))
-    tomorrow = crew.mark(path, ["UT-ED", "BKL-UT"], at("09:00", tuesday), at("10:00", tuesday))
+    (crew, id) = plan_works(at("09:00"), at("10:00"))
+    tomorrow = crew.mark(id, ["UT-ED", "BKL-UT"], at("09:00", tuesday), at("10:00", tuesday))
     expect refuses(tomorrow, "sections[1]")
-    expect refuses(crew.mark(path, ["BKL-UT"], at("10:00:01"), none), "sections[0]")
-    expect refuses(crew.mark(path, ["BKL-UT"], at("08:00"), at("08:59:59")), "sections[0]")
-    expect refuses(crew.mark(path, ["BKL-UT", "BKL-UT"], at("11:00"), none), "sections[0]")
-    expect refuses(crew.mark(path, ["BKL-UT", "XX"], at("11:00"), none), "sections[1]")
-    expect crew.periods(path) == "09:00-10:00"
+    expect refuses(crew.mark(id, ["BKL-UT"], at("10:00:01"), none), "sections[0]")
+    expect refuses(crew.mark(id, ["BKL-UT"], at("08:00"), at("08:59:59")), "sections[0]")
+    expect refuses(crew.mark(id, ["BKL-UT", "BKL-UT"], at("11:00"), none), "sections[0]")
+    expect refuses(crew.mark(id, ["BKL-UT", "XX"], at("11:00"), none), "sections[1]")
+    expect crew.periods(id) == "09:00-10:00"
 
-    expect crew.mark(path, ["BKL-UT"], at("10:00"), at("11:00")).status() == 200
-    expect crew.mark(path, ["BKL-UT"], at("08:00"), at("09:00")).status() == 200
-    expect crew.periods(path) == "08:00-11:00"
-      and crew.cor.get("/lapses").int_at("lapses.size") == 0
+    expect crew.mark(id, ["BKL-UT"], at("10:00"), at("11:00")).status() == 200
+    expect crew.mark(id, ["BKL-UT"], at("08:00"), at("09:00")).status() == 200
+    expect crew.periods(id) == "08:00-11:00" and crew.cor.get("/lapses").int_at("lapses.size") == 0
   })
 }
 
 test "extending tomorrow's works doesn't start them now" {
   with_server(() => {
-    (crew, path) = plan_works(at("01:00", tuesday), at("05:00", tuesday))
-    reply = crew.mark(path, ["BKL-UT"], none, at("06:00", tuesday))
+    (crew, id) = plan_works(at("01:00", tuesday), at("05:00", tuesday))
+    reply = crew.mark(id, ["BKL-UT"], none, at("06:00", tuesday))
     expect count_announced(crew.lotte, "2") == 5
     expect refuses(reply, "since")
 
-    extended = crew.mark(path, ["BKL-UT"], at("01:00", tuesday), at("06:00", tuesday))
-    expect extended.int_at("lapsed.count") == 0 and crew.periods(path) == "01:00-06:00"
+    extended = crew.mark(id, ["BKL-UT"], at("01:00", tuesday), at("06:00", tuesday))
+    expect extended.int_at("lapsed.count") == 0 and crew.periods(id) == "01:00-06:00"
 
     // With neither field, the track has failed.
-    failed = crew.mark(path, ["BKL-UT"], none, none)
+    failed = crew.mark(id, ["BKL-UT"], none, none)
     expect column(failed, "lapsed.lapses", "station") == "AH ED UT"
-    expect crew.periods(path) == "08:00-"
+    expect crew.periods(id) == "08:00-"
   })
 }
 
@@ -342,28 +292,28 @@ test "an end alone extends works that have begun, even if they're overdue" {
   sim.set_max_delay(0ms)  // so that a request can arrive at the very moment when they begin
   clock = each("08:59:59", "09:00", "10:15")
   with_server(() => {
-    (crew, path) = plan_works(at("09:00"), at("10:00"))
+    (crew, id) = plan_works(at("09:00"), at("10:00"))
     arnhem_line.set_clock(at(clock))
-    reply = crew.mark(path, ["BKL-UT"], none, at("16:00"))
+    reply = crew.mark(id, ["BKL-UT"], none, at("16:00"))
     if clock == "08:59:59" {
-      expect refuses(reply, "since") and crew.periods(path) == "09:00-10:00"
+      expect refuses(reply, "since") and crew.periods(id) == "09:00-10:00"
     } else {
       expect column(reply, "lapsed.lapses", "station") == "AH ED UT"
-      expect reply.body.count("taken_over") == 3 and crew.periods(path) == "09:00-16:00"
+      expect reply.body.count("taken_over") == 3 and crew.periods(id) == "09:00-16:00"
     }
   })
 }
 
 test "an end alone is refused last, and only for the incident's own blockage of a named section" {
   with_server(() => {
-    (crew, path) = plan_works(at("09:00"), at("10:00"))
-    _ = crew.open("ivo", "UT-ED", at("09:00"), at("10:00"))
-    expect refuses(crew.mark(path, ["UT-ED", "BKL-UT"], none, at("11:00")), "since")
-    expect refuses(crew.mark(path, ["BKL-UT", "XX"], none, at("11:00")), "sections[1]")
-    expect refuses(crew.mark(path, ["BKL-UT"], none, at("07:00")), "until")
-    expect crew.periods(path) == "09:00-10:00"
+    (crew, id) = plan_works(at("09:00"), at("10:00"))
+    _ = crew.open("ivo", ["UT-ED"], at("09:00"), at("10:00"))
+    expect refuses(crew.mark(id, ["UT-ED", "BKL-UT"], none, at("11:00")), "since")
+    expect refuses(crew.mark(id, ["BKL-UT", "XX"], none, at("11:00")), "sections[1]")
+    expect refuses(crew.mark(id, ["BKL-UT"], none, at("07:00")), "until")
+    expect crew.periods(id) == "09:00-10:00"
 
-    expect crew.mark(path, ["UT-ED"], none, at("11:00")).status() == 200
-    expect crew.periods(path) == "09:00-10:00 08:00-11:00"
+    expect crew.mark(id, ["UT-ED"], none, at("11:00")).status() == 200
+    expect crew.periods(id) == "09:00-10:00 08:00-11:00"
   })
 }

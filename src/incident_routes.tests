@@ -1,23 +1,13 @@
-import json
-import server/scenarios { TestClient, kill, start, wait }
+import server/scenarios { kill, start, wait }
 import ./samples
-import ./scenes {
-  Crew, announce, load_railway, network_json, open_incident, timetable_json, with_server,
-}
+import ./scenes { Crew, announce, load_railway, network_json, timetable_json, with_server }
 
 with scenarios
-
-fn lead_editors(client: TestClient) -> Text {
-  reply = client.get("/incidents")
-  List
-    .filled_by(reply.int_at("incidents.size"), at => reply.text_at("incidents.{at}.lead_editor"))
-    .join(" ")
-}
 
 test "an incident lists the trains and downstream stations that it affects" {
   with_server(() => {
     crew = load_railway()
-    id = open_incident(crew, "ina", ["ASD-BKL"])
+    id = crew.open("ina", ["ASD-BKL"])
     kill()
     start([])
 
@@ -35,41 +25,41 @@ test "incidents combine as one spreads, and split as its track reopens" {
   with_server(() => {
     crew = load_railway()
     cor = crew.cor
-    (north, south) = (open_incident(crew, "ina", ["GN-ZL"]), open_incident(crew, "ivo", ["HT-UT"]))
-    expect lead_editors(cor) == "ina ivo"
+    (north, south) = (crew.open("ina", ["GN-ZL"]), crew.open("ivo", ["HT-UT"]))
+    expect crew.leads() == "ina ivo"
 
     reply = cor.post("/incidents/{north}/sections", `{"sections":["GD-RTD"]}`)
     expect reply.text_at("incident.combined_with.0") == south
-    expect lead_editors(cor) == "ina ina"
+    expect crew.leads() == "ina ina"
 
     expect cor.put("/incidents/{north}/editor", `{"editor":"ute"}`).status() == 200
-    expect lead_editors(cor) == "ute ute"
+    expect crew.leads() == "ute ute"
 
     expect cor.delete("/incidents/{north}/sections/GD-RTD").status() == 200
     expect cor.delete("/incidents/{north}/sections/GD-RTD").status() == 404
-    expect lead_editors(cor) == "ute ivo"
+    expect crew.leads() == "ute ivo"
 
     expect cor.delete("/incidents/{north}/sections/GN-ZL").status() == 200
     expect cor.get("/incidents/{north}").status() == 404
     expect cor.delete("/incidents/{south}").status() == 200
-    expect lead_editors(cor) == ""
+    expect crew.leads() == ""
   })
 }
 
 test "a new timetable can split incidents" {
   with_server(() => {
     crew = load_railway()
-    _ = (open_incident(crew, "ina", ["ASD-BKL"]), open_incident(crew, "ivo", ["GD-RTD"]))
-    expect lead_editors(crew.cor) == "ina ina"
+    _ = (crew.open("ina", ["ASD-BKL"]), crew.open("ivo", ["GD-RTD"]))
+    expect crew.leads() == "ina ina"
     _ = crew.cor.put("/timetable/2027-03-01", timetable_json(samples.trains()[1..]))
-    expect lead_editors(crew.cor) == "ina ivo"
+    expect crew.leads() == "ina ivo"
   })
 }
 
 test "marking a section again keeps the earlier start" {
   with_server(() => {
     crew = load_railway()
-    path = "/incidents/" + open_incident(crew, "ina", ["ASD-BKL"])
+    path = "/incidents/" + crew.open("ina", ["ASD-BKL"])
     wait(12h)
     for (since, trains) in [
       ("null", 2),
@@ -84,24 +74,21 @@ test "marking a section again keeps the earlier start" {
   })
 }
 
-// Train 1 leaves ASD at 09:24, passes BKL at 09:43 and ends at UT. Returns the path of Ina's
-// incident, which blocks ASD-BKL.
-fn block_train_one(crew: Crew, since: Str) -> Text {
+// Train 1 leaves ASD at 09:24, passes BKL at 09:43 and ends at UT.
+fn load_one_train() -> Crew {
+  crew = scenes.load_network()
   var train = samples.train(9, "ASD (BKL) UT")
   train.departs += 24m
   train.legs[0].arrives = samples.at_hour(9) + 43m
   train.legs[1].arrives = samples.at_hour(9) + 51m
   expect crew.cor.put("/timetable/2027-03-01", timetable_json([("1", train)])).status() == 200
-
-  body = json.object().put("title", "Works").put("editor", "ina").put("sections", ["ASD-BKL"])
-  opened = crew.cor.post("/incidents", body.put("since", since).finish())
-  "/incidents/" + opened.text_at("incident.id")
+  crew
 }
 
 test "track that's marked for tomorrow and fails today catches today's trains" {
   with_server(() => {
-    crew = scenes.load_network()
-    path = block_train_one(crew, since: "2027-03-02T01:00:00Z")
+    crew = load_one_train()
+    path = "/incidents/" + crew.open("ina", ["ASD-BKL"], since: samples.at_hour(25))
     expect announce(crew.ute, "1", "UT", "Op tijd") == 200
 
     reply = crew.cor.post("{path}/sections", `{"sections":["ASD-BKL"]}`)
@@ -113,8 +100,8 @@ test "track that's marked for tomorrow and fails today catches today's trains" {
 
 test "spreading a blockage with a later start releases no train" {
   with_server(() => {
-    crew = scenes.load_network()
-    path = block_train_one(crew, since: "2027-03-01T09:00:00Z")
+    crew = load_one_train()
+    path = "/incidents/" + crew.open("ina", ["ASD-BKL"], since: samples.at_hour(9))
     expect announce(crew.ina, "1", "UT", "Rijdt niet") == 200
 
     body = `{"sections":["ASD-BKL","BKL-UT"],"since":"2027-03-01T10:00:00Z"}`
@@ -127,8 +114,9 @@ test "spreading a blockage with a later start releases no train" {
 
 test "a controller moves one blockage's start, later or earlier" {
   with_server(() => {
-    crew = scenes.load_network()
-    path = block_train_one(crew, since: "2027-03-01T09:00:00Z") + "/sections/ASD-BKL"
+    crew = load_one_train()
+    path =
+      "/incidents/" + crew.open("ina", ["ASD-BKL"], since: samples.at_hour(9)) + "/sections/ASD-BKL"
     expect announce(crew.ina, "1", "UT", "Rijdt niet") == 200
 
     expect crew.cor.put(path, `{"since":"2027-03-01T09:43:00Z"}`).int_at("lapsed.count") == 0
@@ -143,8 +131,8 @@ test "a controller moves one blockage's start, later or earlier" {
 
 test "moving a start needs a controller, a time, and a section that the incident blocks" {
   with_server(() => {
-    crew = scenes.load_network()
-    path = block_train_one(crew, since: "2027-03-01T09:00:00Z")
+    crew = load_one_train()
+    path = "/incidents/" + crew.open("ina", ["ASD-BKL"], since: samples.at_hour(9))
     body = `{"since":"2027-03-01T10:00:00Z"}`
     expect crew.ina.put("{path}/sections/ASD-BKL", body).status() == 403
     expect crew.cor.put("{path}/sections/BKL-UT", body).status() == 404
@@ -161,19 +149,19 @@ test "moving a start needs a controller, a time, and a section that the incident
 test "an incident needs a controller, real sections and a real editor" {
   with_server(() => {
     crew = load_railway()
-    body = `{"title":"Storm","editor":"ina","sections":["GN-ZL"]}`
+    body = scenes.incident_json("ina", ["GN-ZL"])
     expect crew.ina.post("/incidents", body).status() == 403
     expect crew.cor.post("/incidents", body.replace("ina", "nobody")).text_at("field") == "editor"
     expect crew.cor.post("/incidents", body.replace("GN", "XX")).text_at("field") == "sections[0]"
     expect crew.cor.post("/incidents", body.replace(`"GN-ZL"`, "")).text_at("field") == "sections"
-    expect lead_editors(crew.cor) == ""
+    expect crew.leads() == ""
   })
 }
 
 test "an open incident's track and editor can't be taken away" {
   with_server(() => {
     crew = scenes.load_network()
-    _ = open_incident(crew, "ina", ["GN-ZL"])
+    _ = crew.open("ina", ["GN-ZL"])
     expect crew.cor.put("/network", network_json().replace("GN-ZL", "new")).status() == 409
     expect crew.cor.put("/network", network_json().replace(`"to":"ZL"`, `"to":"UT"`)).status()
       == 409

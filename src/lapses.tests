@@ -1,6 +1,6 @@
 import server/scenarios { Reply }
 import ./samples
-import ./scenes { announce, load_railway, network_json, open_incident, timetable_json, with_server }
+import ./scenes { announce, load_railway, network_json, timetable_json, with_server }
 
 with scenarios
 
@@ -16,7 +16,7 @@ test "announcements lapse when an incident takes over and when it hands back, an
     crew = load_railway()
     expect announce(crew.ute, "100", "UT", "Op tijd") == 200
     expect announce(crew.ute, "200", "UT", "Spoor 8") == 200
-    opened = crew.cor.post("/incidents", `{"title":"Storm","editor":"ina","sections":["ASD-BKL"]}`)
+    opened = crew.try_to_open("ina", ["ASD-BKL"])
     expect listed(opened) == ["100 UT taken_over"]
 
     expect announce(crew.ina, "100", "UT", "Rijdt niet") == 200
@@ -36,8 +36,8 @@ test "announcements lapse when an incident takes over and when it hands back, an
 test "clearing one incident passes what another still affects to that one's editor" {
   with_server(() => {
     crew = load_railway()
-    first = open_incident(crew, "ina", ["ASD-BKL"])
-    _ = open_incident(crew, "ivo", ["HT-UT"])
+    first = crew.open("ina", ["ASD-BKL"])
+    _ = crew.open("ivo", ["HT-UT"])
     expect announce(crew.ivo, "100", "HT", "Rijdt niet") == 403
     for station in ["UT", "HT"] {
       expect announce(crew.ina, "100", station, "Rijdt niet") == 200
@@ -55,7 +55,7 @@ test "a local announcement lapses even if its author is the incident's editor" {
   with_server(() => {
     crew = load_railway()
     expect announce(crew.ute, "100", "UT", "Op tijd") == 200
-    _ = open_incident(crew, "ute", ["ASD-BKL"])
+    _ = crew.open("ute", ["ASD-BKL"])
     expect listed(crew.ute.get("/lapses"), "lapses") == ["100 UT taken_over"]
   })
 }
@@ -105,7 +105,7 @@ test "a reply has the first 100 lapses, and the list goes on from there" {
     expect crew.cor.put("/timetable/2027-03-01", timetable_json(trains)).status() == 200
     for (number, _) in trains { expect announce(crew.lotte, number, "ZL", "Op tijd") == 200 }
 
-    opened = crew.cor.post("/incidents", `{"title":"Storm","editor":"ina","sections":["GN-ZL"]}`)
+    opened = crew.try_to_open("ina", ["GN-ZL"])
     all = trains.map(((number, _)) => "{number} ZL taken_over")
     expect opened.int_at("lapsed.count") == 101 and listed(opened) == all[..100]
     rest = crew.lotte.get("/lapses?after=" + opened.text_at("lapsed.lapses.99.id"))

@@ -5,16 +5,14 @@ import server/access_test { Customer }
 import server/request_search
 import server/scenarios { Reply }
 import ./samples
-import ./scenes {
-  Crew, announce, announcement_path, hire, load_railway, open_incident, with_server,
-}
+import ./scenes { Crew, announce, announcement_path, hire, load_railway, with_server }
 
 with scenarios
 
 // A repeat of this has the same idempotency key.
 fn open_storm(crew: Crew) -> Reply {
   crew.cor.with_header("idempotency-key", "storm")
-    .post("/incidents", `{"title":"Storm","editor":"ina","sections":["ASD-BKL"]}`)
+    .post("/incidents", scenes.incident_json("ina", ["ASD-BKL"]))
 }
 
 test "an announcement that races a takeover is either refused or listed as lapsed" {
@@ -32,8 +30,7 @@ test "an announcement that races a takeover is either refused or listed as lapse
 test "controllers who open, spread and clear at once lose none of each other's work" {
   with_server(() => {
     crew = load_railway()
-    (over, spreading) =
-      (open_incident(crew, "ute", ["HT-UT"]), open_incident(crew, "ivo", ["GN-ZL"]))
+    (over, spreading) = (crew.open("ute", ["HT-UT"]), crew.open("ivo", ["GN-ZL"]))
     statuses = simulate(only: [], () => tasks.map_index(3, turn => match turn {
       0 => open_storm(crew).status()
       1 => crew.root.post("/incidents/{spreading}/sections", `{"sections":["GD-UT"]}`).status()

@@ -41,16 +41,6 @@ fn Crew.load(self, other_trains: List<(Text, Train)>) {
   expect @cor.put("/timetable/2027-03-01", timetable_json(trains + other_trains)).status() == 200
 }
 
-fn Crew.block_breukelen(self, editor: Str = "ina", until: Int = 11) -> Reply {
-  body = json.object()
-    .put("title", "Storing")
-    .put("editor", editor)
-    .put("sections", ["BKL-UT"])
-    .put("since", at_hour(9))
-    .put("until", at_hour(until))
-  @cor.post("/incidents", body.finish())
-}
-
 fn stations(reply: Reply) -> Text {
   expect reply.status() == 200
   List.filled_by(reply.int_at("stations.size"), n => reply.text_at("stations.{n}")).join(" ")
@@ -69,7 +59,7 @@ fn Crew.lapses(self, field: Str) -> Text { column(@ute.get("/lapses"), "lapses",
 test "one request announces a train at a stop and all its later ones" {
   with_server(() => {
     crew = load_line()
-    _ = crew.block_breukelen()
+    _ = crew.open("ina", ["BKL-UT"], at_hour(9), at_hour(11))
     reply = onward(crew.ina, "1", "UT", "Rijdt niet")
     expect stations(reply) == "UT ED AH" and reply.text_at("text") == "Rijdt niet"
     expect crew.texts("1") == "-, Rijdt niet, Rijdt niet, Rijdt niet"
@@ -84,7 +74,7 @@ test "one request announces a train at a stop and all its later ones" {
 test "each is then rewritten, withdrawn or lapses by itself" {
   with_server(() => {
     crew = load_line()
-    id = crew.block_breukelen().text_at("incident.id")
+    id = crew.open("ina", ["BKL-UT"], at_hour(9), at_hour(11))
     expect stations(onward(crew.ina, "1", "UT", "Rijdt niet")) == "UT ED AH"
     expect stations(onward(crew.ina, "1", "ED", "Bus vanaf Ede")) == "ED AH"
     expect crew.texts("1") == "-, Rijdt niet, Bus vanaf Ede, Bus vanaf Ede"
@@ -103,7 +93,7 @@ test "a local editor announces onward, until an incident takes over" {
     crew = load_line()
     expect stations(onward(crew.lotte, "1", "ASD", "Op tijd")) == "ASD UT ED AH"
     expect stations(onward(crew.lotte, "2", "AH", "Op tijd")) == "AH"
-    expect crew.block_breukelen().int_at("lapsed.count") == 4
+    expect crew.try_to_open("ina", ["BKL-UT"], at_hour(9), at_hour(11)).int_at("lapsed.count") == 4
     expect crew.lapses("reason") == "taken_over taken_over taken_over taken_over"
     expect crew.texts("1") == "Op tijd, -, -, -"
   })
@@ -126,7 +116,7 @@ test "a station where the train stops twice counts from the first, and is listed
 test "it's refused just as a write at its station is" {
   with_server(() => {
     crew = load_line()
-    _ = crew.block_breukelen()
+    _ = crew.open("ina", ["BKL-UT"], at_hour(9), at_hour(11))
     refusals: List<(TestClient, Text, Text, Text, Int)> = [
       (crew.ina, "1", "BKL", "Rijdt niet", 404),
       (crew.ina, "9", "UT", "Rijdt niet", 404),
@@ -156,7 +146,7 @@ test "it's refused just as a write at its station is" {
 test "it leaves an incident editor's later stops alone" {
   with_server(() => {
     crew = load_line()
-    _ = crew.block_breukelen()
+    _ = crew.open("ina", ["BKL-UT"], at_hour(9), at_hour(11))
     expect announce(crew.ina, "1", "ED", "Rijdt niet") == 200
     expect stations(onward(crew.lotte, "1", "ASD", "Op tijd")) == "ASD"
     expect crew.texts("1") == "Op tijd, -, Rijdt niet, -" and crew.lapses("reason") == ""
@@ -185,7 +175,7 @@ test "the reply names each station that it skipped, and its editor" {
     expect crew.texts("1") == "Rijdt niet, Rijdt niet, Rijdt niet, Op tijd, Rijdt niet"
     expect onward(crew.lotte, "1", "AH", "Rijdt niet").json_at("skipped") == "[]"
 
-    _ = crew.block_breukelen(until: 10)
+    _ = crew.open("ina", ["BKL-UT"], at_hour(9), at_hour(10))
     lottes = onward(crew.lotte, "1", "ASD", "Rijdt niet")
     expect stations(lottes) == "ASD BKL" and column(lottes, "skipped", "station") == "UT ED AH"
     expect column(lottes, "skipped", "editor") == "ina ina ina"
@@ -215,7 +205,7 @@ test "a station is skipped once, and only if the train stops there from the name
 test "an editor who has both jobs writes each stop under its own control" {
   with_server(() => {
     crew = load_line()
-    id = crew.block_breukelen("lotte").text_at("incident.id")
+    id = crew.open("lotte", ["BKL-UT"], at_hour(9), at_hour(11))
     expect stations(onward(crew.lotte, "1", "ASD", "Vertraagd")) == "ASD UT ED AH"
     expect crew.cor.delete("/incidents/{id}").int_at("lapsed.count") == 3
     expect crew.texts("1") == "Vertraagd, -, -, -"
@@ -256,7 +246,7 @@ test "it's refused whole if one stop finds no room, but never if it only rewrite
   with_server(() => {
     others = fleet(100, 3_333, at_hour(9))
     crew = load_line(others)
-    _ = crew.block_breukelen()
+    _ = crew.open("ina", ["BKL-UT"], at_hour(9), at_hour(11))
     announce_all(crew.ina, others[..1], "ED")
     announce_all(crew.ina, others[1..], "UT")
     expect crew.count_in_force() == 9_998
@@ -336,7 +326,7 @@ test "a request that races a takeover leaves nothing at the stops that are taken
       only: [],
       () => tasks.all(
         () => onward(crew.lotte, "1", "ASD", "Op tijd"),
-        () => crew.block_breukelen(),
+        () => crew.try_to_open("ina", ["BKL-UT"], at_hour(9), at_hour(11)),
       ),
     )
 

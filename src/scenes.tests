@@ -1,5 +1,6 @@
 // Helpers for the tests that run the real server on a simulated network, disk and clock.
 import json
+import time
 import server/scenarios { Reply, TestClient, anonymous, as_user }
 import ./main
 import ./samples
@@ -101,12 +102,74 @@ pub fn load_railway() -> Crew {
   crew
 }
 
-// Returns the new incident's id.
-pub fn open_incident(crew: Crew, editor: Str, sections: List<Text>) -> Text {
-  body =
-    json.object().put("title", "Signal failure").put("editor", editor).put("sections", sections)
-  crew.cor.post("/incidents", body.finish()).text_at("incident.id")
+// A request about an incident leaves out the fields that are none.
+data IncidentRequest is json.Json {
+  title: Text? = none,
+  editor: Text? = none,
+  sections: List<Text>? = none,
+  since: Moment? = none,
+  until: Moment? = none,
 }
+
+// The body that opens an incident, whose title is "Storm".
+pub fn incident_json(
+  editor: Text,
+  sections: List<Text>,
+  since: Moment? = none,
+  until: Moment? = none,
+) -> Text {
+  json.encode(IncidentRequest { title: "Storm", editor, sections, since, until })
+}
+
+pub fn Crew.try_to_open(
+  self,
+  editor: Text,
+  sections: List<Text>,
+  since: Moment? = none,
+  until: Moment? = none,
+) -> Reply {
+  @cor.post("/incidents", incident_json(editor, sections, since, until))
+}
+
+// Returns the new incident's id.
+pub fn Crew.open(
+  self,
+  editor: Text,
+  sections: List<Text>,
+  since: Moment? = none,
+  until: Moment? = none,
+) -> Text {
+  @try_to_open(editor, sections, since, until).text_at("incident.id")
+}
+
+pub fn Crew.mark(self, id: Str, sections: List<Text>, since: Moment?, until: Moment?) -> Reply {
+  @cor.post("/incidents/{id}/sections", json.encode(IncidentRequest { sections, since, until }))
+}
+
+pub fn Crew.set_period(self, id: Str, section: Str, since: Moment?, until: Moment?) -> Reply {
+  @cor.put("/incidents/{id}/sections/{section}", json.encode(IncidentRequest { since, until }))
+}
+
+pub fn Crew.set_end(self, id: Str, until: Moment?) -> Reply {
+  @cor.put("/incidents/{id}/until", json.encode(IncidentRequest { until }))
+}
+
+pub fn Crew.incident(self, id: Str) -> Reply { @cor.get("/incidents/{id}") }
+
+// The numbers of the trains that the incident affects.
+pub fn Crew.trains(self, id: Str) -> Text { column(@incident(id), "trains", "number") }
+
+// Each incident's lead editor, oldest first.
+pub fn Crew.leads(self) -> Text { column(@cor.get("/incidents"), "incidents", "lead_editor") }
+
+// The incident's periods in the order of their sections, as in "09:00-11:30 11:00-".
+pub fn Crew.periods(self, id: Str) -> Text {
+  blocks = json.try_decode<List<IncidentRequest>>(@incident(id).json_at("incident.blocks"))
+    else panic("the reply has another shape")
+  blocks.map(block => "{clock_of(block.since)}-{clock_of(block.until)}").join(" ")
+}
+
+fn clock_of(moment: Moment?) -> Text { time.format(moment else return "")[11..16] }
 
 pub fn announcement_path(number: Str, station: Str) -> Text {
   "/trains/2027-03-01/{number}/announcements/{station}"
@@ -127,4 +190,8 @@ pub fn onward(client: TestClient, number: Str, station: Str, text: Str) -> Reply
 // Joins one field of each item in a list.
 pub fn column(reply: Reply, list: Str, field: Str) -> Text {
   List.filled_by(reply.int_at("{list}.size"), n => reply.text_at("{list}.{n}.{field}")).join(" ")
+}
+
+pub fn refuses(reply: Reply, field: Str) -> Bool {
+  reply.status() == 400 and reply.text_at("field") == field
 }

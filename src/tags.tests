@@ -1,5 +1,4 @@
 // Scenes in which controllers read the network or a day, and send it back with its tag.
-import json
 import tasks
 import server/scenarios { Reply, TestClient, anonymous, kill, start }
 import ./arnhem_line { count_announced, day_json }
@@ -46,13 +45,7 @@ test "a day's tag changes with its trains and nothing else, and a retry gets its
     again = crew.root.get(monday)
     expect again.header("etag") != second.header("etag")
     expect announce(crew.lotte, "1", "ASD", "Op tijd") == 200
-    works = json.object()
-      .put("title", "Works")
-      .put("editor", "ina")
-      .put("sections", ["BKL-UT"])
-      .put("since", at_hour(20))
-      .put("until", at_hour(21))
-    expect crew.cor.post("/incidents", works.finish()).status() == 201
+    expect crew.try_to_open("ina", ["BKL-UT"], at_hour(20), at_hour(21)).status() == 201
     expect crew.cor.put("/timetable/2027-03-02", day_json([("1", at_hour(33))])).status() == 200
     kill()
     start([])
