@@ -2,21 +2,21 @@
 import server/scenarios { TestClient, move_clock }
 import ./samples { at_hour }
 import ./scenes { Crew, timetable_json }
-import ./timetable { Leg, Train }
+import ./timetable { Train }
 
 const stations: List<Text> = ["ASD", "BKL", "UT", "ED", "AH"]
 
-// It takes 15 minutes over each section, and stops everywhere.
-fn train(departs: Moment) -> Train {
-  legs = List.filled_by(stations.size - 1, n => {
-    (from, to) = (stations[n], stations[n + 1])
-    Leg { section: "{from}-{to}", to, arrives: departs + 15m * (n + 1) }
-  })
-
-  Train { origin: "ASD", departs, legs }
+// A section is named from Amsterdam's side, as in UT-ED.
+fn section_between(a: Str, b: Str) -> Text {
+  if stations.first_where(code => code == a or code == b) == a { "{a}-{b}" } else { "{b}-{a}" }
 }
 
-// A day's timetable, from each train's number and departure.
+// It takes 15 minutes over each section. A station in brackets is one that it passes through.
+pub fn train(departs: Moment, route: Str = "ASD BKL UT ED AH") -> Train {
+  samples.train_along(route, departs, 15m, section_between)
+}
+
+// A day's timetable of trains that stop everywhere, from each one's number and departure.
 pub fn day_json(departures: [(Text, Moment)]) -> Text {
   timetable_json(departures.map(((number, departs)) => (number, train(departs))))
 }
@@ -26,17 +26,21 @@ pub fn set_clock(time: Moment) { move_clock(Duration.from_ms(time.ms() - Clock.n
 
 // It's 08:00 on 2027-03-01, and Lotte has every station. Trains 1 and 2 leave at 09:00 and 15:00.
 pub fn load() -> Crew {
+  load_with([("1", train(at_hour(9))), ("2", train(at_hour(15)))])
+}
+
+// The same, with these trains instead.
+pub fn load_with(trains: [(Text, Train)]) -> Crew {
   set_clock(at_hour(8))
   crew = scenes.load_network()
   var editors = Map<Text, Text>(), sections = Map<Text, (Text, Text)>()
   for at, from in stations {
     editors[from] = "lotte"
-    if stations.get(at + 1) is some(to) { sections["{from}-{to}"] = (from, to) }
+    if stations.get(at + 1) is some(to) { sections[section_between(from, to)] = (from, to) }
   }
 
   expect crew.cor.put("/network", scenes.network_json_of(editors, sections)).status() == 200
-  day = day_json([("1", at_hour(9)), ("2", at_hour(15))])
-  expect crew.cor.put("/timetable/2027-03-01", day).status() == 200
+  crew.load_monday(trains)
   crew
 }
 

@@ -1,22 +1,13 @@
 // Scenes in which blockages have an end.
 import sim
 import tasks
-import time
 import server/scenarios { Reply, kill, move_clock, start, wait }
 import ./arnhem_line { count_announced }
+import ./samples { at, monday, tuesday }
 import ./scenes { Crew, announce, column, onward, refuses, timetable_json, with_server }
 import ./timetable { Leg, Train }
 
 with scenarios
-
-const monday = "2027-03-01"
-const tuesday = "2027-03-02"
-
-// Reads a time such as "09:00" or "10:20:01".
-fn at(clock: Str, day: Str = monday) -> Moment {
-  seconds = if clock.size == 5 { ":00" } else { "" }
-  time.parse("{day}T{clock}{seconds}Z") else panic("it's a time")
-}
 
 fn from_amsterdam(departs: Moment) -> Train {
   legs: List<Leg> = [

@@ -1,45 +1,20 @@
 // Scenes in which an editor announces a train from one station onward.
 import json
 import tasks
-import server/scenarios { Reply, TestClient, anonymous, move_clock }
+import server/scenarios { Reply, TestClient, anonymous }
 import ./arnhem_line
 import ./model { ShownStop }
 import ./samples { at_hour }
-import ./scenes { Crew, announce, announcement_path, column, onward, timetable_json, with_server }
-import ./timetable { Leg, Train }
+import ./scenes { Crew, announce, announcement_path, column, onward, with_server }
+import ./timetable { Train }
 
 with scenarios
 
-fn to_arnhem(departs: Moment) -> Train {
-  legs: List<Leg> = [
-    Leg { section: "ASD-BKL", to: "BKL", arrives: departs + 20m, stops: false },
-    Leg { section: "BKL-UT", to: "UT", arrives: departs + 30m },
-    Leg { section: "ED-UT", to: "ED", arrives: departs + 55m },
-    Leg { section: "AH-ED", to: "AH", arrives: departs + 65m },
-  ]
+// It passes through BKL, so there's a station on its way that can have no announcement.
+fn express(departs: Moment) -> Train { arnhem_line.train(departs, "ASD (BKL) UT ED AH") }
 
-  Train { origin: "ASD", departs, legs }
-}
-
-// It's 08:00 on the line ASD - BKL - UT - ED - AH, and Lotte has every station.
-fn load_line(other_trains: List<(Text, Train)> = []) -> Crew {
-  move_clock(at_hour(8) - Clock.now())
-  crew = scenes.load_network()
-  var editors = Map<Text, Text>(), sections = Map<Text, (Text, Text)>()
-  for code in "ASD BKL UT ED AH".words() { editors[code] = "lotte" }
-  for (from, to) in [("ASD", "BKL"), ("BKL", "UT"), ("ED", "UT"), ("AH", "ED")] {
-    sections["{from}-{to}"] = (from, to)
-  }
-
-  expect crew.cor.put("/network", scenes.network_json_of(editors, sections)).status() == 200
-  crew.load(other_trains)
-  crew
-}
-
-fn Crew.load(self, other_trains: List<(Text, Train)>) {
-  trains: List<(Text, Train)> = [("1", to_arnhem(at_hour(9))), ("2", to_arnhem(at_hour(10)))]
-  expect @cor.put("/timetable/2027-03-01", timetable_json(trains + other_trains)).status() == 200
-}
+// Expresses 1 and 2 leave at 09:00 and 10:00.
+fn expresses() -> List<(Text, Train)> { [("1", express(at_hour(9))), ("2", express(at_hour(10)))] }
 
 fn stations(reply: Reply) -> Text {
   expect reply.status() == 200
@@ -58,7 +33,7 @@ fn Crew.lapses(self, field: Str) -> Text { column(@ute.get("/lapses"), "lapses",
 
 test "one request announces a train at a stop and all its later ones" {
   with_server(() => {
-    crew = load_line()
+    crew = arnhem_line.load_with(expresses())
     _ = crew.open("ina", ["BKL-UT"], at_hour(9), at_hour(11))
     reply = onward(crew.ina, "1", "UT", "Rijdt niet")
     expect stations(reply) == "UT ED AH" and reply.text_at("text") == "Rijdt niet"
@@ -73,7 +48,7 @@ test "one request announces a train at a stop and all its later ones" {
 
 test "each is then rewritten, withdrawn or lapses by itself" {
   with_server(() => {
-    crew = load_line()
+    crew = arnhem_line.load_with(expresses())
     id = crew.open("ina", ["BKL-UT"], at_hour(9), at_hour(11))
     expect stations(onward(crew.ina, "1", "UT", "Rijdt niet")) == "UT ED AH"
     expect stations(onward(crew.ina, "1", "ED", "Bus vanaf Ede")) == "ED AH"
@@ -90,7 +65,7 @@ test "each is then rewritten, withdrawn or lapses by itself" {
 
 test "a local editor announces onward, until an incident takes over" {
   with_server(() => {
-    crew = load_line()
+    crew = arnhem_line.load_with(expresses())
     expect stations(onward(crew.lotte, "1", "ASD", "Op tijd")) == "ASD UT ED AH"
     expect stations(onward(crew.lotte, "2", "AH", "Op tijd")) == "AH"
     expect crew.try_to_open("ina", ["BKL-UT"], at_hour(9), at_hour(11)).int_at("lapsed.count") == 4
@@ -101,10 +76,12 @@ test "a local editor announces onward, until an incident takes over" {
 
 test "a station where the train stops twice counts from the first, and is listed once" {
   with_server(() => {
-    lotte = load_line([
-      ("3", samples.train(9, "ASD BKL UT BKL ASD")),
-      ("4", samples.train(9, "ASD (BKL) UT BKL ASD")),
-    ]).lotte
+    lotte = arnhem_line.load_with(
+      expresses() + [
+        ("3", arnhem_line.train(at_hour(9), "ASD BKL UT BKL ASD")),
+        ("4", arnhem_line.train(at_hour(9), "ASD (BKL) UT BKL ASD")),
+      ]
+    ).lotte
 
     expect stations(onward(lotte, "3", "BKL", "Op tijd")) == "BKL UT ASD"
     expect stations(onward(lotte, "3", "UT", "Op tijd")) == "UT BKL ASD"
@@ -115,7 +92,7 @@ test "a station where the train stops twice counts from the first, and is listed
 
 test "it's refused just as a write at its station is" {
   with_server(() => {
-    crew = load_line()
+    crew = arnhem_line.load_with(expresses())
     _ = crew.open("ina", ["BKL-UT"], at_hour(9), at_hour(11))
     refusals: List<(TestClient, Text, Text, Text, Int)> = [
       (crew.ina, "1", "BKL", "Rijdt niet", 404),
@@ -145,7 +122,7 @@ test "it's refused just as a write at its station is" {
 
 test "it leaves an incident editor's later stops alone" {
   with_server(() => {
-    crew = load_line()
+    crew = arnhem_line.load_with(expresses())
     _ = crew.open("ina", ["BKL-UT"], at_hour(9), at_hour(11))
     expect announce(crew.ina, "1", "ED", "Rijdt niet") == 200
     expect stations(onward(crew.lotte, "1", "ASD", "Op tijd")) == "ASD"
@@ -155,7 +132,7 @@ test "it leaves an incident editor's later stops alone" {
 
 test "it skips another local editor's station, and goes on beyond it" {
   with_server(() => {
-    crew = load_line()
+    crew = arnhem_line.load_with(expresses())
     expect crew.cor.put("/stations/UT/editor", `{"editor":"ute"}`).status() == 200
     expect stations(onward(crew.ute, "1", "UT", "Spoor 19")) == "UT"
     expect stations(onward(crew.lotte, "1", "ASD", "Op tijd")) == "ASD ED AH"
@@ -186,7 +163,9 @@ test "the reply names each station that it skipped, and its editor" {
 
 test "a station is skipped once, and only if the train stops there from the named stop on" {
   with_server(() => {
-    crew = load_line([("3", samples.train(9, "ASD BKL UT ED UT BKL"))])
+    crew = arnhem_line.load_with(
+      expresses() + [("3", arnhem_line.train(at_hour(9), "ASD BKL UT ED UT BKL"))]
+    )
     for station in ["BKL", "UT"] {
       expect crew.cor.put("/stations/{station}/editor", `{"editor":"ute"}`).status() == 200
     }
@@ -204,7 +183,7 @@ test "a station is skipped once, and only if the train stops there from the name
 
 test "an editor who has both jobs writes each stop under its own control" {
   with_server(() => {
-    crew = load_line()
+    crew = arnhem_line.load_with(expresses())
     id = crew.open("lotte", ["BKL-UT"], at_hour(9), at_hour(11))
     expect stations(onward(crew.lotte, "1", "ASD", "Vertraagd")) == "ASD UT ED AH"
     expect crew.cor.delete("/incidents/{id}").int_at("lapsed.count") == 3
@@ -214,20 +193,21 @@ test "an editor who has both jobs writes each stop under its own control" {
 
 test "a stop that's added later gets nothing" {
   with_server(() => {
-    crew = load_line([("3", samples.train(9, "ASD (BKL) UT"))])
+    crew =
+      arnhem_line.load_with(expresses() + [("3", arnhem_line.train(at_hour(9), "ASD (BKL) UT"))])
     expect stations(onward(crew.lotte, "3", "ASD", "Op tijd")) == "ASD UT"
-    crew.load([("3", samples.train(9, "ASD BKL UT ED"))])
+    crew.load_monday(expresses() + [("3", arnhem_line.train(at_hour(9), "ASD BKL UT ED"))])
     expect crew.texts("3") == "Op tijd, -, Op tijd, -"
   })
 }
 
 // Trains that leave at that time, numbered from `first`.
 fn fleet(first: Int, count: Size, departs: Moment) -> List<(Text, Train)> {
-  List.filled_by(count, n => ("{first + n}", to_arnhem(departs)))
+  List.filled_by(count, n => ("{first + n}", express(departs)))
 }
 
 // These are due at their terminus at 01:00, which is seven hours ago.
-fn gone_trains() -> List<(Text, Train)> { fleet(10, 2, at_hour(1) - 65m) }
+fn gone_trains() -> List<(Text, Train)> { fleet(10, 2, at_hour(0)) }
 
 fn announce_all(client: TestClient, trains: [(Text, Train)], station: Str) {
   for (number, _) in trains {
@@ -245,7 +225,7 @@ test "it's refused whole if one stop finds no room, but never if it only rewrite
   set_time_limit(5m)
   with_server(() => {
     others = fleet(100, 3_333, at_hour(9))
-    crew = load_line(others)
+    crew = arnhem_line.load_with(expresses() + others)
     _ = crew.open("ina", ["BKL-UT"], at_hour(9), at_hour(11))
     announce_all(crew.ina, others[..1], "ED")
     announce_all(crew.ina, others[1..], "UT")
@@ -266,7 +246,7 @@ test "it's refused whole if one stop finds no room, but never if it only rewrite
 // Lotte has 9,994 announcements for trains that are still to run.
 fn load_nearly_full_line() -> Crew {
   others = fleet(100, 2_499, at_hour(9))
-  crew = load_line(others + gone_trains())
+  crew = arnhem_line.load_with(expresses() + others + gone_trains())
   announce_all(crew.lotte, others[..1], "ED")
   announce_all(crew.lotte, others[1..], "ASD")
   crew
@@ -303,7 +283,7 @@ test "if the room that it makes isn't enough, nothing expires and nothing is rew
 
 test "a reader sees all of one request's announcements or none, however they race" {
   with_server(() => {
-    crew = load_line()
+    crew = arnhem_line.load_with(expresses())
     (first, second, seen) = simulate(
       only: [],
       () => tasks.all(
@@ -321,7 +301,7 @@ test "a reader sees all of one request's announcements or none, however they rac
 
 test "a request that races a takeover leaves nothing at the stops that are taken" {
   with_server(() => {
-    crew = load_line()
+    crew = arnhem_line.load_with(expresses())
     (written, opened) = simulate(
       only: [],
       () => tasks.all(
@@ -338,7 +318,7 @@ test "a request that races a takeover leaves nothing at the stops that are taken
 test "whatever fails, a request's announcements are all saved or none are" {
   set_time_limit(5m)
   with_server(() => {
-    crew = load_line()
+    crew = arnhem_line.load_with(expresses())
     expect announce(crew.lotte, "1", "ED", "Oud") == 200
     reply = simulate(() => onward(crew.lotte, "1", "UT", "Bus"))
     saved = crew.texts("1")

@@ -6,21 +6,39 @@ import ./period { Period }
 import ./timetable { Leg, Train }
 
 pub const monday = Date { year: 2027, month: 3, day: 1 }
+pub const tuesday = Date { year: 2027, month: 3, day: 2 }
 
 pub fn at_hour(hour: Int) -> Moment { monday.start_of_day() + 1h * hour }
 
+// Reads a time such as "09:00" or "10:20:01".
+pub fn at(clock: Str, day: Date = monday) -> Moment {
+  seconds = if clock.size == 5 { ":00" } else { "" }
+  time.parse("{day}T{clock}{seconds}Z") else panic("it's a time")
+}
+
 // Makes a train from a route such as "ASD (BKL) UT", which passes BKL without stopping. Each leg
-// takes an hour.
+// takes an hour, and a section is named by its two stations in alphabetical order.
 pub fn train(departure_hour: Int, route: Str) -> Train {
+  train_along(route, at_hour(departure_hour), 1h, (from, to) => {
+    if from < to { "{from}-{to}" } else { "{to}-{from}" }
+  })
+}
+
+pub fn train_along(
+  route: Str,
+  departs: Moment,
+  time_per_leg: Duration,
+  section_between: fn(Str, Str) -> Text,
+) -> Train {
   words = route.words().list()
   var legs = List<Leg>()
-  for at in 1..words.size {
-    (from, to) = (words[at - 1].trim_chars(brackets), words[at].trim_chars(brackets))
-    section = if from < to { "{from}-{to}" } else { "{to}-{from}" }
-    legs.push(Leg { section, to, arrives: at_hour(departure_hour + at), stops: to == words[at] })
+  for n in 1..words.size {
+    (from, to) = (words[n - 1].trim_chars(brackets), words[n].trim_chars(brackets))
+    (section, arrives) = (section_between(from, to), departs + time_per_leg * n)
+    legs.push(Leg { section, to, arrives, stops: to == words[n] })
   }
 
-  Train { origin: words[0], departs: at_hour(departure_hour), legs }
+  Train { origin: words[0], departs, legs }
 }
 
 const brackets = ascii_set("()")

@@ -6,6 +6,9 @@ import ./main
 import ./samples
 import ./timetable { Legs, Train }
 
+pub const monday_path = "/timetable/2027-03-01"
+pub const tuesday_path = "/timetable/2027-03-02"
+
 pub fn with_server(scene: fn()) {
   scenarios.run(main.main, settings: ["ADMIN_NAME=root", "ADMIN_PASSWORD=root password"], scene)
 }
@@ -95,10 +98,14 @@ pub fn timetable_json(trains: [(Text, Train)]) -> Text {
   json.encode(Day { trains: entries })
 }
 
+pub fn Crew.load_monday(self, trains: [(Text, Train)]) {
+  expect @cor.put(monday_path, timetable_json(trains)).status() == 200
+}
+
 // Loads the network, and the sample trains for the day on which the scene begins.
 pub fn load_railway() -> Crew {
   crew = load_network()
-  expect crew.cor.put("/timetable/2027-03-01", timetable_json(samples.trains())).status() == 200
+  crew.load_monday(samples.trains())
   crew
 }
 

@@ -2,7 +2,7 @@
 // would notice if a rule were weakened or removed.
 import server/members
 import ./access { Role }
-import ./samples { editor, monday }
+import ./samples { editor, monday, tuesday }
 
 const at_gouda: StopId = (monday, "200", "GD")
 
@@ -79,9 +79,7 @@ test "a new or retimed train departs on its service day" {
 test "a train can't be loaded under two days" {
   hour = each(22, 29)
   broken = broken_rule("cor", :controller, (state, _) => {
-    for day in [monday, monday.with_day(2)] {
-      state.trains.put((day, "9"), samples.train(hour, "RTD GD"))
-    }
+    for day in [monday, tuesday] { state.trains.put((day, "9"), samples.train(hour, "RTD GD")) }
   })
 
   expect broken == "a train is loaded under one day"

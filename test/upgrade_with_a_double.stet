@@ -8,8 +8,8 @@ import ./driver { check, check_replies, log_in, start, status_of, timed }
 const journal: [u8] = embed "data_with_a_double/journal"
 const old_replies: Str = embed "data_with_a_double/replies.txt"
 
-const monday: Url = "/timetable/2027-03-01"
-const tuesday: Url = "/timetable/2027-03-02"
+const monday_path: Url = "/timetable/2027-03-01"
+const tuesday_path: Url = "/timetable/2027-03-02"
 
 const wednesday = """
   \{"trains": [\{"number": "9", "origin": "ASD", "departs": "2027-03-03T23:30:00Z",
@@ -21,7 +21,7 @@ fn tag_of(api: web.Client, path: Url) -> Text {
 }
 
 fn empty_tuesday(api: web.Client, tag: Str) -> Int {
-  status_of(api, "PUT", tuesday, `{"trains":[]}`, headers: [("if-match", tag)])
+  status_of(api, "PUT", tuesday_path, `{"trains":[]}`, headers: [("if-match", tag)])
 }
 
 fn main() {
@@ -31,13 +31,13 @@ fn main() {
   api = log_in()
   check_replies(api, old_replies)
   (networks, mondays, tuesdays) =
-    (tag_of(api, "/network"), tag_of(api, monday), tag_of(api, tuesday))
+    (tag_of(api, "/network"), tag_of(api, monday_path), tag_of(api, tuesday_path))
 
   storm = `{"title":"Storm","editor":"root","sections":["ED-AH"],"since":"2027-03-01T08:00:00Z"}`
   id = timed(api, "open an incident", "POST", "/incidents", storm).at("incident").at("id").text()
   _ = timed(api, "clear it", "DELETE", "/incidents/{id}")
   _ = timed(api, "load Wednesday", "PUT", "/timetable/2027-03-03", wednesday)
-  for day in [monday, tuesday] {
+  for day in [monday_path, tuesday_path] {
     check(
       status_of(api, "PUT", day, api.get(day).body.utf8_lossy()) == 400,
       "a reload kept the double",
