@@ -1,77 +1,16 @@
 // Scenes in which blockages have an end.
-import sim
 import tasks
 import server/scenarios { Reply, kill, move_clock, start, wait }
-import ./arnhem_line { count_announced }
 import ./samples { at, monday, tuesday }
-import ./scenes { Crew, announce, column, onward, refuses, timetable_json, with_server }
-import ./timetable { Leg, Train }
+import ./scenes { announce, column, refuses, with_server }
+import ./utrecht_trains { load_seven_trains }
 
 with scenarios
-
-fn from_amsterdam(departs: Moment) -> Train {
-  legs: List<Leg> = [
-    Leg { section: "ASD-BKL", to: "BKL", arrives: departs + 20m, stops: false },
-    Leg { section: "BKL-UT", to: "UT", arrives: departs + 30m },
-  ]
-
-  Train { origin: "ASD", departs, legs }
-}
-
-fn from_gouda(departs: Moment) -> Train {
-  Train {
-    origin: "GD",
-    departs,
-    legs: [Leg { section: "GD-UT", to: "UT", arrives: departs + 20m }],
-  }
-}
-
-// Every train ends at UT, whose local editor is Ute.
-fn load_seven_trains() -> Crew {
-  crew = scenes.load_network()
-  mondays = timetable_json([
-    ("1", from_amsterdam(at("09:00"))),
-    ("2", from_amsterdam(at("10:00"))),
-    ("3", from_amsterdam(at("11:00"))),
-    ("5", from_gouda(at("09:40"))),
-    ("6", from_gouda(at("10:10"))),
-    ("7", from_gouda(at("10:40"))),
-  ])
-
-  tuesdays = timetable_json([("4", from_amsterdam(at("09:00", tuesday)))])
-  expect crew.cor.put("/timetable/{monday}", mondays).status() == 200
-  expect crew.cor.put("/timetable/{tuesday}", tuesdays).status() == 200
-  crew
-}
 
 // The train, the reason and the successor of a change's only lapse.
 fn lapse(reply: Reply) -> Text {
   expect reply.int_at("lapsed.count") == 1
   ["number", "reason", "passed_to"].map(field => reply.text_at("lapsed.lapses.0.{field}")).join(" ")
-}
-
-test "marking a section again keeps the earlier start and the later end" {
-  with_server(() => {
-    crew = load_seven_trains()
-    id = crew.open("ina", ["ASD-BKL"], at("09:00"), at("09:05"))
-    expect crew.incident(id).json_at("trains")
-      == `[{"date":"2027-03-01","number":"1","stations":["UT"]}]`
-
-    expect crew.mark(id, ["ASD-BKL", "BKL-UT"], at("11:00"), at("11:30")).status() == 400
-    expect crew.mark(id, ["ASD-BKL"], at("09:05"), at("11:00")).status() == 200
-    expect crew.mark(id, ["ASD-BKL", "BKL-UT"], at("11:00"), at("11:30")).status() == 200
-    expect crew.periods(id) == "09:00-11:30 11:00-11:30" and crew.trains(id) == "1 2 3"
-
-    before = crew.incident(id).body
-    expect crew.mark(id, ["ASD-BKL"], at("09:10"), at("09:15")).status() == 200
-    expect crew.incident(id).body == before
-
-    // Once it has no end, a request that has one doesn't give it one.
-    for until in [none, some(at("09:15"))] {
-      expect crew.mark(id, ["ASD-BKL"], at("09:10"), until).status() == 200
-      expect crew.periods(id) == "09:00- 11:00-11:30" and crew.trains(id) == "1 2 3 4"
-    }
-  })
 }
 
 test "incidents combine and split as their times at a station meet and part" {
@@ -225,86 +164,5 @@ test "an end that races a spread is set before it or after it, on every blockage
       1,
       "09:00-13:00 11:00-13:00",
     ) | (2, "09:00-12:00 11:00-12:00")
-  })
-}
-
-// Ina's works block BKL-UT, and Lotte has announced the 15:00 train. Returns their id too.
-fn plan_works(since: Moment, until: Moment?) -> (Crew, Text) {
-  crew = arnhem_line.load()
-  id = crew.open("ina", ["BKL-UT"], since, until)
-  expect onward(crew.lotte, "2", "ASD", "Op tijd").status() == 200
-  (crew, id)
-}
-
-test "two nights of works don't block the day between" {
-  with_server(() => {
-    (crew, id) = plan_works(at("01:00"), at("05:00"))
-    reply = crew.mark(id, ["BKL-UT"], at("01:00", tuesday), at("05:00", tuesday))
-    expect count_announced(crew.lotte, "2") == 5
-    expect refuses(reply, "sections[0]") and reply.contains("open another incident")
-  })
-}
-
-test "periods that leave a gap are refused whole, and those that touch are joined" {
-  with_server(() => {
-    (crew, id) = plan_works(at("09:00"), at("10:00"))
-    tomorrow = crew.mark(id, ["UT-ED", "BKL-UT"], at("09:00", tuesday), at("10:00", tuesday))
-    expect refuses(tomorrow, "sections[1]")
-    expect refuses(crew.mark(id, ["BKL-UT"], at("10:00:01"), none), "sections[0]")
-    expect refuses(crew.mark(id, ["BKL-UT"], at("08:00"), at("08:59:59")), "sections[0]")
-    expect refuses(crew.mark(id, ["BKL-UT", "BKL-UT"], at("11:00"), none), "sections[0]")
-    expect refuses(crew.mark(id, ["BKL-UT", "XX"], at("11:00"), none), "sections[1]")
-    expect crew.periods(id) == "09:00-10:00"
-
-    expect crew.mark(id, ["BKL-UT"], at("10:00"), at("11:00")).status() == 200
-    expect crew.mark(id, ["BKL-UT"], at("08:00"), at("09:00")).status() == 200
-    expect crew.periods(id) == "08:00-11:00" and crew.cor.get("/lapses").int_at("lapses.size") == 0
-  })
-}
-
-test "extending tomorrow's works doesn't start them now" {
-  with_server(() => {
-    (crew, id) = plan_works(at("01:00", tuesday), at("05:00", tuesday))
-    reply = crew.mark(id, ["BKL-UT"], none, at("06:00", tuesday))
-    expect count_announced(crew.lotte, "2") == 5
-    expect refuses(reply, "since")
-
-    extended = crew.mark(id, ["BKL-UT"], at("01:00", tuesday), at("06:00", tuesday))
-    expect extended.int_at("lapsed.count") == 0 and crew.periods(id) == "01:00-06:00"
-
-    // With neither field, the track has failed.
-    failed = crew.mark(id, ["BKL-UT"], none, none)
-    expect column(failed, "lapsed.lapses", "station") == "AH ED UT"
-    expect crew.periods(id) == "08:00-"
-  })
-}
-
-test "an end alone extends works that have begun, even if they're overdue" {
-  sim.set_max_delay(0ms)  // so that a request can arrive at the very moment when they begin
-  clock = each("08:59:59", "09:00", "10:15")
-  with_server(() => {
-    (crew, id) = plan_works(at("09:00"), at("10:00"))
-    arnhem_line.set_clock(at(clock))
-    reply = crew.mark(id, ["BKL-UT"], none, at("16:00"))
-    if clock == "08:59:59" {
-      expect refuses(reply, "since") and crew.periods(id) == "09:00-10:00"
-    } else {
-      expect column(reply, "lapsed.lapses", "station") == "AH ED UT"
-      expect reply.body.count("taken_over") == 3 and crew.periods(id) == "09:00-16:00"
-    }
-  })
-}
-
-test "an end alone is refused last, and only for the incident's own blockage of a named section" {
-  with_server(() => {
-    (crew, id) = plan_works(at("09:00"), at("10:00"))
-    _ = crew.open("ivo", ["UT-ED"], at("09:00"), at("10:00"))
-    expect refuses(crew.mark(id, ["UT-ED", "BKL-UT"], none, at("11:00")), "since")
-    expect refuses(crew.mark(id, ["BKL-UT", "XX"], none, at("11:00")), "sections[1]")
-    expect refuses(crew.mark(id, ["BKL-UT"], none, at("07:00")), "until")
-    expect crew.periods(id) == "09:00-10:00"
-
-    expect crew.mark(id, ["UT-ED"], none, at("11:00")).status() == 200
-    expect crew.periods(id) == "09:00-10:00 08:00-11:00"
   })
 }

@@ -1,6 +1,7 @@
-import server/scenarios { kill, start, wait }
+import server/scenarios { kill, start }
 import ./samples
-import ./scenes { Crew, announce, load_railway, network_json, timetable_json, with_server }
+import ./scenes { announce, load_railway, network_json, timetable_json, with_server }
+import ./utrecht_trains { load_one_train }
 
 with scenarios
 
@@ -53,62 +54,6 @@ test "a new timetable can split incidents" {
     expect crew.leads() == "ina ina"
     _ = crew.cor.put("/timetable/2027-03-01", timetable_json(samples.trains()[1..]))
     expect crew.leads() == "ina ivo"
-  })
-}
-
-test "marking a section again keeps the earlier start" {
-  with_server(() => {
-    crew = load_railway()
-    path = "/incidents/" + crew.open("ina", ["ASD-BKL"])
-    wait(12h)
-    for (since, trains) in [
-      ("null", 2),
-      (`"2027-03-01T06:00:00+01:00"`, 3),
-      (`"9999-01-01T00:00:00Z"`, 3),
-    ] {
-      expect crew.cor.post("{path}/sections", `{"sections":["ASD-BKL"],"since":` + since + "}")
-          .status()
-        == 200
-      expect crew.cor.get(path).int_at("trains.size") == trains
-    }
-  })
-}
-
-// Train 1 leaves ASD at 09:24, passes BKL at 09:43 and ends at UT.
-fn load_one_train() -> Crew {
-  crew = scenes.load_network()
-  var train = samples.train(9, "ASD (BKL) UT")
-  train.departs += 24m
-  train.legs[0].arrives = samples.at_hour(9) + 43m
-  train.legs[1].arrives = samples.at_hour(9) + 51m
-  expect crew.cor.put("/timetable/2027-03-01", timetable_json([("1", train)])).status() == 200
-  crew
-}
-
-test "track that's marked for tomorrow and fails today catches today's trains" {
-  with_server(() => {
-    crew = load_one_train()
-    path = "/incidents/" + crew.open("ina", ["ASD-BKL"], since: samples.at_hour(25))
-    expect announce(crew.ute, "1", "UT", "Op tijd") == 200
-
-    reply = crew.cor.post("{path}/sections", `{"sections":["ASD-BKL"]}`)
-    expect reply.text_at("incident.blocks.0.since").starts_with("2027-03-01T09:00:")
-    expect reply.text_at("lapsed.lapses.0.reason") == "taken_over"
-    expect crew.ute.get("/trains/2027-03-01/1").text_at("stops.1.editor") == "ina"
-  })
-}
-
-test "spreading a blockage with a later start releases no train" {
-  with_server(() => {
-    crew = load_one_train()
-    path = "/incidents/" + crew.open("ina", ["ASD-BKL"], since: samples.at_hour(9))
-    expect announce(crew.ina, "1", "UT", "Rijdt niet") == 200
-
-    body = `{"sections":["ASD-BKL","BKL-UT"],"since":"2027-03-01T10:00:00Z"}`
-    reply = crew.cor.post("{path}/sections", body)
-    expect reply.int_at("lapsed.count") == 0
-    expect reply.text_at("incident.blocks.0.since") == "2027-03-01T09:00:00.000Z"
-    expect reply.text_at("incident.blocks.1.since") == "2027-03-01T10:00:00.000Z"
   })
 }
 
