@@ -1,6 +1,8 @@
 import tasks
-import server/scenarios { TestClient, anonymous, start }
-import ./scenes { hire, with_server }
+import server/scenarios { TestClient, anonymous, kill, start }
+import ./arnhem_line
+import ./samples { at_hour }
+import ./scenes { announce, announcement_path, column, hire, with_server }
 
 with scenarios
 
@@ -46,6 +48,38 @@ test "a new password ends the old sessions" {
   })
 }
 
+test "logging out ends just that session, and a wrong old password changes nothing" {
+  with_server(() => {
+    (first, second) = (arnhem_line.load().lotte, scenes.log_in("lotte"))
+    expect first.post("/logout", "").status() == 204
+    expect first.get("/staff").status() == 401 and second.get("/staff").status() == 200
+    kill()
+    start([])
+    expect first.get("/staff").status() == 401 and second.get("/staff").status() == 200
+
+    reply = second.post("/password", `{"old_password":"a wrong guess","password":"her own words"}`)
+    expect reply.status() == 403 and reply.text_at("error") == "bad_password"
+    expect try_to_log_in("lotte").status() == 200
+  })
+}
+
+test "an editor's announcement outlasts a reset of her password, until her station is another's" {
+  with_server(() => {
+    crew = arnhem_line.load()
+    _ = hire(crew.root, "wim")
+    expect crew.lotte.delete(announcement_path("1", "UT")).status() == 204
+    expect announce(crew.lotte, "1", "UT", "Op tijd") == 200
+    expect reset_as(crew.root, "lotte") == 204 and crew.lotte.get("/staff").status() == 401
+    expect crew.root.delete(announcement_path("1", "UT")).status() == 403
+    expect crew.root.get("/trains/2027-03-01/1").text_at("stops.2.announcement.text") == "Op tijd"
+    expect crew.root.get("/lapses").int_at("lapses.size") == 0
+
+    reply = crew.cor.put("/stations/UT/editor", `{"editor":"wim"}`)
+    expect column(reply, "lapsed.lapses", "reason") == "editor_changed"
+    expect column(reply, "lapsed.lapses", "passed_to") == "wim"
+  })
+}
+
 fn restart_with_admin(name: Str) {
   start(["ADMIN_NAME={name}", "ADMIN_PASSWORD={name} password"])
 }
@@ -79,6 +113,26 @@ test "an admin who is added at a restart can shut out the one before" {
       restart_with_admin(spelling)
       expect try_to_log_in(spelling).status() == 401
     }
+  })
+}
+
+test "a restart promotes no member of staff, and a removed admin's staff stay signed in" {
+  with_server(() => {
+    crew = arnhem_line.load()
+    restart_with_admin("lotte")
+    expect crew.lotte.get("/staff").body.contains(`{"name":"lotte","role":"editor"}`)
+    eve = `{"name":"eve","password":"eve password","role":"editor"}`
+    expect crew.lotte.post("/staff", eve).status() == 403
+
+    restart_with_admin("rescue")
+    expect crew.cor.put("/stations/UT/editor", `{"editor":"rescue"}`).status() == 200
+    on_duty = crew.root.delete("/staff/rescue")
+    expect on_duty.status() == 409 and on_duty.text_at("error") == "on_duty"
+    expect crew.cor.put("/stations/UT/editor", `{"editor":"lotte"}`).status() == 200
+    expect crew.root.delete("/staff/rescue").status() == 403
+
+    expect scenes.log_in("rescue").delete("/staff/root").status() == 204
+    expect crew.try_to_open("ina", ["BKL-UT"], since: at_hour(8)).status() == 201
   })
 }
 

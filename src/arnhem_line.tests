@@ -47,3 +47,8 @@ pub fn load_with(trains: [(Text, Train)]) -> Crew {
 pub fn count_announced(reader: TestClient, number: Str) -> Int {
   reader.get("/trains/2027-03-01/{number}").body.count(`"announcement":`)
 }
+
+// The editor at each of the train's stops.
+pub fn editors_of(reader: TestClient, number: Str) -> Text {
+  scenes.column(reader.get("/trains/2027-03-01/{number}"), "stops", "editor")
+}

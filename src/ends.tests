@@ -1,8 +1,9 @@
 // Scenes in which blockages have an end.
 import tasks
 import server/scenarios { Reply, kill, move_clock, start, wait }
+import ./arnhem_line { editors_of }
 import ./samples { at, monday, tuesday }
-import ./scenes { announce, column, refuses, with_server }
+import ./scenes { announce, column, onward, refuses, with_server }
 import ./utrecht_trains { load_seven_trains }
 
 with scenarios
@@ -82,6 +83,21 @@ test "an incident's end needs a controller, and a time after all of its starts" 
     expect refuses(crew.cor.put("/incidents/{id}/until", `{"until":null}`), "until")
     expect crew.set_end("unknown", at("13:00")).status() == 404
     expect crew.periods(id) == "09:00-12:00 11:00-12:00" and crew.trains(id) == "1 2 3"
+  })
+}
+
+test "an incident's end extends the blockages that ended sooner, as it cuts the others short" {
+  with_server(() => {
+    crew = arnhem_line.load()
+    expect onward(crew.lotte, "2", "ASD", "Op tijd").status() == 200
+    id = crew.open("ina", ["ASD-BKL"], at("08:00"), at("08:20"))
+    expect crew.mark(id, ["ED-AH"], at("08:00"), at("11:40")).status() == 200
+    expect editors_of(crew.cor, "1") == "lotte lotte lotte lotte ina"
+
+    expect crew.set_end(id, at("11:30")).status() == 200
+    expect crew.periods(id) == "08:00-11:30 08:00-11:30"
+    expect editors_of(crew.cor, "1") == "lotte ina ina ina ina"
+    expect crew.cor.get("/lapses").int_at("lapses.size") == 0
   })
 }
 

@@ -1,5 +1,6 @@
 import server/scenarios { kill, start }
-import ./samples
+import ./arnhem_line { editors_of }
+import ./samples { at_hour }
 import ./scenes { announce, load_railway, network_json, timetable_json, with_server }
 import ./utrecht_trains { load_one_train }
 
@@ -19,6 +20,22 @@ test "an incident lists the trains and downstream stations that it affects" {
     expect reply.json_at("trains.0")
       == `{"date":"2027-03-01","number":"100","stations":["UT","HT","EHV"]}`
     expect reply.json_at("trains.1.stations") == `["ASD","AMR"]`
+  })
+}
+
+test "blocking one of two tracks leaves the other's trains with their local editors" {
+  with_server(() => {
+    crew = arnhem_line.load()
+    second_track = `"sections":[{"code":"BKL-UT-2","from":"UT","to":"BKL"},`
+    network = crew.cor.get("/network").body.replace(`"sections":[`, second_track)
+    expect crew.cor.put("/network", network).status() == 200
+    var diverted = arnhem_line.train(at_hour(9))
+    diverted.legs[1].section = "BKL-UT-2"
+    crew.load_monday([("1", arnhem_line.train(at_hour(9))), ("2", diverted)])
+
+    _ = crew.open("ina", ["BKL-UT"], since: at_hour(8))
+    expect editors_of(crew.cor, "1") == "lotte lotte ina ina ina"
+    expect editors_of(crew.cor, "2") == "lotte lotte lotte lotte lotte"
   })
 }
 
@@ -60,8 +77,7 @@ test "a new timetable can split incidents" {
 test "a controller moves one blockage's start, later or earlier" {
   with_server(() => {
     crew = load_one_train()
-    path =
-      "/incidents/" + crew.open("ina", ["ASD-BKL"], since: samples.at_hour(9)) + "/sections/ASD-BKL"
+    path = "/incidents/" + crew.open("ina", ["ASD-BKL"], since: at_hour(9)) + "/sections/ASD-BKL"
     expect announce(crew.ina, "1", "UT", "Rijdt niet") == 200
 
     expect crew.cor.put(path, `{"since":"2027-03-01T09:43:00Z"}`).int_at("lapsed.count") == 0
@@ -77,7 +93,7 @@ test "a controller moves one blockage's start, later or earlier" {
 test "moving a start needs a controller, a time, and a section that the incident blocks" {
   with_server(() => {
     crew = load_one_train()
-    path = "/incidents/" + crew.open("ina", ["ASD-BKL"], since: samples.at_hour(9))
+    path = "/incidents/" + crew.open("ina", ["ASD-BKL"], since: at_hour(9))
     body = `{"since":"2027-03-01T10:00:00Z"}`
     expect crew.ina.put("{path}/sections/ASD-BKL", body).status() == 403
     expect crew.cor.put("{path}/sections/BKL-UT", body).status() == 404

@@ -157,3 +157,24 @@ test "an end alone is refused last, and only for the incident's own blockage of 
     expect crew.periods(id) == "09:00-10:00 08:00-11:00"
   })
 }
+
+test "a 501st section is refused after an unknown one, and before a gap or a missing start" {
+  with_server(() => {
+    crew = scenes.load_network()
+    tracks = List.filled_by(501, n => "{n}")
+    ends = Map.of(tracks, code => (code, (Text("GN"), Text("ZL"))))
+    expect crew.cor.put("/network", scenes.network_json_of(scenes.local_editors(), ends)).status()
+      == 200
+    id = crew.open("ina", tracks[..499], at("12:00"), at("13:00"))
+
+    expect refuses(crew.mark(id, ["499", "500", "XX"], at("12:00"), none), "sections[2]")
+    for since in [none, some(at("14:00"))] {
+      reply = crew.mark(id, ["0", "499", "500"], since, at("15:00"))
+      expect reply.status() == 409 and reply.text_at("error") == "too_many"
+    }
+
+    // A section counts once, however often it's named or marked.
+    reply = crew.mark(id, ["0", "499", "499"], at("12:00"), none)
+    expect reply.int_at("incident.blocks.size") == 500
+  })
+}

@@ -3,7 +3,7 @@ import tasks
 import server/scenarios { Reply, TestClient, anonymous, kill, start }
 import ./arnhem_line { count_announced, day_json }
 import ./samples { at_hour }
-import ./scenes { announce, monday_path, tuesday_path, onward, with_server }
+import ./scenes { announce, monday_path, tuesday_path, onward, refuses, with_server }
 
 with scenarios
 
@@ -89,6 +89,19 @@ test "If-Match has to list the exact tag, which even an empty network has" {
     expect root.with_header("if-match", `"old", ` + tag).put("/network", seen.body).status() == 200
     expect root.with_header("if-none-match", tag).put("/network", seen.body).status() == 200
     expect root.with_header("if-none-match", tag).get("/network").body == seen.body
+  })
+}
+
+test "a stale tag is refused after an unreadable body, before other faults, and only on a reload" {
+  with_server(() => {
+    cor = arnhem_line.load().cor
+    stale = cor.with_header("if-match", `"old"`)
+    expect refuses(stale.put(monday_path, `{}`), "trains")
+
+    twice = day_json([("1", at_hour(9)), ("1", at_hour(15))])
+    expect stale.put(monday_path, twice).status() == 412
+    expect refuses(cor.put(monday_path, twice), "trains[1].number")
+    expect stale.put("/stations/UT/editor", `{"editor":"ina"}`).status() == 200
   })
 }
 
