@@ -1,5 +1,5 @@
-// The stored data, and the rules that every change to it has to pass.
-part valid_state
+// The stored data. state_rules.stet has the rules that every change to it has to pass.
+part state_rules, valid_state
 
 import server/saved_state { Tx }
 import server/store
@@ -10,6 +10,7 @@ import ./board { Board }
 import ./incident { Incident }
 import ./network { Editor, Section, Station }
 import ./overlaps
+import ./tables { for_each_change, is_unchanged }
 import ./tags { Document }
 import ./timetable { Train, TrainId }
 
@@ -187,172 +188,4 @@ pub fn State.is_long_past(self, stop: StopId, now: Moment) -> Bool {
 pub fn State.editors(self) -> List<Editor> {
   @stations.all().map(row => row.read(station => copy station.local_editor))
     + @board().blockages.incidents.map(incident => incident.editor)
-}
-
-pub State is saved_state.Stored {
-  keeps_members = true
-
-  // A tag never comes back, so even a change that was later reverted makes a copy stale.
-  fn add_to_change(before: State, edit after: State, edit tx: Tx) {
-    for document in changed_documents(before, after) {
-      after.revisions.put(document.key(), tx.new_id())
-    }
-  }
-
-  fn rules(before: State, after: State, edit tx: Tx) {
-    // A new table won't compile until it's listed here.
-    State { stations, sections, trains, revisions: _, boards, announcements, lapses } = after
-
-    // The plan is all that decides who is responsible for a stop.
-    same_plan = stations.all_changes(before.stations, (_, _, _) => false)
-      and sections.all_changes(before.sections, (_, _, _) => false)
-      and trains.all_changes(before.trains, (_, _, _) => false)
-      and boards.all_changes(before.boards, (_, _, _) => false)
-    tx.guard_rule("only controllers change the plan", same_plan or access.is_controller(tx))
-
-    // This isn't part of `is_valid`, since days that were saved before this rule may break it.
-    on_their_days = trains.all_changes(
-      before.trains,
-      (id, _, now) => now is not some(train) or train.departs_on(id.0),
-    )
-    kept_service_days = tx.keeps_rule("a train departs on its service day", on_their_days)
-    proved require kept_service_days
-
-    // Doubles that were saved before this rule stay too.
-    adds_no_double = trains.all_changes(
-      before.trains,
-      (id, _, now) => now is not some(train) or not after.is_under_another_day(id, train.departs),
-    )
-    tx.guard_rule("a train is loaded under one day", adds_no_double)
-
-    // An editor can't appoint anyone, and package.stet lets them remove nobody but themselves. So
-    // their changes skip the search, as long as they're still a member.
-    can_skip_search = not access.is_controller(tx) and tx.members.get(tx.user_id) is not none
-    all_on_staff =
-      can_skip_search or after.editors().all(editor => tx.members.get(editor.id) is not none)
-    tx.guard_rule("every editor is a member of staff", all_on_staff)
-
-    expired = expired_by_change(before, after, tx.now)
-    by_its_editor = announcements.all_changes(before.announcements, (stop, was, now) => {
-      responsible = after.authority(stop)
-      has_lapsed = now is none and was is some(gone) and not gone.is_in_force(responsible)
-      has_lapsed or expired.has(stop) or responsible?.editor.id == tx.user_id
-    })
-
-    tx.guard_rule("only its editor changes an announcement", by_its_editor)
-
-    all_in_force = if same_plan {
-      announcements.all_changes(
-        before.announcements,
-        (stop, _, now) => now is not some(new) or new.is_in_force(after.authority(stop)),
-      )
-    } else {
-      after.without_authority_in(after).is_empty()
-    }
-
-    tx.guard_rule("every announcement has its authority", all_in_force)
-
-    only_adds_lapses = lapses.all_old_rows(before.lapses, _ => false)
-    kept_old_lapses = tx.keeps_rule("a lapse is kept for good", only_adds_lapses)
-    proved require kept_old_lapses
-
-    all_true = lapses.all_changes(before.lapses, (_, _, now) => {
-      now is not some(lapse) or is_true_of_change(lapse, before, after, expired, tx.now)
-    })
-
-    tx.guard_rule("a lapse says what happened", all_true)
-
-    var listed = List<StopId>()
-    _ = lapses.all_changes(before.lapses, (_, _, now) => {
-      if now is some(lapse) { listed.push(lapse.stop) }
-      true
-    })
-
-    lapsed = if same_plan { expired } else { before.without_authority_in(after).union(expired) }
-    tx.guard_rule(
-      "each lapse is listed once",
-      listed.size == lapsed.size and Set.of(listed) == lapsed,
-    )
-
-    if not tx.skips_proof {
-      proved require if before.is_valid() { after.is_valid() }
-      proved require differ_in_at_most_one(before.open_incidents(), after.open_incidents())
-    }
-  }
-}
-
-fn changed_documents(before: State, after: State) -> Set<Document> {
-  var changed = Set<Document>()
-  same_network = after.stations.all_changes(before.stations, (_, _, _) => false)
-    and after.sections.all_changes(before.sections, (_, _, _) => false)
-  if not same_network { changed.add(:network) }
-  _ = after.trains.all_changes(before.trains, ((date, _), _, _) => {
-    changed.add(:day(date))
-    true
-  })
-
-  changed
-}
-
-// One incident at most has been opened, revised or cleared. The rest are as they were, in order.
-spec fn differ_in_at_most_one(was: [Incident], now: [Incident]) -> Bool {
-  identical(now, was)
-    or (now.size == was.size + 1 and identical(now[..was.size], was))
-    or any at in 0..was.size {
-      identical(now, was.without(at))
-        or (now.get(at) is some(revised)
-          and revised.id == was[at].id
-          and identical(now, was.with_item_at(at, revised)))
-    }
-}
-
-// The stops whose announcements the change has removed to make room. It can only do that by adding
-// one of a kind that was crowded, counting the others that it adds, and only to those of that kind
-// whose trains are long gone.
-fn expired_by_change(before: State, after: State, time: Moment) -> Set<StopId> {
-  var added = Map<Control, Int>(), removed = Map<StopId, Control>()
-  _ = after.announcements.all_changes(before.announcements, (stop, was, now) => {
-    if was is none and now is some(new) { added.increment(new.written_under.control()) }
-    if was is some(gone) and now is none { removed[stop] = gone.written_under.control() }
-    true
-  })
-
-  removed.retain((stop, kind) => {
-    added.get(kind) is some(count)
-      and before.is_crowded(kind, count - 1)
-      and before.is_long_past(stop, time)
-  })
-
-  Set.of(removed.keys())
-}
-
-// The lapse has the announcement that was there, and says why it ended, when, and who took over.
-fn is_true_of_change(
-  lapse: Lapse,
-  before: State,
-  after: State,
-  expired: Set<StopId>,
-  now: Moment,
-) -> Bool {
-  has_true_cause = if expired.has(lapse.stop) {
-    lapse.reason is :expired and lapse.passed_to is none
-  } else {
-    successor = after.authority(lapse.stop)
-    lapse.announcement.reason_to_lapse(successor) == lapse.reason
-      and lapse.passed_to == successor?.editor
-  }
-
-  before.announcements.get(lapse.stop) == lapse.announcement
-    and has_true_cause
-    and lapse.lapsed_at == now
-}
-
-// The stops of this State's announcements that aren't in force under another's plan.
-fn State.without_authority_in(self, plan: State) -> Set<StopId> {
-  var stops = Set<StopId>()
-  for row in @announcements.all() {
-    if not row.read(found => found.is_in_force(plan.authority(row.key()))) { stops.add(row.key()) }
-  }
-
-  stops
 }
