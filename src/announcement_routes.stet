@@ -110,6 +110,13 @@ fn write(
   })
 }
 
+// The same train makes that stop, at `from` or after it.
+spec fn is_onward(state: State, from: StopId, stop: StopId) -> Bool {
+  (stop.0, stop.1) == (from.0, from.1)
+    and state.train_at(from) is some(train)
+    and train.stops_in_order(from.2, stop.2)
+}
+
 // The announcements for this stop and the train's later ones. It leaves out those that have another
 // editor, since nobody else may write there.
 fn batch_onward(state: State, tx: Tx, from: StopId, text: Message) -> room.Batch {
@@ -119,7 +126,7 @@ fn batch_onward(state: State, tx: Tx, from: StopId, text: Message) -> room.Batch
   claim if succeeds {
     every stop: StopId {
       result.has(stop)
-        == (state.is_onward(from, stop) and state.authority(stop)?.editor.id == tx.user_id)
+        == (is_onward(state, from, stop) and state.authority(stop)?.editor.id == tx.user_id)
     }
   }
 

@@ -10,6 +10,7 @@ import ./board { Board }
 import ./incident { Incident }
 import ./network { Editor, Section, Station }
 import ./overlaps
+import ./room
 import ./tables { for_each_change, is_unchanged }
 import ./tags { Document }
 import ./timetable { Train, TrainId }
@@ -174,18 +175,46 @@ pub fn State.count_in_force(self, kind: Control) -> Int {
   @announcements.count_by(it => it.control, kind.name)
 }
 
-// A new announcement of this kind has to make room first, if `ahead` others are added before it.
-pub fn State.is_crowded(self, kind: Control, ahead: Int) -> Bool {
-  @count_in_force(kind) + ahead >= 10_000
-}
-
-// The stop's announcement may expire to make room.
-pub fn State.is_long_past(self, stop: StopId, now: Moment) -> Bool {
-  @trains.read((stop.0, stop.1), train => train.is_long_gone(now)) == true
-}
-
 // Everyone who is responsible for something, with repeats.
 pub fn State.editors(self) -> List<Editor> {
   @stations.all().map(row => row.read(station => copy station.local_editor))
     + @board().blockages.incidents.map(incident => incident.editor)
+}
+
+// The rest are the terms that claims use to describe a State, or compare it with an earlier one.
+
+spec fn State.loaded_trains(self) -> [Train] { @trains.entries().map(entry => entry.1) }
+
+pub spec fn State.open_incidents(self) -> [Incident] {
+  if @boards.row(board_key) is some(board) { board.blockages.incidents } else { [] }
+}
+
+pub spec fn State.train_at(self, stop: StopId) -> Train? { @trains.row((stop.0, stop.1)) }
+
+spec fn State.is_affected(self, stop: StopId, incident: Incident) -> Bool {
+  @train_at(stop) is some(train) and incident.affects(train, stop.2)
+}
+
+// Each stop that an incident affected before is still affected by one.
+spec fn State.hands_nothing_back(self, before: State) -> Bool {
+  every stop: StopId {
+    every was in before.open_incidents() {
+      if before.is_affected(stop, was) {
+        any incident in @open_incidents() { @is_affected(stop, incident) }
+      }
+    }
+  }
+}
+
+// Incidents that were combined before still are.
+spec fn State.splits_nothing(self, before: State) -> Bool {
+  if before.boards.row(board_key) is some(was) {
+    @boards.row(board_key) is some(now) and now.splits_nothing(was)
+  } else {
+    true
+  }
+}
+
+spec fn State.speaks_for(self, authority: Authority, at: Int) -> Bool {
+  @boards.row(board_key) is some(board) and authority.speaks_for(board, at)
 }

@@ -89,8 +89,8 @@ fn expired_by_change(before: State, after: State, time: Moment) -> Set<StopId> {
 
   removed.retain((stop, kind) => {
     added.get(kind) is some(count)
-      and before.is_crowded(kind, count - 1)
-      and before.is_long_past(stop, time)
+      and room.is_crowded(before, kind, count - 1)
+      and room.is_long_gone(before, stop, time)
   })
 
   Set.of(removed.keys())

@@ -17,7 +17,7 @@ pub fn Train.departs_on(self, day: Date) -> Bool {
   midnight - 2h <= @departs < midnight + 30h
 }
 
-pub fn Train.is_long_gone(self, now: Moment) -> Bool { now - @legs[@legs.size - 1].arrives > 6h }
+pub fn Train.due_at_terminus(self) -> Moment { @legs[@legs.size - 1].arrives }
 
 // When the train is due to enter the section of the leg at that position.
 pub fn Train.enters(self, at: Size) -> Moment {
