@@ -1,53 +1,18 @@
 // Runs generated actions on the server and on the model, and compares all that can be read after
 // each one.
 import json { Json }
-import random { Rng }
+import random
 import server/scenarios { Reply, TestClient, power_loss, start, wait }
-import ./authority
-import ./board { Board }
-import ./incident { Incident }
+import ./actions {
+  Action, Choice, Day, Ending, Onset, Person, Track, Works, pick, sample_network, walk,
+}
 import ./model {
   Model, ModelBlock, ModelIncident, ModelNetwork, Run, ShownDay, ShownDetails, ShownIncident,
   ShownLapse, ShownSkip, ShownStop, Written,
 }
-import ./period { Period }
 import ./samples
 import ./scenes { Crew, load_railway, timetable_json, with_server }
-import ./timetable { Leg, Train }
-
-table Day | date: Str    | first_hour: Int {
-  monday  | "2027-03-01" | 0
-  tuesday | "2027-03-02" | 24
-}
-
-// The network has no bypass until an action lays it.
-table Track | code: Str {
-  north     | "GN-ZL"
-  amsterdam | "ASD-BKL"
-  alkmaar   | "AMR-ASD"
-  gouda     | "GD-RTD"
-  south     | "EHV-HT"
-  bypass    | "bypass"
-}
-
-table Onset | hour: Int {
-  dawn      | 5
-  noon      | 12
-  afternoon | 15
-  next_noon | 36
-}
-
-// Trains enter and leave sections on the hour. No history lasts long enough for an end to pass, but
-// the first has passed already.
-table Ending | hour: Int {
-  early      | 7
-  morning    | 11
-  noon       | 12
-  lunch      | 13
-  afternoon  | 15
-  evening    | 20
-  next_lunch | 37
-}
+import ./timetable { Train }
 
 fn block_of(onset: Onset, ending: Ending?) -> ModelBlock {
   ModelBlock {
@@ -55,56 +20,6 @@ fn block_of(onset: Onset, ending: Ending?) -> ModelBlock {
     until: ending.map(end => samples.at_hour(end.hour)),
   }
 }
-
-// The first and last hours at which a train may leave under either day.
-table Night | hour: Int {
-  evening   | 22
-  morning   | 29
-}
-
-type Person = ina | ivo | ute
-
-// This picks one of the incidents, trains, stations or sections that there are at the time.
-type Choice = u8
-
-fn pick<T: Copy>(items: [T], choice: Choice) -> T? {
-  if items.is_empty() { none } else { items[Int(choice) % items.size] }
-}
-
-// A train takes one of the sections that leave its station, which may be the one that it came by.
-data Hop { way: Choice, stops: Bool }
-type Hops = List<Hop> where 1 <= it.size <= 6
-type Hours = Int where -6 <= it <= 6
-
-type Works =
-  | lay(Track, Choice, Choice)
-  | lift(Choice)
-  | turn_around(Choice)
-  | close_station(Choice)
-  | replace_editor(Choice, Person)
-  | restore
-
-type Action =
-  | open(Person, Track, Onset, Ending?)
-  | spread(Choice, Track, Onset, Ending?)
-  | spread_from_now(Choice, Track, Ending?)
-  | set_period(Choice, Choice, Onset, Ending?)
-  | set_end(Choice, Ending)
-  | reopen(Choice, Choice)
-  | appoint(Choice, Person)
-  | clear(Choice)
-  | appoint_local(Choice, Person)
-  | reload_network(Works)
-  | run_all_trains_but(Day, Choice)
-  | reroute(Choice, Choice, Hops)
-  | retime(Choice, Hours)
-  | run_night_train(Day, Night)
-  | cancel_day(Day)
-  | reload_with_tag(Day?, Choice, Choice)
-  | announce_train(Choice)
-  | announce_onward(Choice, Choice)
-  | withdraw(Choice, Choice)
-  | lose_power
 
 type Actions = List<Action> where it.size <= 16
 
@@ -131,27 +46,6 @@ fn sample_runs(day: Day) -> List<Run> {
   samples.trains().map(((number, train)) => {
     Run { date: day.date, number, train: samples.delay(train, 1h * day.first_hour) }
   })
-}
-
-// Makes a train that takes an hour for each hop, or returns none if no track leaves its origin.
-fn ModelNetwork.walk(self, origin: Text, departs: Moment, hops: Hops) -> Train? {
-  var legs = List<Leg>(), here = copy origin
-  for at, hop in hops {
-    ways = @sections.filter_map((code, (from, to)) => {
-      if from == here { some((code, to)) } else if to == here { some((code, from)) } else { none }
-    })
-
-    (section, to) = try pick(ways, hop.way)
-    stops = hop.stops or at == hops.size - 1
-    legs.push(Leg { section, to, arrives: departs + 1h * (at + 1), stops })
-    here = to
-  }
-
-  Train { origin, departs, legs }
-}
-
-fn sample_network() -> ModelNetwork {
-  ModelNetwork { local_editors: scenes.local_editors(), sections: scenes.section_ends() }
 }
 
 // Returns none if there's nothing to do these works on.
@@ -200,24 +94,30 @@ fn History.act(edit self, action: Action) {
   cor = copy @crew.cor
   match action {
     :open(person, track, onset, ending) => @open(person, track, block_of(onset, ending))
-    :spread(choice, track, onset, ending) => @spread(choice, track, block_of(onset, ending))
-    :spread_from_now(choice, track, ending) => @spread_from_now(choice, track, ending)
+    :spread(choice, track, onset, ending) =>
+      @spread(@pick_incident(choice) else return, track, block_of(onset, ending))
+    :spread_from_now(choice, track, ending) =>
+      @spread_from_now(@pick_incident(choice) else return, track, ending)
     :set_period(choice, section_choice, onset, ending) =>
-      @set_period(choice, section_choice, block_of(onset, ending))
-    :set_end(choice, ending) => @set_end(choice, samples.at_hour(ending.hour))
-    :reopen(choice, section_choice) => @revise(choice, (incident, path) => {
+      @set_period(@pick_incident(choice) else return, section_choice, block_of(onset, ending))
+    :set_end(choice, ending) =>
+      @set_end(@pick_incident(choice) else return, samples.at_hour(ending.hour))
+    :reopen(choice, section_choice) => {
+      var incident = @pick_incident(choice) else return
       section = pick(incident.blocks.keys(), section_choice) else panic("it blocks something")
       _ = incident.blocks.swap_remove(section)
-      cor.delete("{path}/sections/{section}")
-    })
-    :appoint(choice, person) => @revise(choice, (incident, path) => {
+      @revise(incident, cor.delete("/incidents/{incident.id}/sections/{section}"))
+    }
+    :appoint(choice, person) => {
+      var incident = @pick_incident(choice) else return
       incident.editor = person.name
-      cor.put("{path}/editor", appointment(person))
-    })
-    :clear(choice) => @revise(choice, (incident, path) => {
+      @revise(incident, cor.put("/incidents/{incident.id}/editor", appointment(person)))
+    }
+    :clear(choice) => {
+      var incident = @pick_incident(choice) else return
       incident.blocks.clear()
-      cor.delete(path)
-    })
+      @revise(incident, cor.delete("/incidents/{incident.id}"))
+    }
     :appoint_local(choice, person) => {
       station = pick(@model.network.local_editors.keys(), choice) else return
       @model.network.local_editors[station] = person.name
@@ -232,7 +132,7 @@ fn History.act(edit self, action: Action) {
     :reroute(choice, origin_choice, hops) => {
       run = pick(@model.runs, choice) else return
       (origin, departs) = pick(run.stops(), origin_choice) else return
-      @replace_train(run, @model.network.walk(origin, departs, hops) else return)
+      @replace_train(run, walk(@model.network, origin, departs, hops) else return)
     }
     :retime(choice, hours) => {
       run = pick(@model.runs, choice) else return
@@ -265,6 +165,8 @@ fn History.act(edit self, action: Action) {
   }
 }
 
+fn History.pick_incident(self, choice: Choice) -> ModelIncident? { pick(@model.incidents, choice) }
+
 fn appointment(person: Person) -> Text { json.object().put("editor", person.name).finish() }
 
 fn History.open(edit self, person: Person, track: Track, block: ModelBlock) {
@@ -293,79 +195,64 @@ fn History.open(edit self, person: Person, track: Track, block: ModelBlock) {
   expect field<ShownIncident>(reply, "incident") == @model.summary(incident)
 }
 
-fn History.spread(edit self, choice: Choice, track: Track, block: ModelBlock) {
-  was = pick(@model.incidents, choice) else return
+fn History.spread(edit self, take incident: ModelIncident, track: Track, block: ModelBlock) {
   body =
     json.object().put("sections", [track.code]).put("since", block.since).put("until", block.until)
-  reply = @crew.cor.post("/incidents/{was.id}/sections", body.finish())
-  is_valid =
-    @model.network.sections.has(track.code) and block.is_valid() and was.can_mark(track.code, block)
-  @revise_if(is_valid, choice, reply, incident => incident.mark(track.code, block))
+  reply = @crew.cor.post("/incidents/{incident.id}/sections", body.finish())
+  is_valid = @model.network.sections.has(track.code)
+    and block.is_valid()
+    and incident.can_mark(track.code, block)
+  incident.mark(track.code, block)
+  @revise_if(is_valid, incident, reply)
 }
 
-fn History.spread_from_now(edit self, choice: Choice, track: Track, ending: Ending?) {
-  was = pick(@model.incidents, choice) else return
+fn History.spread_from_now(edit self, take incident: ModelIncident, track: Track, ending: Ending?) {
   var block = ModelBlock { since: @began, until: ending.map(end => samples.at_hour(end.hour)) }
   body = json.object().put("sections", [track.code]).put("until", block.until)
-  reply = @crew.cor.post("/incidents/{was.id}/sections", body.finish())
-  is_planned = was.blocks.get(track.code) is some(marked) and marked.since > @began
+  reply = @crew.cor.post("/incidents/{incident.id}/sections", body.finish())
+  is_planned = incident.blocks.get(track.code) is some(marked) and marked.since > @began
   is_unclear = is_planned and ending is not none
   is_valid = @model.network.sections.has(track.code) and block.is_valid() and not is_unclear
-  if is_valid and (is_planned or not was.blocks.has(track.code)) {
+  if is_valid and (is_planned or not incident.blocks.has(track.code)) {
     for shown in field<ShownIncident>(reply, "incident").blocks {
       if shown.section == track.code { block.since = @during_step(shown.since) }
     }
   }
 
-  @revise_if(is_valid, choice, reply, incident => incident.mark(track.code, block))
+  incident.mark(track.code, block)
+  @revise_if(is_valid, incident, reply)
 }
 
-fn History.set_period(edit self, choice: Choice, section_choice: Choice, block: ModelBlock) {
-  was = pick(@model.incidents, choice) else return
-  section = pick(was.blocks.keys(), section_choice) else panic("it blocks something")
+fn History.set_period(edit self, take incident: ModelIncident, choice: Choice, block: ModelBlock) {
+  section = pick(incident.blocks.keys(), choice) else panic("it blocks something")
   body = json.object().put("since", block.since).put("until", block.until)
-  reply = @crew.cor.put("/incidents/{was.id}/sections/{section}", body.finish())
-  @revise_if(block.is_valid(), choice, reply, incident => incident.blocks[section] = block)
+  reply = @crew.cor.put("/incidents/{incident.id}/sections/{section}", body.finish())
+  incident.blocks[section] = block
+  @revise_if(block.is_valid(), incident, reply)
 }
 
-fn History.set_end(edit self, choice: Choice, until: Moment) {
-  was = pick(@model.incidents, choice) else return
-  reply = @crew.cor.put("/incidents/{was.id}/until", json.object().put("until", until).finish())
-  @revise_if(was.blocks.all((_, block) => until > block.since), choice, reply, incident => {
-    for _, edit block in incident.blocks { block.until = until }
-  })
+fn History.set_end(edit self, take incident: ModelIncident, until: Moment) {
+  body = json.object().put("until", until)
+  reply = @crew.cor.put("/incidents/{incident.id}/until", body.finish())
+  for _, edit block in incident.blocks { block.until = until }
+  @revise_if(incident.blocks.all((_, block) => until > block.since), incident, reply)
 }
 
 // The model makes the change if the request was valid. Otherwise the server has to have refused it.
-fn History.revise_if(
-  edit self,
-  is_valid: Bool,
-  choice: Choice,
-  reply: Reply,
-  change: fn(edit ModelIncident),
-) {
-  if not is_valid {
-    expect reply.status() == 400
-    return
-  }
-
-  @revise(choice, (incident, _) => {
-    change(edit incident)
-    reply
-  })
+fn History.revise_if(edit self, is_valid: Bool, revised: ModelIncident, reply: Reply) {
+  if is_valid { @revise(revised, reply) } else { expect reply.status() == 400 }
 }
 
-// `change` edits the model's incident, and asks the same of the server's, which is at that path.
-fn History.revise(edit self, choice: Choice, change: fn(edit ModelIncident, Str) -> Reply) {
-  if @model.incidents.is_empty() { return }
-  at = Int(choice) % @model.incidents.size
-  path = "/incidents/{@model.incidents[at].id}"
-  reply = change(edit @model.incidents[at], path)
-  if @model.incidents[at].blocks.is_empty() {
+// Replaces the model's incident that has this one's id. The server has been asked for the same.
+fn History.revise(edit self, revised: ModelIncident, reply: Reply) {
+  at = @model.incidents.find_where(incident => incident.id == revised.id) else panic("it's open")
+  if revised.blocks.is_empty() {
     _ = @model.incidents.remove(at)
-    expect not reply.body.contains(`"incident":`) and @crew.lotte.get(path).status() == 404
+    expect not reply.body.contains(`"incident":`)
+    expect @crew.lotte.get("/incidents/{revised.id}").status() == 404
   } else {
-    expect field<ShownIncident>(reply, "incident") == @model.summary(@model.incidents[at])
+    @model.incidents[at] = revised
+    expect field<ShownIncident>(reply, "incident") == @model.summary(revised)
   }
 
   @settle(reply)
@@ -538,156 +425,30 @@ fn History.compare_day(edit self, day: Day) {
   }
 }
 
-test "the server agrees with the model" (actions: Actions) with scenarios {
+test "the server agrees with the model" (steps: Actions) with scenarios {
   set_time_limit(5m)
   with_server(() => {
     var history = History()
-    for action in actions { history.take_step(action) }
+    for action in steps { history.take_step(action) }
   })
-}
-
-fn any_of<T: Copy>(edit rng: Rng, items: [T]) -> T { items[rng.below(items.size)] }
-
-fn random_action(edit rng: Rng, ending: Ending?) -> Action {
-  (a, b) = (u8(rng.below(256)), u8(rng.below(256)))
-  (person, day) = (any_of(edit rng, Person.all), any_of(edit rng, Day.all))
-  (track, onset) = (any_of(edit rng, Track.all), any_of(edit rng, Onset.all))
-  match rng.below(42) {
-    0..=3 => :open(person, track, onset, ending)
-    4..=6 => :spread(a, track, onset, ending)
-    7..=9 => :reopen(a, b)
-    10..=11 => :appoint(a, person)
-    12..=13 => :clear(a)
-    14 => :appoint_local(a, person)
-    15..=20 => {
-      works: List<Works> = [
-        :lay(track, a, b),
-        :lay(:bypass, a, b),
-        :lift(a),
-        :turn_around(a),
-        :close_station(a),
-        :replace_editor(a, person),
-        :restore,
-      ]
-
-      :reload_network(any_of(edit rng, works))
-    }
-    21..=22 => :run_all_trains_but(day, a)
-    23..=26 => {
-      ways = rng.bytes(rng.between(1, 6))
-      :reroute(a, b, ways.map(way => Hop { way, stops: rng.chance(0.7) }))
-    }
-    27..=29 => :retime(a, rng.between(-6, 6))
-    30 => :cancel_day(day)
-    31..=36 => :announce_train(a)
-    37..=38 => :withdraw(a, b)
-    39..=40 => :set_period(a, b, onset, ending)
-    else => :lose_power
-  }
-}
-
-fn random_action_with_ends(edit rng: Rng) -> Action {
-  ending = any_of(edit rng, Ending.all)
-  match rng.below(12) {
-    0 => :open(any_of(edit rng, Person.all), any_of(edit rng, Track.all), :dawn, ending)
-    1 => :set_end(u8(rng.below(256)), ending)
-    2 => :run_all_trains_but(:monday, u8(rng.below(256)))  // so that it seldom lacks trains
-    3..=4 => random_action(edit rng, none)
-    else => random_action(edit rng, ending)
-  }
-}
-
-// These are the requests that could do harm unnoticed, and are often refused.
-fn random_risky_action(edit rng: Rng) -> Action {
-  (a, b, day) = (u8(rng.below(256)), u8(rng.below(256)), any_of(edit rng, Day.all))
-  (track, ending) = (any_of(edit rng, Track.all), any_of(edit rng, Ending.all))
-  match rng.below(6) {
-    0..=1 => :spread_from_now(a, track, if rng.chance(0.8) { some(ending) } else { none })
-    2..=3 => :run_night_train(day, any_of(edit rng, Night.all))
-    4 => :reload_with_tag(none, a, b)
-    else => :reload_with_tag(day, a, b)
-  }
 }
 
 // Generated histories are short, so they seldom have many incidents open among many announcements.
 test "the server agrees with the model over a long history" with scenarios {
   set_time_limit(5m)
-  seed = each(0..17)
-  (has_ends, goes_onward, takes_risks) = (seed >= 8, seed >= 12, seed >= 15)
+  seed = each(0..18)
   var rng = random.new(seed)
   with_server(() => {
     var history = History()
-    for _ in 0..200 {
-      history.act(:announce_train(u8(rng.below(256))))
-      if goes_onward {
-        history.take_step(:announce_onward(u8(rng.below(256)), u8(rng.below(256))))
-      }
 
-      if takes_risks { history.take_step(random_risky_action(edit rng)) }
-
-      action = if has_ends {
-        random_action_with_ends(edit rng)
-      } else {
-        random_action(edit rng, none)
-      }
-
+    // Blockages with no end combine more incidents, so half of the histories have only those.
+    for action in actions.long_history(edit rng, has_ends: seed % 2 == 1) {
+      // A train is announced before each step, so that most changes have something to take down.
+      history.act(:announce_train(actions.random_choice(edit rng)))
       history.take_step(action)
     }
 
     // It was eventful enough to have every reason for a lapse.
     expect Set.of(history.lapses.map(lapse => lapse.reason)).size == 4
   })
-}
-
-fn random_busy_day(edit rng: Rng) -> Model {
-  var model = Model { network: sample_network(), runs: [] }
-  for number in 0..rng.between(1, 12) {
-    origin = any_of(edit rng, model.network.local_editors.keys())
-    departs = samples.at_hour(rng.below(20))
-    ways = rng.bytes(rng.between(1, 6))
-    hops = ways.map(way => Hop { way, stops: rng.chance(0.7) })
-    train = model.network.walk(origin, departs, hops) else panic("every station has track")
-    model.runs.push(Run { date: "2027-03-01", number: "{number}", train })
-  }
-
-  for id in 0..rng.between(2, 8) {
-    var blocks = Map<Text, ModelBlock>()
-    for _ in 0..rng.between(1, 3) {
-      since = samples.at_hour(rng.below(24))
-      until = if rng.chance(0.9) { some(since + 1h * rng.between(1, 6)) } else { none }
-      blocks[any_of(edit rng, model.network.sections.keys())] = ModelBlock { since, until }
-    }
-
-    model.incidents.push(ModelIncident { id: "{id}", title: "Works", editor: "ina", blocks })
-  }
-
-  model
-}
-
-fn board_for(model: Model) -> Board {
-  incidents = model.incidents.map((ModelIncident { id, title, editor, blocks }) => {
-    periods =
-      blocks.map((section, ModelBlock { since, until }) => (section, Period { since, until }))
-    Incident { id, title, editor: samples.editor(editor), blocks: Map.of_pairs(periods) }
-  })
-
-  Board(incidents, model.runs.map(run => run.train))
-}
-
-// Histories have few trains, so their incidents' times at a station seldom just meet or just miss.
-test "the board agrees with the model on busy days" {
-  set_time_limit(5m)
-  var rng = random.new(0)
-  for _ in 0..2_000 {
-    model = random_busy_day(edit rng)
-    board = board_for(model)
-    expect board.leads.map(lead => model.incidents[lead].id)
-      == model.incidents.map(incident => model.group(incident)[0].id)
-    for run in model.runs {
-      for (station, _) in run.stops() {
-        expect authority.decide(board, run.train, station, samples.editor("lotte")).incident
-          == model.lead(run, station)?.id
-      }
-    }
-  }
 }
