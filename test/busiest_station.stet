@@ -1,14 +1,16 @@
 // Checks that staff can read a station's list of trains, however busy a timetable makes it.
-import exec
 import json
 import tasks
 import web
-import ./driver { array, check, log_in, start, timed }
+import ./driver { check, log_in, start, status_of, stop, timed }
+import ./railway { array }
 
 const today = "2027-03-01"
 const max_trains = 15_000
 const max_legs = 300_000
-const announcement_quota = 10_000
+
+// An editor who writes alone has room for this many announcements of a kind.
+const room_for_one_editor = 10_000
 
 const network = """
   \{"stations": [\{"code": "A", "name": "A", "editor": "root"},
@@ -30,19 +32,14 @@ fn timetable(train_count: Size, visits: Size) -> Text {
   `{"trains":` + array(train_count, n => `{"number":"` + "{n}" + rest) + "}"
 }
 
-fn is_accepted(api: web.Client, day: Str) -> Bool {
-  request = web.Request { method: "PUT", body: :bytes("application/json", day) }
-  :response(reply) = api.send("/timetable/{today}", request) else panic("there was no reply")
-  check(reply.status is 200 | 400 | 409, "a timetable was neither loaded nor refused")
-  reply.status == 200
-}
-
 // Loads as many of these trains as the server will take, and returns how many that is.
 fn load_most(api: web.Client, visits: Size) -> Size {
   var accepted: Size = 0, refused: Size = min(max_trains, max_legs / (2 * visits - 1)) + 1
   while refused - accepted > 1 {
     tried = (accepted + refused) / 2
-    if is_accepted(api, timetable(tried, visits)) { accepted = tried } else { refused = tried }
+    status = status_of(api, "PUT", "/timetable/{today}", timetable(tried, visits))
+    check(status is 200 | 400 | 409, "a timetable was neither loaded nor refused")
+    if status == 200 { accepted = tried } else { refused = tried }
   }
 
   accepted
@@ -66,16 +63,16 @@ fn announce_at_b(api: web.Client, train_count: Size) {
 }
 
 fn main() {
-  var server = start()
+  server = start()
   api = log_in()
   _ = timed(api, "load the network", "PUT", "/network", network)
 
   for visits in [50, 3, 1] {
     train_count = load_most(api, visits)
     check(train_count * visits >= max_trains, "a station can't have a stop for each train")
-    announce_at_b(api, min(train_count, announcement_quota))
+    announce_at_b(api, min(train_count, room_for_one_editor))
     read_b(api, stop_count: train_count * visits)
   }
 
-  check(exec.stop(server, :term, 30s) is :exited(0), "the server didn't stop cleanly")
+  stop(server)
 }

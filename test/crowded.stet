@@ -1,10 +1,10 @@
 // Checks that an editor who has filled the room for announcements doesn't silence the others.
-import exec
 import json
 import tasks
 import time
 import web
-import ./driver { array, check, hire, log_in, start, status_of, timed }
+import ./driver { check, hire, log_in, start, status_of, stop, timed }
+import ./railway { array, code }
 
 // Stations are numbered along a line. Lotte has the first ten, and the rest have an editor each.
 const lottes_stations = 10
@@ -13,18 +13,6 @@ const train_count = 1_001
 
 fn editor_at(station: Int) -> Text {
   if station < lottes_stations { "lotte" } else { "editor-{station}" }
-}
-
-fn network() -> Text {
-  stations = array(station_count, n => {
-    json.object().put("code", "{n}").put("name", "{n}").put("editor", editor_at(n)).finish()
-  })
-
-  sections = array(station_count - 1, n => {
-    json.object().put("code", "{n}").put("from", "{n}").put("to", "{n + 1}").finish()
-  })
-
-  `{"stations":` + stations + `,"sections":` + sections + "}"
 }
 
 // The server has the real clock, so the trains are timed by when the script began.
@@ -38,17 +26,18 @@ fn Day.load(self, controller: web.Client, gone: Int) {
   trains = array(train_count, number => {
     at = if number < gone { @began - 7h } else { @began }
     legs = array(station_count - 1, n => {
-      json.object().put("section", "{n}").put("to", "{n + 1}").put("arrives", at).finish()
+      json.object().put("section", code(n)).put("to", code(n + 1)).put("arrives", at).finish()
     })
 
-    "\{\"number\":\"{number}\",\"origin\":\"0\",\"departs\":\"{at}\",\"legs\":{legs}}"
+    "\{\"number\":\"{number}\",\"origin\":\"{code(0)}\",\"departs\":\"{at}\",\"legs\":{legs}}"
   })
 
   _ = timed(controller, "load the day", "PUT", "/timetable/{@date()}", `{"trains":` + trains + "}")
 }
 
 fn Day.announce(self, editor: web.Client, number: Int, station: Int) -> Int {
-  status_of(editor, "PUT", "/trains/{@date()}/{number}/announcements/{station}", `{"text":"Tijd"}`)
+  path: Url = "/trains/{@date()}/{number}/announcements/{code(station)}"
+  status_of(editor, "PUT", path, `{"text":"Tijd"}`)
 }
 
 fn Day.announce_trains(self, editor: web.Client, count: Size, station: Int) {
@@ -57,14 +46,15 @@ fn Day.announce_trains(self, editor: web.Client, count: Size, station: Int) {
 }
 
 fn main() {
-  var server = start()
+  server = start()
   (root, day) = (log_in(), Day { began: Clock.now() })
   lotte = hire(root, "lotte")
   others = List.filled_by(station_count - lottes_stations, n => {
     (hire(root, editor_at(lottes_stations + n)), lottes_stations + n)
   })
 
-  _ = timed(root, "load the network", "PUT", "/network", network())
+  line = railway.network(station_count, station_count - 1, editor_at)
+  _ = timed(root, "load the network", "PUT", "/network", line)
   day.load(root, gone: 0)
   for station in 0..lottes_stations { day.announce_trains(lotte, 1_000, station) }
   check(day.announce(lotte, 1_000, 0) == 409, "Lotte has no limit")
@@ -81,7 +71,13 @@ fn main() {
   check(day.announce(last, 0, terminus) == 409, "over 12,000 local announcements were accepted")
 
   storm = json.object().put("title", "Storm").put("editor", "root").put("since", day.began)
-  _ = timed(root, "open", "POST", "/incidents", storm.put("sections", ["{terminus - 1}"]).finish())
+  _ = timed(
+    root,
+    "open",
+    "POST",
+    "/incidents",
+    storm.put("sections", [code(terminus - 1)]).finish(),
+  )
   check(day.announce(root, 1_000, terminus) == 200, "local announcements crowded out an incident")
 
   // These trains have 1,100 of Lotte's announcements, and all of the other editors'.
@@ -90,5 +86,5 @@ fn main() {
   check(day.announce(lotte, 1_000, 1) == 200, "there was only room for one")
   lapse = timed(root, "list a lapse", "GET", "/lapses?limit=1").at("lapses").item(0).json()
   check(lapse.ends_with(`"reason":"expired"}`), "what expired isn't listed as that")
-  check(exec.stop(server, :term, 30s) is :exited(0), "the server didn't stop cleanly")
+  stop(server)
 }

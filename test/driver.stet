@@ -7,10 +7,6 @@ import web
 
 const password = "a long password"
 
-pub fn array(size: Size, item: fn(Int) -> Text) -> Text {
-  "[" + List.filled_by(size, at => item(at)).join(",") + "]"
-}
-
 pub fn check(holds: Bool, problem: Literal) {
   if not holds { panic(problem) }
 }
@@ -30,6 +26,15 @@ pub fn start(admin: Setting = "root") -> exec.Child {
   :started(server) = exec.start(program, options) else panic("the server didn't start")
   if Exec.stream(server, :output)?.next() is none { panic("the server didn't start") }
   server
+}
+
+pub fn stop(take server: exec.Child) {
+  check(exec.stop(server, :term, 30s) is :exited(0), "the server didn't stop cleanly")
+}
+
+pub fn kill_and_restart(take server: exec.Child) -> exec.Child {
+  _ = exec.stop(server, :kill, 0s)
+  start()
 }
 
 pub fn timed(api: web.Client, what: Str, method: Literal, path: Url, body: Str = "") -> json.Doc {

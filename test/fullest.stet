@@ -4,11 +4,11 @@
 // A kind has room while it has 11,999, and an onward request for a train that's long gone then adds
 // all its stops. That's 101 local ones, but only 100 for an incident, which only gets stations at
 // the end of a leg. The next such request would expire those.
-import exec
 import json
 import tasks
 import web
-import ./driver { array, check, hire, log_in, start, status_of, timed }
+import ./driver { check, hire, log_in, start, status_of, stop, timed }
+import ./railway { array, code }
 
 // Each editor has the stations of one line, and leads the incident that blocks it from noon.
 const editor_count = 21
@@ -23,28 +23,21 @@ const max_legs = 100
 // The server has the real clock. The other trains only arrive in 2127, so theirs don't expire.
 const day = "2020-03-01"
 
-// Codes and names are as long as they can be.
-fn code(n: Int) -> Text { n.zero_pad(32) }
+// Editors' names are as long as they can be.
 fn name(editor: Int) -> Text { editor.zero_pad(64) }
 
-// Section n joins station n to the next. The last 500 have no trains, and are for the other
-// incidents.
+// The last 500 sections have no trains, and are for the other incidents.
 const stations_per_line = legs_per_train + 1
 const first_spare = last_line * stations_per_line + max_legs + 1
 
 fn on_line(line: Int, n: Int) -> Text { code(line * stations_per_line + n) }
 
 fn network() -> Text {
-  stations = array(first_spare + 501, n => {
-    editor = name(min(n / stations_per_line, last_line))
-    json.object().put("code", code(n)).put("name", code(n)).put("editor", editor).finish()
-  })
-
-  sections = array(first_spare + 500, n => {
-    json.object().put("code", code(n)).put("from", code(n)).put("to", code(n + 1)).finish()
-  })
-
-  `{"stations":` + stations + `,"sections":` + sections + "}"
+  railway.network(
+    first_spare + 501,
+    first_spare + 500,
+    n => name(min(n / stations_per_line, last_line)),
+  )
 }
 
 fn open_incident(root: web.Client, editor: Int, sections: List<Text>) {
@@ -110,7 +103,7 @@ fn overfill(editor: web.Client, first: Int) {
 }
 
 fn main() {
-  var server = start()
+  server = start()
   root = log_in()
   editors = List.filled_by(editor_count, n => hire(root, name(n)))
   _ = timed(root, "load the network", "PUT", "/network", network())
@@ -132,5 +125,5 @@ fn main() {
   swapped =
     timed(root, "lapse them all", "PUT", "/timetable/{day}", timetable(train_count, shift: 1))
   check(swapped.at("lapsed").at("count").int() == most_in_force, "some didn't lapse")
-  check(exec.stop(server, :term, 30s) is :exited(0), "the server didn't stop cleanly")
+  stop(server)
 }

@@ -1,10 +1,10 @@
-// Runs the built server at every limit at once, and checks that a controller can still make the
-// changes that do the most work.
-import exec
+// Runs the built server with the most track, trains and incidents at once, and checks that a
+// controller can still make the changes that do the most work.
 import json
 import tasks
 import web
-import ./driver { array, check, log_in, start, timed }
+import ./driver { check, kill_and_restart, log_in, start, status_of, stop, timed }
+import ./railway { code }
 
 const station_count = 2_000
 const section_count = 5_000
@@ -12,39 +12,18 @@ const trains_per_day = 1_500
 const legs_per_train = 100
 const incident_count = 200
 const sections_per_incident = 500
-const announcement_quota = 10_000
+
+// An editor who writes alone has room for this many announcements of a kind. Several can write
+// more, and test/fullest.stet takes down the most that they can.
+const room_for_one_editor = 10_000
 
 // The server has the real clock, and these trains' announcements mustn't expire.
 const today = "2127-03-01"
 
-// Codes are as long as they can be. Section n joins station n to the next, around a ring.
-fn code(n: Int) -> Text { n.zero_pad(32) }
-fn station(n: Int) -> Text { code(n % station_count) }
+fn network() -> Text { railway.network(station_count, section_count, _ => "root") }
 
-fn network() -> Text {
-  stations = array(station_count, n => {
-    json.object().put("code", code(n)).put("name", "n".repeat(200)).put("editor", "root").finish()
-  })
-
-  sections = array(section_count, n => {
-    json.object().put("code", code(n)).put("from", station(n)).put("to", station(n + 1)).finish()
-  })
-
-  `{"stations":` + stations + `,"sections":` + sections + "}"
-}
-
-// Every train runs along the ring from station 0.
 fn timetable(day: Str, train_count: Size, leg_count: Size) -> Text {
-  legs = array(leg_count, n => {
-    json.object()
-      .put("section", code(n))
-      .put("to", station(n + 1))
-      .put("arrives", "{day}T10:00:00Z")
-      .finish()
-  })
-
-  rest = `","origin":"` + station(0) + `","departs":"` + day + `T09:00:00Z","legs":` + legs + "}"
-  `{"trains":` + array(train_count, n => `{"number":"` + code(n) + rest) + "}"
+  railway.timetable(train_count, leg_count, "{day}T09:00:00Z", "{day}T10:00:00Z")
 }
 
 // It catches every train ten stops from its end, since a late blockage is the slowest to find.
@@ -58,23 +37,18 @@ fn incident() -> Text {
     .finish()
 }
 
-fn is_over_limit(api: web.Client, method: Literal, path: Url, body: Str) -> Bool {
-  api.send(path, web.Request { method, body: :bytes("application/json", body) }) is :response(reply)
-    and reply.status == 409
-}
-
-// Writes as many announcements as the quota allows, at the stations from `first` on.
-fn fill_quota(api: web.Client, first: Int) {
+// Writes as many announcements as one editor can, at the stations from `first` on.
+fn fill_room(api: web.Client, first: Int) {
   body = json.object().put("text", "a".repeat(1_000)).finish()
   _ = tasks.map_index(50, worker => {
-    for n in worker..announcement_quota by 50 {
-      path: Url = "/trains/{today}/{code(n % 1_000)}/announcements/{station(first + n / 1_000)}"
+    for n in worker..room_for_one_editor by 50 {
+      path: Url = "/trains/{today}/{code(n % 1_000)}/announcements/{code(first + n / 1_000)}"
       _ = api.request(path, web.Request { method: "PUT", body: :bytes("application/json", body) })
     }
   })
 
   check(
-    is_over_limit(api, "PUT", "/trains/{today}/{code(1_000)}/announcements/{station(first)}", body),
+    status_of(api, "PUT", "/trains/{today}/{code(1_000)}/announcements/{code(first)}", body) == 409,
     "announcements have no limit",
   )
 }
@@ -90,7 +64,7 @@ fn main() {
 
   _ = timed(api, "load the most trains", "PUT", "/timetable/{today}", timetable(today, 15_000, 16))
   _ = timed(api, "show them", "GET", "/timetable/{today}")
-  _ = timed(api, "show a station", "GET", "/stations/{station(16)}/trains/{today}")
+  _ = timed(api, "show a station", "GET", "/stations/{code(16)}/trains/{today}")
   for day in [today, "2127-03-02"] {
     _ = timed(
       api,
@@ -102,22 +76,22 @@ fn main() {
   }
 
   check(
-    is_over_limit(api, "PUT", "/timetable/2127-03-03", timetable("2127-03-03", 1, 1)),
+    status_of(api, "PUT", "/timetable/2127-03-03", timetable("2127-03-03", 1, 1)) == 409,
     "legs have no limit",
   )
 
   opened = timed(api, "open the last incident", "POST", "/incidents", incident())
   id = opened.at("incident").at("id").text()
-  check(is_over_limit(api, "POST", "/incidents", incident()), "incidents have no limit")
+  check(status_of(api, "POST", "/incidents", incident()) == 409, "incidents have no limit")
   check(
-    is_over_limit(api, "POST", "/incidents/{id}/sections", `{"sections":["` + code(0) + `"]}`),
+    status_of(api, "POST", "/incidents/{id}/sections", `{"sections":["` + code(0) + `"]}`) == 409,
     "sections have no limit",
   )
   _ = timed(api, "list the incidents", "GET", "/incidents")
   _ = timed(api, "show one", "GET", "/incidents/{id}")
 
-  fill_quota(api, first: 81)
-  fill_quota(api, first: 91)
+  fill_room(api, first: 81)
+  fill_room(api, first: 91)
   _ = timed(api, "reload the network", "PUT", "/network", network())
   _ = timed(api, "list the days", "GET", "/timetable")
   start_path: Url = "/incidents/{id}/sections/{code(legs_per_train - 10)}"
@@ -128,11 +102,10 @@ fn main() {
 
   reloaded =
     timed(api, "lapse every announcement", "PUT", "/timetable/{today}", timetable(today, 1_875, 80))
-  check(reloaded.at("lapsed").at("count").int() == 2 * announcement_quota, "some didn't lapse")
+  check(reloaded.at("lapsed").at("count").int() == 2 * room_for_one_editor, "some didn't lapse")
 
-  _ = exec.stop(server, :kill, 0s)
-  server = start()
+  server = kill_and_restart(server)
   page = timed(api, "list the lapses", "GET", "/lapses?order=newest&limit=1000")
-  check(page.at("lapses").item(0).at("station").text() == station(100), "lapses were lost")
-  check(exec.stop(server, :term, 30s) is :exited(0), "the server didn't stop cleanly")
+  check(page.at("lapses").item(0).at("station").text() == code(100), "lapses were lost")
+  stop(server)
 }

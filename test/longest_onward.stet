@@ -1,9 +1,9 @@
 // Checks that one request can announce the longest train at all its stops, among the most legs and
 // incidents, when it has to expire a full room of each kind first.
-import exec
 import json
 import web
-import ./driver { array, check, log_in, start, status_of, timed }
+import ./driver { check, kill_and_restart, log_in, start, status_of, stop, timed }
+import ./railway { code }
 
 const legs_per_train = 100
 const trains_per_day = 1_500
@@ -11,29 +11,12 @@ const trains_per_day = 1_500
 // The server has the real clock, so these trains are long gone.
 const day = "2020-03-01"
 
-// Codes are as long as they can be. Section n joins station n to the next.
-fn code(n: Int) -> Text { n.zero_pad(32) }
-
 fn network() -> Text {
-  stations = array(legs_per_train + 1, n => {
-    json.object().put("code", code(n)).put("name", code(n)).put("editor", "root").finish()
-  })
-
-  sections = array(legs_per_train, n => {
-    json.object().put("code", code(n)).put("from", code(n)).put("to", code(n + 1)).finish()
-  })
-
-  `{"stations":` + stations + `,"sections":` + sections + "}"
+  railway.network(legs_per_train + 1, legs_per_train, _ => "root")
 }
 
 fn timetable(date: Str) -> Text {
-  at = "{date}T10:00:00Z"
-  legs = array(legs_per_train, n => {
-    json.object().put("section", code(n)).put("to", code(n + 1)).put("arrives", at).finish()
-  })
-
-  rest = `","origin":"` + code(0) + `","departs":"` + at + `","legs":` + legs + "}"
-  `{"trains":` + array(trains_per_day, n => `{"number":"` + code(n) + rest) + "}"
+  railway.timetable(trains_per_day, legs_per_train, "{date}T10:00:00Z", "{date}T10:00:00Z")
 }
 
 // It takes each train's last 50 stops. The admin edits both those and the others.
@@ -77,11 +60,10 @@ fn main() {
   written = timed(api, "write 101 stops, and expire 20,000", "PUT", onward(200, 0), body)
   check(written.at("stations").items().count() == 101, "it left out a stop")
 
-  _ = exec.stop(server, :kill, 0s)
-  server = start()
+  server = kill_and_restart(server)
   for station in 0..=100 {
     check(count_announced(api, station) == 1, "it wasn't saved whole")
   }
 
-  check(exec.stop(server, :term, 30s) is :exited(0), "the server didn't stop cleanly")
+  stop(server)
 }

@@ -1,11 +1,11 @@
 // Runs the built server at its limits when every leg's section has 200 blockages, each with its own
 // period, so that no one of them can stand for the others.
-import exec
 import json
 import tasks
 import time
 import web
-import ./driver { array, check, log_in, start, status_of, timed }
+import ./driver { check, kill_and_restart, log_in, start, status_of, stop, timed }
+import ./railway { code }
 
 const incident_count = 200
 const section_count = 500
@@ -15,33 +15,16 @@ const legs_per_train = 100
 const today = "2127-03-01"
 const tomorrow = "2127-03-02"
 
-// Section n joins station n to the next.
-fn code(n: Int) -> Text { n.zero_pad(32) }
-
 fn noon(day: Str) -> Moment { time.parse("{day}T12:00:00Z") else panic("it's a date") }
 
 fn midnight() -> Moment { noon(today) + 12h }
 
 fn network() -> Text {
-  stations = array(section_count + 1, n => {
-    json.object().put("code", code(n)).put("name", code(n)).put("editor", "root").finish()
-  })
-
-  sections = array(section_count, n => {
-    json.object().put("code", code(n)).put("from", code(n)).put("to", code(n + 1)).finish()
-  })
-
-  `{"stations":` + stations + `,"sections":` + sections + "}"
+  railway.network(section_count + 1, section_count, _ => "root")
 }
 
-// Every train leaves station 0 at that time, and is due at all of its stops at noon.
 fn timetable(day: Str, departs: Moment) -> Text {
-  legs = array(legs_per_train, n => {
-    json.object().put("section", code(n)).put("to", code(n + 1)).put("arrives", noon(day)).finish()
-  })
-
-  rest = "\"origin\":\"{code(0)}\",\"departs\":\"{departs}\",\"legs\":{legs}}"
-  `{"trains":` + array(trains_per_day, n => "\{\"number\":\"{code(n)}\",{rest}") + "}"
+  railway.timetable(trains_per_day, legs_per_train, "{departs}", arrives: "{noon(day)}")
 }
 
 // The incidents take turns, for a minute each from midnight between the two days.
@@ -101,10 +84,9 @@ fn main() {
 
   early = timetable(tomorrow, midnight())
   _ = timed(api, "load trains that run into all", "PUT", "/timetable/{tomorrow}", early)
-  _ = exec.stop(server, :kill, 0s)
-  server = start()
+  server = kill_and_restart(server)
   combined = timed(api, "end one that's combined", "PUT", last_end, end(noon(tomorrow)))
   check(combined_count(combined) == incident_count - 1, "they aren't all combined")
   _ = timed(api, "list the incidents", "GET", "/incidents")
-  check(exec.stop(server, :term, 30s) is :exited(0), "the server didn't stop cleanly")
+  stop(server)
 }

@@ -1,9 +1,8 @@
 // Opens data that commit dfdae51 saved, when no blockage could have an end. Ivo's incident blocks
 // BKL-UT from Tuesday, Ina's newer one blocks it from Monday, and Ivo has announced train 1 at UT.
-import exec
 import io
 import web
-import ./driver { check, check_replies, log_in, start, timed }
+import ./driver { check, check_replies, kill_and_restart, log_in, start, stop, timed }
 
 const journal: [u8] = embed "data_without_ends/journal"
 const old_replies: Str = embed "data_without_ends/replies.txt"
@@ -29,8 +28,7 @@ fn main() {
   check(reasons == ["editor_changed"], "Ivo's announcement didn't lapse")
 
   // The journal now has both kinds of row.
-  _ = exec.stop(server, :kill, 0s)
-  server = start()
+  server = kill_and_restart(server)
   check(trains_of(api, inas) == "1 2 3" and trains_of(api, ivos) == "4", "the trains are wrong")
-  check(exec.stop(server, :term, 30s) is :exited(0), "the server didn't stop cleanly")
+  stop(server)
 }

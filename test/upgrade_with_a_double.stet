@@ -1,9 +1,8 @@
 // Opens data that commit 2696807 saved, before there were tags. Train 9 leaves at 23:30 on Monday,
 // and is under both Monday and Tuesday, with an announcement on each.
-import exec
 import io
 import web
-import ./driver { check, check_replies, log_in, start, status_of, timed }
+import ./driver { check, check_replies, kill_and_restart, log_in, start, status_of, stop, timed }
 
 const journal: [u8] = embed "data_with_a_double/journal"
 const old_replies: Str = embed "data_with_a_double/replies.txt"
@@ -44,12 +43,11 @@ fn main() {
     )
   }
 
-  _ = exec.stop(server, :kill, 0s)
-  server = start()
+  server = kill_and_restart(server)
   check_replies(api, old_replies)
   check(tag_of(api, "/network") == networks, "the network's tag has changed")
   check(empty_tuesday(api, mondays) == 412, "Monday's tag did for Tuesday")
   check(empty_tuesday(api, tuesdays) == 200, "the double can't be removed")
   check(empty_tuesday(api, tuesdays) == 412, "Tuesday's tag hasn't changed")
-  check(exec.stop(server, :term, 30s) is :exited(0), "the server didn't stop cleanly")
+  stop(server)
 }

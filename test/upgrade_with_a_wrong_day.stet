@@ -1,13 +1,12 @@
 // Opens data that commit 8a59634 saved. It has Monday's train under Tuesday's date, an open
 // incident, two announcements, a lapse, and the admins root and peer, who were added in that order.
-import exec
 import io
-import ./driver { check, check_replies, log_in, start, status_of, timed }
+import ./driver { check, check_replies, log_in, start, status_of, stop, timed }
 
-const journal: [u8] = embed "old_data/journal"
+const journal: [u8] = embed "data_with_a_wrong_day/journal"
 
 // Each line has a path, and what that commit replied.
-const old_replies: Str = embed "old_data/replies.txt"
+const old_replies: Str = embed "data_with_a_wrong_day/replies.txt"
 
 const wednesday = """
   \{"trains": [\{"number": "1", "origin": "ASD", "departs": "2027-03-03T09:24:00Z",
@@ -43,11 +42,11 @@ fn main() {
     check(reset_status(by, whom) == 403, "the saved admins aren't equals")
   }
 
-  _ = exec.stop(server, :term, 30s)
+  stop(server)
   server = start(admin: "rescue")
   for whom in ["root", "peer"] {
     check(reset_status("rescue", whom) == 204, "a new admin can't shut out a saved one")
   }
 
-  check(exec.stop(server, :term, 30s) is :exited(0), "the server didn't stop cleanly")
+  stop(server)
 }
