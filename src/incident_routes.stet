@@ -3,12 +3,13 @@ import error
 import json { Json }
 import server/http { Request, Response, SignedIn }
 import server/saved_state { Tx }
+import server/store
 import server/verbs { Verbs }
 import ./access { Controller }
 import ./incident { Incident }
 import ./incident_views { Details, Summary }
 import ./lapses { Lapsed }
-import ./network { Code, Name }
+import ./network { Code, Name, Section }
 import ./period { Period }
 import ./refusals
 import ./state { database, State }
@@ -65,7 +66,9 @@ fn open(by: Controller, request: Request, new: NewIncident) -> Response {
 
     editor = access.editor_named(tx, new.editor, "editor")
     var incident = Incident { id: tx.new_id(), title: new.title, editor, blocks: Map() }
-    block(edit incident, state, new.sections, checked_period(new.since else tx.now, new.until))
+    period = checked_period(new.since else tx.now, new.until)
+    check_can_block(incident, state, new.sections)
+    block(edit incident, new.sections, period)
     state.add_incident(incident)
     finish(edit state, edit tx, 201, incident.id)
   })
@@ -76,32 +79,44 @@ fn checked_period(since: Moment, until: Moment?) -> Period {
   Period { since, until }
 }
 
-fn block(edit incident: Incident, state: State, sections: Sections, period: Period) {
-  claim if (old incident).lies_on(state.sections) { incident.lies_on(state.sections) }
-  claim incident.covers(old incident)
+// The sections are in the network, and the incident has room for those that are new to it.
+fn check_can_block(incident: Incident, state: State, sections: Sections) {
   claim if succeeds {
-    every section in sections { incident.blocks_during(section, period) }
+    every section in sections { state.sections.row(section) is not none }
   }
 
-  claim if succeeds {
-    every section: Text {
-      blocked = (old incident).blocks.get(section)
-      is_named = sections.any(named => named == section)
-      incident.blocks.get(section)
-        == if is_named { some(period.joined_with(blocked else period)) } else { blocked }
-    }
-  }
-
+  var added = Set<Text>()
   for at, section in sections {
     refusals.check(state.sections.has(section), "sections[{at}]", "isn't a section")
-    incident.blocks[section] = period.joined_with(incident.blocks.get(section) else period)
+    if not incident.blocks.has(section) { added.add(section) }
   }
 
-  if incident.blocks.size > max_sections_per_incident {
+  if incident.blocks.size + added.size > max_sections_per_incident {
     fail error.conflict(
       "an incident can block at most {max_sections_per_incident} sections",
       code: "too_many",
     )
+  }
+}
+
+fn block(edit incident: Incident, sections: Sections, period: Period) {
+  claim every track: store.Table<Text, Section> {
+    are_on_track = every section in sections { track.row(section) is not none }
+    if are_on_track and (old incident).lies_on(track) { incident.lies_on(track) }
+  }
+
+  claim incident.covers(old incident)
+
+  // Each named section gets the period, joined with any that it had. The others are as they were.
+  claim every section: Text {
+    blocked = (old incident).blocks.get(section)
+    is_named = sections.any(named => named == section)
+    incident.blocks.get(section)
+      == if is_named { some(period.joined_with(blocked else period)) } else { blocked }
+  }
+
+  for section in sections {
+    incident.blocks[section] = period.joined_with(incident.blocks.get(section) else period)
   }
 }
 
@@ -137,13 +152,15 @@ fn spread(by: Controller, request: Request, id: Str, more: Spread) -> Response {
   }
 
   revise(by, request, id, (incident, state, tx) => {
-    (was, period) = (copy incident, checked_period(more.since else tx.now, more.until))
-    block(edit incident, state, more.sections, period)  // Its refusals come first.
+    period = checked_period(more.since else tx.now, more.until)
+    check_can_block(incident, state, more.sections)
     if more.since is not none {
-      check_no_gap(was, more.sections, period)
+      check_no_gap(incident, more.sections, period)
     } else if more.until is not none {
-      check_all_have_begun(was, more.sections, tx.now)
+      check_all_have_begun(incident, more.sections, tx.now)
     }
+
+    block(edit incident, more.sections, period)
   })
 }
 
