@@ -117,21 +117,26 @@ spec fn is_onward(state: State, from: StopId, stop: StopId) -> Bool {
     and train.stops_in_order(from.2, stop.2)
 }
 
-// The announcements for this stop and the train's later ones. It leaves out those that have another
+data Skip { station: Text, editor: Text }
+
+// Both are in the order of the train's route.
+data Onward { batch: room.Batch, skipped: List<Skip> }
+
+// The announcements for this stop and the train's later ones. It skips those that have another
 // editor, since nobody else may write there.
-fn batch_onward(state: State, tx: Tx, from: StopId, text: Message) -> room.Batch {
+fn batch_onward(state: State, tx: Tx, from: StopId, text: Message) -> Onward {
   claim succeeds == (state.authority(from)?.editor.id == tx.user_id)
 
   // It has every one of the caller's stops from there on, and no other stop.
   claim if succeeds {
     every stop: StopId {
-      result.has(stop)
+      result.batch.has(stop)
         == (is_onward(state, from, stop) and state.authority(stop)?.editor.id == tx.user_id)
     }
   }
 
   claim if succeeds {
-    every stop, new in result {
+    every stop, new in result.batch {
       new.text == text and new.written_at == tx.now and state.authority(stop) == new.written_under
     }
   }
@@ -139,7 +144,7 @@ fn batch_onward(state: State, tx: Tx, from: StopId, text: Message) -> room.Batch
   _ = own_authority(state, tx, from)
   (date, number, first) = from
   train = state.trains.get((date, number)) else panic("a stop that has an editor has a train")
-  var batch = room.Batch()
+  var batch = room.Batch(), skipped = List<Skip>()
   stations = train.stations_onward(first)
   for station in stations {
     invariant every stop: StopId {
@@ -153,28 +158,14 @@ fn batch_onward(state: State, tx: Tx, from: StopId, text: Message) -> room.Batch
 
     stop: StopId = (date, number, station)
     written_under = state.authority(stop) else panic("a loaded train's stop has an editor")
-    if written_under.editor.id != tx.user_id { continue }
-    batch[stop] = Announcement { text, written_under, written_at: tx.now }
+    if written_under.editor.id == tx.user_id {
+      batch[stop] = Announcement { text, written_under, written_at: tx.now }
+    } else {
+      skipped.push(Skip { station, editor: written_under.editor.name })
+    }
   }
 
-  batch
-}
-
-data Skip { station: Text, editor: Text }
-
-// The train's stations from this stop on that the batch leaves out, in the order of its route.
-fn skipped_by(batch: room.Batch, state: State, from: StopId) -> List<Skip> {
-  (date, number, first) = from
-  train = state.trains.get((date, number)) else panic("a stop that has an editor has a train")
-  var skipped = List<Skip>()
-  for station in train.stations_onward(first) {
-    stop: StopId = (date, number, station)
-    if batch.has(stop) { continue }
-    authority = state.authority(stop) else panic("a loaded train's stop has an editor")
-    skipped.push(Skip { station, editor: authority.editor.name })
-  }
-
-  skipped
+  Onward { batch, skipped }
 }
 
 data OnwardView is Json {
@@ -194,10 +185,9 @@ fn write_onward(
 ) -> Response {
   from: StopId = (date, number, station)
   database.write(request, caller, (state, tx) => {
-    batch = batch_onward(state, tx, from, draft.text)
+    Onward { batch, skipped } = batch_onward(state, tx, from, draft.text)
     room.publish(edit state, edit tx, batch)
     stations = batch.map((stop, _) => stop.2)
-    skipped = skipped_by(batch, state, from)
     http.json_of(200, OnwardView { text: draft.text, written_at: tx.now, stations, skipped })
   })
 }
