@@ -33,38 +33,43 @@ data Day is Json { trains: TrainEntries }
 fn load(by: Controller, request: Request, date: Date, day: Day) -> Response {
   database.write(request, by.caller, (state, tx) => {
     tags.check_if_match(request, state.tag(:day(date)))
-    spec was = state.trains
-    _ = state.trains.remove_range(:under(date))
-    for at, TrainEntry { number, origin, departs, legs } in day.trains {
-      invariant every id: TrainId {
-        if state.trains.row(id) is some(saved) {
-          identical(state.trains.row(id), was.row(id)) or saved.departs_on(id.0)
-        }
-      }
-
-      refusals.check(not state.trains.has((date, number)), "trains[{at}].number", "is listed twice")
-      train = Train { origin, departs, legs }
-      refusals.check(
-        train.departs_on(date),
-        "trains[{at}].departs",
-        "must be from 22:00 UTC on the day before, and before 06:00 UTC on the day after",
-      )
-      check_route(state, train, "trains[{at}]")
-      state.trains.insert((date, number), train)
-    }
-
+    replace_trains(edit state, date, day.trains)
     check_stops_per_station(state, date)
-    if state.trains.all().map(row => row.read(train => train.legs.size)).sum() > max_loaded_legs {
-      fail error.conflict(
-        "at most {max_loaded_legs} legs can be loaded, so empty an old day first",
-        code: "too_many",
-      )
-    }
-
+    check_loaded_legs(state)
     check_no_doubles(state, date, day.trains)
     state.recombine_incidents()
     lapses.take_down_and_respond(edit state, edit tx)
   })
+}
+
+fn replace_trains(edit state: State, date: Date, entries: [TrainEntry]) {
+  spec was = state.trains
+  _ = state.trains.remove_range(:under(date))
+  for at, TrainEntry { number, origin, departs, legs } in entries {
+    invariant every id: TrainId {
+      if state.trains.row(id) is some(saved) {
+        identical(state.trains.row(id), was.row(id)) or saved.departs_on(id.0)
+      }
+    }
+
+    (train, field) = (Train { origin, departs, legs }, "trains[{at}]")
+    check_not_listed(state, (date, number), field)
+    check_service_day(train, date, field)
+    check_route(state, train, field)
+    state.trains.insert((date, number), train)
+  }
+}
+
+fn check_not_listed(state: State, id: TrainId, field: Str) {
+  refusals.check(not state.trains.has(id), "{field}.number", "is listed twice")
+}
+
+fn check_service_day(train: Train, date: Date, field: Str) {
+  refusals.check(
+    train.departs_on(date),
+    "{field}.departs",
+    "must be from 22:00 UTC on the day before, and before 06:00 UTC on the day after",
+  )
 }
 
 fn check_route(state: State, train: Train, field: Str) {
@@ -95,6 +100,15 @@ fn check_stops_per_station(state: State, date: Date) {
     "trains",
     "can make at most {max_stops_per_station} stops at one station",
   )
+}
+
+fn check_loaded_legs(state: State) {
+  if state.trains.all().map(row => row.read(train => train.legs.size)).sum() > max_loaded_legs {
+    fail error.conflict(
+      "at most {max_loaded_legs} legs can be loaded, so empty an old day first",
+      code: "too_many",
+    )
+  }
 }
 
 fn check_no_doubles(state: State, date: Date, entries: [TrainEntry]) {
