@@ -24,7 +24,7 @@ pub type Blockages {
   }
 
 // Each of these is a blockage that its incident has on that section.
-spec fn are_real(blockers: [Blocker], section: Str, incidents: [Incident]) -> Bool {
+spec fn belong_to_incidents(blockers: [Blocker], section: Str, incidents: [Incident]) -> Bool {
   every blocker in blockers {
     blocker.incident < incidents.size
       and incidents[blocker.incident].blocks.get(section) == blocker.period
@@ -46,10 +46,12 @@ pub fn Blockages.new(take incidents: List<Incident>) -> Blockages {
 
   var by_section = Map<Text, List<Blocker>>()
   for at, incident in incidents {
-    invariant every code, blockers in by_section { are_real(blockers, code, incidents) }
+    invariant every code, blockers in by_section { belong_to_incidents(blockers, code, incidents) }
 
     for section, period in incident.blocks {
-      invariant every code, blockers in by_section { are_real(blockers, code, incidents) }
+      invariant every code, blockers in by_section {
+        belong_to_incidents(blockers, code, incidents)
+      }
 
       by_section.get_or_insert(section, []).push(Blocker { incident: at, period })
     }

@@ -1,4 +1,7 @@
 // What it means for incidents to overlap, and how the overlaps are found.
+//
+// There's one search for each of the three ways to overlap: by a section, a train or a station.
+// Each adds links between incidents, and groups.stet then joins whatever is linked.
 import ./blockages { Blockages }
 import ./groups { Links }
 import ./incident { Incident }
@@ -38,10 +41,19 @@ pub spec fn combines_overlaps(labels: [Size], incidents: [Incident], trains: [Tr
   }
 }
 
+// Incidents are linked only if they overlap.
+spec fn join_only_overlaps(links: Links, incidents: [Incident], trains: [Train]) -> Bool {
+  every a in 0..incidents.size {
+    every b in 0..incidents.size {
+      if links.has(a, b) { overlap(incidents[a], incidents[b], trains) }
+    }
+  }
+}
+
 // Finds enough links to join all the incidents that overlap.
 pub fn find_links(blockages: Blockages, trains: [Train]) -> Links {
   claim result.count == blockages.incidents.size
-  claim are_real(result, blockages.incidents, trains)
+  claim join_only_overlaps(result, blockages.incidents, trains)
   claim every labels: [Size] {
     if groups.keeps_together(labels, result) {
       combines_overlaps(labels, blockages.incidents, trains)
@@ -52,7 +64,7 @@ pub fn find_links(blockages: Blockages, trains: [Train]) -> Links {
   link_by_sections(edit links, blockages)
   for position, train in trains {
     invariant links.count == blockages.incidents.size
-      and are_real(links, blockages.incidents, trains)
+      and join_only_overlaps(links, blockages.incidents, trains)
     invariant every a, one in blockages.incidents {
       every b, other in blockages.incidents {
         if share_a_section(one, other) { links.has(a, b) }
@@ -74,6 +86,7 @@ pub fn find_links(blockages: Blockages, trains: [Train]) -> Links {
   links
 }
 
+// Links each two incidents whose blockages of one section share a moment.
 fn link_by_sections(edit links: Links, blockages: Blockages) {
   spec incidents = blockages.incidents
   claim links.count == old links.count
@@ -161,6 +174,8 @@ fn link_by_train(edit links: Links, blockages: Blockages, train: Train) {
   }
 }
 
+// Links each two incidents whose times at one station share a moment, in one direction at least.
+// It only tests whether one time includes the other's start, and the steps show that's the same.
 fn link_by_stations(edit links: Links, blockages: Blockages, trains: [Train]) {
   spec incidents = blockages.incidents
   claim links.count == old links.count
@@ -175,6 +190,8 @@ fn link_by_stations(edit links: Links, blockages: Blockages, trains: [Train]) {
 
   is_endless = blockages.incidents.map(incident => incident.is_endless())
   times = station_times.find(blockages, trains)
+
+  // If a's time includes the start of b's, that start is a moment which they share.
   prove every station, spans in times {
     every a in 0..incidents.size {
       every b in 0..incidents.size {
@@ -187,6 +204,7 @@ fn link_by_stations(edit links: Links, blockages: Blockages, trains: [Train]) {
     }
   }
 
+  // So the test links no incidents wrongly, whichever way round they're taken.
   prove every _, spans in times {
     every a in 0..incidents.size {
       every b in 0..incidents.size {
@@ -198,6 +216,7 @@ fn link_by_stations(edit links: Links, blockages: Blockages, trains: [Train]) {
     }
   }
 
+  // Nor does it miss any, since two times that share a moment share the later of their starts.
   prove every a in 0..incidents.size {
     every b in 0..incidents.size {
       if share_a_station(incidents[a], incidents[b], trains) {
@@ -222,8 +241,7 @@ fn link_by_stations(edit links: Links, blockages: Blockages, trains: [Train]) {
   }
 }
 
-// At one station, a's time includes the start of b's. Two times share a moment just if one of them
-// includes the other's start.
+// At one station, a's time includes the start of b's.
 spec fn includes_start(spans: [Span?], is_endless: [Bool], a: Size, b: Size) -> Bool {
   a < spans.size
     and b < spans.size
@@ -263,14 +281,6 @@ fn link_spans(edit links: Links, spans: [Span?], is_endless: [Bool]) {
       if spans[column] is some(other) and one.includes(other.first, is_endless[row]) {
         links.add(row, column)
       }
-    }
-  }
-}
-
-pub spec fn are_real(links: Links, incidents: [Incident], trains: [Train]) -> Bool {
-  every a in 0..incidents.size {
-    every b in 0..incidents.size {
-      if links.has(a, b) { overlap(incidents[a], incidents[b], trains) }
     }
   }
 }

@@ -42,7 +42,7 @@ spec fn spans_over(times: StationTimes, station: Str, incident: Size, time: Mome
 }
 
 // Each span begins and ends at stops that its incident affects.
-spec fn are_real(times: StationTimes, incidents: [Incident], trains: [Train]) -> Bool {
+spec fn end_at_affected_stops(times: StationTimes, incidents: [Incident], trains: [Train]) -> Bool {
   every station, spans in times {
     spans.size == incidents.size and every at in 0..spans.size {
       if spans[at] is some(span) {
@@ -92,7 +92,7 @@ pub fn find(blockages: Blockages, trains: [Train]) -> StationTimes {
 
   var times = StationTimes()
   for position, train in trains {
-    invariant are_real(times, blockages.incidents, trains)
+    invariant end_at_affected_stops(times, blockages.incidents, trains)
     invariant every done in 0..position {
       cover(times, blockages.incidents, trains[done], trains[done].legs.size)
     }
@@ -107,8 +107,8 @@ fn add_train(edit times: StationTimes, blockages: Blockages, train: Train) {
   proved require every _, spans in times { spans.size == blockages.incidents.size }
   claim has_grown(times, old times) and cover(times, blockages.incidents, train, train.legs.size)
   claim every trains: [Train] {
-    if trains.has(train) and are_real(old times, blockages.incidents, trains) {
-      are_real(times, blockages.incidents, trains)
+    if trains.has(train) and end_at_affected_stops(old times, blockages.incidents, trains) {
+      end_at_affected_stops(times, blockages.incidents, trains)
     }
   }
 
@@ -118,8 +118,8 @@ fn add_train(edit times: StationTimes, blockages: Blockages, train: Train) {
     invariant every _, spans in times { spans.size == blockages.incidents.size }
     invariant has_grown(times, old times) and cover(times, blockages.incidents, train, at)
     invariant every trains: [Train] {
-      if trains.has(train) and are_real(old times, blockages.incidents, trains) {
-        are_real(times, blockages.incidents, trains)
+      if trains.has(train) and end_at_affected_stops(old times, blockages.incidents, trains) {
+        end_at_affected_stops(times, blockages.incidents, trains)
       }
     }
 
