@@ -1,90 +1,155 @@
 # Disruption Announcement Rights
 
-An HTTP service that says who may write each train's announcement at each station. Normally that's
-the station's local editor. When a controller opens an incident and marks its blocked track, the
-incident's editor takes over the trains that run into the blockage, at their stops beyond it.
-A blockage can have an expected end, and trains that are due after it stay with local staff. Incidents
-that overlap in place and time are combined under the oldest one's editor, and split again as track reopens.
-Whenever control moves, the announcements that have lost their authority are taken down and listed.
-[NOTES.md](NOTES.md) has the choices that the brief left open.
+During a disruption, a railway wants one editor to speak for all the trains and stations that it
+affects. This HTTP service decides who may write each train's announcement at each station, and it stores
+those announcements.
+
+Normally a stop belongs to its station's local editor. When track is blocked, a controller opens an
+incident, and the incident's editor takes over the trains that run into the blockage, at their stops
+beyond it. Incidents that overlap in place and time are combined under the oldest one's editor, and they
+split again as track reopens. Whenever a stop changes hands, its announcement lapses, which means that
+it's taken down and listed.
 
 ## Run it
+
+Build the server and start it. `ADMIN_NAME` and `ADMIN_PASSWORD` create its first admin.
 
     stet build
     ADMIN_NAME=root ADMIN_PASSWORD='a long password' tmp/main
 
 It listens on `HOST` and `PORT` (127.0.0.1:8080), and keeps its data in the folder `DATA` (data/).
-In another shell:
+
+## Follow one disruption
+
+Run these commands in another shell, in the same folder. First the admin signs in and adds three people.
+Cor is a controller, Lotte will be the local editor, and Ina will speak for the incident.
 
 ```sh
-TOKEN=$(curl -s 127.0.0.1:8080/login --json '{"name": "root", "password": "a long password"}' |
-  sed 's/.*"token":"\([^"]*\)".*/\1/')
-call() { curl -s -w '\n' -X "$1" "127.0.0.1:8080$2" -H "Authorization: Bearer $TOKEN" ${3:+--json} ${3:+"$3"}; }
+log_in() {
+  curl -s 127.0.0.1:8080/login --json "{\"name\": \"$1\", \"password\": \"$2\"}" |
+    sed 's/.*"token":"\([^"]*\)".*/\1/'
+}
+call() { curl -s -w '\n' -H "Authorization: Bearer $1" -X "$2" "127.0.0.1:8080$3" ${4:+--json} ${4:+"$4"}; }
 
-call POST /staff '{"name": "ina", "password": "her own password", "role": "editor"}'
-call PUT /network '{
-  "stations": [{"code": "ASD", "name": "Amsterdam Centraal", "editor": "root"},
-               {"code": "BKL", "name": "Breukelen", "editor": "root"},
-               {"code": "UT", "name": "Utrecht Centraal", "editor": "root"}],
-  "sections": [{"code": "ASD-BKL", "from": "ASD", "to": "BKL"},
-               {"code": "BKL-UT", "from": "BKL", "to": "UT"}]}'
-call PUT /timetable/2027-03-01 '{"trains": [
-  {"number": "3029", "origin": "ASD", "departs": "2027-03-01T09:24:00+01:00", "legs": [
-    {"section": "ASD-BKL", "to": "BKL", "arrives": "2027-03-01T09:43:00+01:00", "stops": false},
-    {"section": "BKL-UT", "to": "UT", "arrives": "2027-03-01T09:51:00+01:00"}]}]}'
-call PUT /trains/2027-03-01/3029/announcements/UT '{"text": "Op tijd, spoor 19"}'
-
-# The reply lists that announcement as taken over, and Utrecht's stop is then Ina's.
-call POST /incidents '{"title": "Seinstoring", "editor": "ina", "sections": ["ASD-BKL"],
-                       "since": "2027-03-01T09:00:00+01:00"}'
-call GET /trains/2027-03-01/3029
-
-# This announces the train from Amsterdam onward. Utrecht is Ina's now, so it's listed in `skipped`.
-call PUT /trains/2027-03-01/3029/announcements/ASD/onward '{"text": "Rijdt niet"}'
-
-# These works should be over before train 3029 enters BKL-UT at 09:43, so they don't affect it.
-WORKS=$(call POST /incidents '{"title": "Werkzaamheden", "editor": "root", "sections": ["BKL-UT"],
-    "since": "2027-03-01T06:00:00+01:00", "until": "2027-03-01T09:30:00+01:00"}' |
-  sed 's/^{"incident":{"id":"\([^"]*\)".*/\1/')
-
-# They overrun. Extending them catches the train, which combines them with Ina's incident.
-call PUT /incidents/$WORKS/until '{"until": "2027-03-01T11:00:00+01:00"}'
+ROOT=$(log_in root 'a long password')
+call $ROOT POST /staff '{"name": "cor", "password": "his own password", "role": "controller"}'
+call $ROOT POST /staff '{"name": "lotte", "password": "her own password", "role": "editor"}'
+call $ROOT POST /staff '{"name": "ina", "password": "another password", "role": "editor"}'
 ```
 
-Nothing reopens or changes hands when an end passes. The blockage shows `overdue` as true, until a
-controller extends it or reopens the track. A blockage with no end shows neither `until` nor `overdue`.
+Cor signs in, and loads a line of three stations with one train.
 
-An incident has one period for each section. Marking the section again joins the two periods, and gets
-400 if it has a `since` and they leave a gap. So open an incident for each night of works.
+```sh
+COR=$(log_in cor 'his own password')
+call $COR PUT /network '{
+  "stations": [{"code": "ASD", "name": "Amsterdam Centraal", "editor": "lotte"},
+               {"code": "BKL", "name": "Breukelen", "editor": "lotte"},
+               {"code": "UT", "name": "Utrecht Centraal", "editor": "lotte"}],
+  "sections": [{"code": "ASD-BKL", "from": "ASD", "to": "BKL"},
+               {"code": "BKL-UT", "from": "BKL", "to": "UT"}]}'
+call $COR PUT /timetable/2027-03-01 '{"trains": [
+  {"number": "3029", "origin": "ASD", "departs": "2027-03-01T09:24:00Z", "legs": [
+    {"section": "ASD-BKL", "to": "BKL", "arrives": "2027-03-01T09:43:00Z"},
+    {"section": "BKL-UT", "to": "UT", "arrives": "2027-03-01T09:51:00Z"}]}]}'
+```
 
-Leaving out `since` means now. So to mark a blockage that hasn't begun with a later `until`, you need
-`since` too, or the reply is 400. Send its planned start to keep that, or the present time if the track has
-just failed. Marking it with neither blocks it from now, with no end.
+Lotte announces that the train is on time, from Amsterdam onward. The reply lists all three stations.
 
+```sh
+LOTTE=$(log_in lotte 'her own password')
+TRAIN=/trains/2027-03-01/3029
+call $LOTTE PUT $TRAIN/announcements/ASD/onward '{"text": "Op tijd"}'
+```
+
+A signal fails between Amsterdam and Breukelen, so Cor opens an incident. The train's stops at Breukelen
+and Utrecht are now Ina's, and the reply lists Lotte's announcements there as `taken_over`.
+
+```sh
+OPENED=$(call $COR POST /incidents '{"title": "Seinstoring", "editor": "ina", "sections": ["ASD-BKL"],
+  "since": "2027-03-01T09:00:00Z", "until": "2027-03-01T11:00:00Z"}')
+echo "$OPENED"
+INCIDENT=/incidents/$(echo "$OPENED" | sed 's/^{"incident":{"id":"\([^"]*\)".*/\1/')
+```
+
+Ina signs in, and announces at both of her stops that the train isn't running. Lotte is refused at
+Utrecht with `not_responsible`. Amsterdam is before the blockage, so it's still hers, and she updates it.
+The last command shows each stop's editor and announcement.
+
+```sh
+INA=$(log_in ina 'another password')
+call $INA PUT $TRAIN/announcements/BKL/onward '{"text": "Rijdt niet"}'
+call $LOTTE PUT $TRAIN/announcements/UT '{"text": "Op tijd"}'
+call $LOTTE PUT $TRAIN/announcements/ASD '{"text": "Rijdt niet"}'
+call $LOTTE GET $TRAIN
+```
+
+The signal is repaired, and Cor clears the incident. Ina's two announcements lapse as `handed_back`, and
+Lotte can write at every stop again. The list of lapses has all four that the disruption caused.
+
+```sh
+call $COR DELETE $INCIDENT
+call $LOTTE PUT $TRAIN/announcements/ASD/onward '{"text": "Rijdt weer"}'
+call $LOTTE GET /lapses
+```
+
+## The finer points
+
+[NOTES.md](NOTES.md) has the rules that must always hold, and the details that this page leaves out.
+
+### Incidents
+A blockage lasts from `since` to `until`, and trains that are due after its end stay with local staff.
+Give a fault an end, even if it's a guess. Without one it also catches tomorrow's trains, so older works
+that are planned for tomorrow may be combined with it, and their editor then leads it.
+
+The clock alone never reopens track or moves control. Once its end has come, a blockage shows `overdue`
+as true until a controller extends it or reopens the track. One with no end shows neither field.
+
+An incident has one period for each section. Marking the section again keeps the earlier start and the
+later end, and leaves no end if either period has none. Leaving out `since` means now. Two such requests
+get 400, because they could block time that nobody meant to:
+- One has a `since`, and its period leaves a gap with the old one. Open an incident for each night of
+  works instead.
+- The other has only `until`, and the blockage hasn't begun. Send `since` too, with the planned start to
+  keep that, or with the present time if the track has just failed.
+
+### Announcements
 An onward request writes its text at the named station and at the train's later stops, all at once or
 not at all. It skips any stop that has another editor. `stations` says where it was written, and `skipped`
 says whom to ring about the rest, as in `[{"station": "UT", "editor": "ina"}]`.
 
+Each of a controller's changes replies with `lapsed`, which has the `count` of announcements that it
+took down and the first 100 of them. `GET /lapses?after=…` has the rest. A lapse's `reason` is
+`taken_over`, `handed_back`, `editor_changed`, `stop_removed` or `expired`. The last has no `passed_to`,
+and means that a new announcement needed its room, over six hours after its train was due at its terminus.
+
+### Timetables
+Leave a cancelled train's stops loaded. If you remove a stop, its announcement lapses, and nobody can
+announce there that the train isn't running.
+
 To change one train safely, read its day, edit that train, and send the whole day back with the `ETag`
-that came with it as `If-Match`:
+that came with it as `If-Match`. This makes the example's train reach Utrecht two minutes later:
 
 ```sh
 DAY=127.0.0.1:8080/timetable/2027-03-01
-TAG=$(curl -s $DAY -H "Authorization: Bearer $TOKEN" -o tmp/day.json -w '%header{etag}')
-sed 's/T08:51/T08:53/' tmp/day.json |
-  curl -s -X PUT $DAY -H "Authorization: Bearer $TOKEN" -H "If-Match: $TAG" --json @-
+TAG=$(curl -s $DAY -H "Authorization: Bearer $COR" -o tmp/day.json -w '%header{etag}')
+sed 's/T09:51/T09:53/' tmp/day.json |
+  curl -s -w '\n' -X PUT $DAY -H "Authorization: Bearer $COR" -H "If-Match: $TAG" --json @-
 ```
 
 If someone has changed that day meanwhile, the reply is 412 `stale` and nothing is saved. Read it again,
-and make your edit in the new copy. The network works the same way. Without `If-Match`, a `PUT`
-overwrites whatever is there.
+and make your edit in the new copy. The network works the same way, and other routes ignore the header.
+Without `If-Match`, a `PUT` overwrites whatever is there.
 
 A night train can be loaded under only one of the two days that allow its departure. A timetable gets 400
 if another day has a train with the same number and moment of departure. A copy with another departure
 time counts as another train, and is accepted. So to move a train to the other day, remove it first.
 
-If an admin leaves or their password is stolen, restart the server with a new `ADMIN_NAME` and
-`ADMIN_PASSWORD`. An admin can remove or reset the admins who were added before them, and no other.
+### Looking after the server
+- Back up the data folder before you upgrade, since an older build may refuse the newer data.
+- Give it enough memory. The largest change worked with `STET_MEMORY` at 1 GiB, and got 503 at 512 MiB.
+- `GET /healthz` shows that the server answers, but not whether data can be saved. Watch the log too.
+- If an admin leaves or their password is stolen, restart the server with a new `ADMIN_NAME` and
+  `ADMIN_PASSWORD`. An admin can remove or reset the admins who were added before them, and no other.
 
 ## Routes
 
@@ -118,15 +183,13 @@ stop's responsible editor. A `?` marks what can be left out.
 | `PUT /staff/:name/password` | admin | `password`; ends their sessions |
 | `DELETE /staff/:name` | admin | not while they edit a station or an incident |
 
-Each of a controller's changes replies with `lapsed`, which has the `count` of announcements that it
-took down and the first 100 of them. `GET /lapses?after=…` has the rest. A lapse's `reason` is
-`taken_over`, `handed_back`, `editor_changed`, `stop_removed` or `expired`. The last has no `passed_to`,
-and means that a new announcement needed its room, over six hours after its train was due at its terminus.
-
 An error has an `error` code, a `message` and often a `field`. To retry a write safely, send an
 `Idempotency-Key` header.
 
-## How sure it is
+## What is proved and what is only tested
+
+`stet prove` shows that the proved statements hold for every input. The server itself checks a second
+group on every change, and the rest is only tested, by `stet test --thorough --scripts`.
 
 **Proved of every change,** including those of routes that are added later:
 - Incidents are combined if they overlap, directly or through a chain of others, and never otherwise.
@@ -173,7 +236,8 @@ An error has an `error` code, a `message` and often a `field`. To retry a write 
   that changes what counts as an overlap leaves incidents combined the old way, until the next change
   to an incident or a timetable.
 
-**Checked on every change,** which isn't saved otherwise:
+**Checked on every change.** The server refuses to save a change that breaks one of these, and tests
+break each on purpose:
 - Only the responsible editor writes or withdraws an announcement.
 - An announcement expires only for a new one of its kind, when 10,000 are in force and its train was
   due over six hours ago. The request's other new ones count toward the 10,000. Each one that expires is
@@ -186,27 +250,21 @@ An error has an `error` code, a `message` and often a `field`. To retry a write 
 - Every station's and incident's editor is a member of staff. The build refuses the library's two
   ways to remove a member that this check would miss.
 
-**Tested:**
-- The whole server against a slow model, on generated histories. Over two service days, they open,
-  spread, postpone, reassign and clear incidents, set, move and remove ends, reroute, retime and cancel
-  trains, load night trains under either day, reload the network, send copies with old and current tags,
-  change local editors, write announcements singly and onward, withdraw them, and cut the power. After each
-  step, every field of every incident, day, train, station and lapse is compared.
-- That a tag changes just when its body does and never comes back, on those histories, and that a stale
-  copy overwrites nothing, also in races and through crashes.
-- Who leads each incident and each stop against that model, on 2,000 drawn days with many periods.
-- Which new announcements get room, and that all that should expire do, at and around each limit.
-  The model leaves this out, since its histories never fill the room. A small model that writes stops
-  one by one checks the room for onward requests.
-- That a refused onward request changes and expires nothing, and that a reader sees all of one's
-  announcements or none, through races and crashes.
-- That each rule which is checked on every change refuses a change that breaks it.
-- Which admin can shut out which, on generated histories of restarts, resets and removals. It's proved
-  that the rank worked out for a new admin is above everyone's. The toolchain compares the ranks.
-- Races, crashes and disk faults; each role's routes; and refusals of bad input.
-- The built program at all its limits at once, where the heaviest change takes about a second.
-  That includes taking down 24,199 announcements, which is the most that can be in force, 200 different
-  periods on each section, and an onward request of 101 stops that expires 20,000.
-- That data which was saved before service days were checked, before admins were ranked, before
-  blockages had ends, and with a train under two days, opens with the same replies and can still be changed.
-- That several staff at once can read the busiest station's list that the limits allow.
+**Only tested:**
+- **Replies show the right editor, announcement and lapses.** The server is compared with a slow model
+  after each step of generated histories, in which staff change incidents, the network, two days' trains
+  and announcements. Who leads each incident and each stop is also compared on 2,000 drawn days.
+- **Nobody's work is lost or half saved.** Tests race requests against each other, crash the server and
+  fail its disk. A takeover or an onward request is saved whole or not at all, a retry with its key isn't
+  applied twice, and a copy with a stale tag overwrites nothing. A tag changes just when its body does.
+- **Editors get the room that's due to them.** Tests try which announcements are accepted and which
+  expire at and around each limit, singly and onward, and that a refused request changes nothing. The
+  histories never fill the room, so it has a small model of its own.
+- **Staff can do only what their role allows.** Tests try each role on each route, bad input, and which
+  admin can shut out which. It's proved that the rank worked out for a new admin is above everyone's,
+  but the toolchain compares the ranks.
+- **The server copes with its limits.** Scripts run the built program with the most track, trains and
+  incidents, where the heaviest change takes a second or two. They take down the most announcements that
+  can be in force, send the longest onward request, and have several staff read the busiest station at once.
+- **An upgrade keeps your data.** Data that three older builds saved opens with the same replies, and can
+  still be changed.
