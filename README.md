@@ -102,7 +102,8 @@ Give a fault an end, even if it's a guess. Without one it also catches tomorrow'
 that are planned for tomorrow may be combined with it, and their editor then leads it.
 
 The clock alone never reopens track or moves control. Once its end has come, a blockage shows `overdue`
-as true until a controller extends it or reopens the track. One with no end shows neither field.
+as true until a controller extends it or reopens the track. One with no end shows neither `until`
+nor `overdue`.
 
 An incident has one period for each section. Marking the section again keeps the earlier start and the
 later end, and leaves no end if either period has none. Leaving out `since` means now. Two such requests
