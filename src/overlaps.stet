@@ -299,6 +299,7 @@ pub proof fn growing_ends_no_overlap(now: [Incident], was: [Incident], trains: [
     }
   }
 
+  // Each incident still catches the trains that it did.
   prove every at in 0..was.size {
     every train in trains {
       every leg: Size {
@@ -307,6 +308,7 @@ pub proof fn growing_ends_no_overlap(now: [Incident], was: [Incident], trains: [
     }
   }
 
+  // So its time at a station can only have grown.
   prove every at in 0..was.size {
     every station: Text {
       every moment: Moment {
